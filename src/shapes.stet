@@ -1,0 +1,167 @@
+// A shape describes one kind of console message, as fixed text with blanks in it, such as
+// "LT101 = {value:1} %\r\n". README.md lists the blanks.
+
+// No blank is longer than this, so a message that has begun is soon either whole or ruled out.
+pub const max_blank_bytes = 256
+
+pub const token_size = 10
+
+type Width = Int where 0 <= it <= max_blank_bytes
+
+type Blank = digits(count: Width?) | number(places: Width?) | word | text | spaces | token
+
+// A field is the one blank whose contents matter: a reply's value, or an alarm's id.
+pub type Field = value | id
+
+type Part = fixed(List<u8>) | blank(Blank) | field(Field, Blank)
+
+pub type Shape { parts: List<Part> }
+
+pub type BadShape = unclosed_brace | unknown_blank(Text) | two_fields
+
+pub fn BadShape.message(self) -> Text {
+  match self {
+    :unclosed_brace => `a { has no }. Write {{ for a real brace`
+    :unknown_blank(name) => "\{{name}} isn't a blank"
+    :two_fields => `it has more than one {value} or {id}`
+  }
+}
+
+pub fn parse(source: Str) -> Shape {
+  var parts = List<Part>(), fixed = List<u8>(), rest = source
+  loop {
+    (before, after) = rest.cut('{')
+    fixed.extend(before)
+    inside = after else break
+    if inside.strip_prefix("\{") is some(more) {
+      fixed.push('{')
+      rest = more
+      continue
+    }
+
+    (name, some(more)) = inside.cut('}') else fail BadShape.unclosed_brace
+    if not fixed.is_empty() { parts.push(:fixed(replace(edit fixed, []))) }
+    parts.push(parse_part(name) else fail BadShape.unknown_blank(name))
+    rest = more
+  }
+
+  if not fixed.is_empty() { parts.push(:fixed(fixed)) }
+  if parts.count(part => part is :field(_, _)) > 1 { fail BadShape.two_fields }
+  Shape { parts }
+}
+
+fn parse_part(name: Str) -> Part? {
+  match name.cut(':') {
+    ("value", none) => :field(:value, :number(none))
+    ("value", some(places)) => :field(:value, :number(try parse_width(places)))
+    ("id", none) => :field(:id, :word)
+    ("id", some(kind)) => :field(:id, try parse_blank(kind))
+    else => :blank(try parse_blank(name))
+  }
+}
+
+fn parse_blank(name: Str) -> Blank? {
+  match name.cut(':') {
+    ("digits", none) => :digits(none)
+    ("digits", some(count)) if parse_width(count) is some(width) and width > 0 => :digits(width)
+    ("number", none) => :number(none)
+    ("number", some(places)) => :number(try parse_width(places))
+    ("word", none) => :word
+    ("text", none) => :text
+    ("spaces", none) => :spaces
+    ("token", none) => :token
+    else => none
+  }
+}
+
+fn parse_width(digits: Str) -> Width? { Width.of(try digits.parse_digits(10)) }
+
+// One way for a shape to fit: where it ends, and what its field holds, if it has one.
+pub data Match { end: Size, field: List<u8> = [] }
+
+// `is_open` means that the text ran out while the shape could still go on.
+pub data Fit { matches: List<Match>, is_open: Bool }
+
+// Finds every way that the shape fits the text from `start` on. It never prefers one, as a regular
+// expression would, since a second way is just what the callers have to know about.
+pub fn Shape.fit(self, text: [u8], start: Size) -> Fit {
+  require start <= text.size
+
+  var matches: List<Match> = [Match { end: start }], is_open = false
+  for part in @parts {
+    var next = Set<Match>()
+    for so_far in matches {
+      rest = text[so_far.end..]
+      reach = part.reach(rest)
+      if reach.is_open { is_open = true }
+      for size in reach.sizes {
+        field = if part is :field(_, _) { copy rest[..size] } else { copy so_far.field }
+        next.add(Match { end: so_far.end + size, field })
+      }
+    }
+
+    matches = next.keys()
+    if matches.is_empty() { break }
+  }
+
+  Fit { matches, is_open }
+}
+
+// The sizes that one part can have at the front of a text, and whether it could run past its end.
+data Reach { sizes: List<Size> = [], is_open: Bool = false }
+
+fn Part.reach(self, text: [u8]) -> Reach {
+  match self {
+    :fixed(bytes) if text.starts_with(bytes) => Reach { sizes: [bytes.size] }
+    :fixed(bytes) => Reach { is_open: bytes.starts_with(text) }
+    :blank(blank) | :field(_, blank) => blank.reach(text)
+  }
+}
+
+fn Blank.reach(self, text: [u8]) -> Reach {
+  var sizes = List<Size>()
+  for size in 0..=min(text.size, max_blank_bytes) {
+    match @progress(text[..size]) {
+      :wrong => return Reach { sizes }
+      :short => {}
+      :enough => sizes.push(size)
+      :full => return Reach { sizes: sizes + [size] }
+    }
+  }
+
+  Reach { sizes, is_open: text.size < max_blank_bytes }
+}
+
+// How some bytes fill a blank. After `enough` there may be more, and after `full` there can't be.
+type Progress = wrong | short | enough | full
+
+// The bytes before the last are known not to be wrong.
+fn Blank.progress(self, bytes: [u8]) -> Progress {
+  last = bytes.last() else return if self is :spaces { :enough } else { :short }
+  match self {
+    :digits(some(count)) if last.is_digit() => if bytes.size == count { :full } else { :short }
+    :digits(none) if last.is_digit() => :enough
+    :number(places) => number_progress(bytes, places)
+    :word if last.is_digit() or last.is_letter() or last is '_' | '-' | '.' => :enough
+    :text if last is not '\r' | '\n' => :enough
+    :spaces if last == ' ' => :enough
+    :token if last is 'A'..='Z' => if bytes.size == token_size { :full } else { :short }
+    else => :wrong
+  }
+}
+
+fn number_progress(bytes: [u8], places: Width?) -> Progress {
+  unsigned = bytes.strip_prefix("-") else bytes.strip_prefix("+") else bytes
+  (whole, after_point) = unsigned.cut('.')
+  if not whole.all(byte => byte.is_digit()) { return :wrong }
+  fraction = after_point else {
+    return if whole.is_empty() or (places is some(count) and count > 0) { :short } else { :enough }
+  }
+
+  if whole.is_empty() or places == 0 or not fraction.all(byte => byte.is_digit()) { return :wrong }
+  if places is some(count) {
+    return if fraction.size == count { :full } else { :short }
+  }
+
+  if fraction.is_empty() { :short } else { :enough }
+}
