@@ -165,3 +165,9 @@ fn number_progress(bytes: [u8], places: Width?) -> Progress {
 
   if fraction.is_empty() { :short } else { :enough }
 }
+
+// Whether the text is all of a message of this shape, or the start of one.
+pub fn Shape.may_begin_with(self, text: [u8]) -> Bool {
+  fit = @fit(text, 0)
+  fit.is_open or fit.matches.any(way => way.end == text.size)
+}

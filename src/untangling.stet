@@ -1,0 +1,130 @@
+// Takes the interruptions out of what the console printed, in every way that it can be done.
+//
+// An interruption is an alarm or some other message that may land anywhere. What's left when some
+// of them are taken out is a *remainder*. One of the remainders is the console's real answer, so
+// the answer is known only when there's just one.
+import ./shapes { Shape }
+
+// Each interruption that has no clear edge multiplies the remainders. Past this many, the search
+// gives up, and the text counts as unclear.
+const max_remainders = 64
+
+// Where interruptions may be in a text. These are only candidates, and they may overlap.
+pub data Candidates {
+  // For each position, including the text's end, the starts of those that end there.
+  starts_by_end: List<List<Size>>,
+  // The starts of those that may still be arriving, in order.
+  open_starts: List<Size>,
+}
+
+pub fn Candidates.are_within(self, text: [u8]) -> Bool {
+  @starts_by_end.size == text.size + 1
+    and (every end in 0..=text.size { @starts_by_end[end].all(start => start < end) })
+    and @open_starts.all(start => start < text.size)
+}
+
+type Remainders = List<List<u8>>
+
+// For each position in a text, the remainders of the text before it.
+pub type Tangle { by_end: List<Remainders>, open_starts: List<Size> }
+
+fn is_possible(expected: [Shape], kept: [u8]) -> Bool {
+  expected.any(shape => shape.may_begin_with(kept))
+}
+
+// Whether the console could have printed text[..end] while it was printing `kept`, which begins
+// one of the expected shapes, by breaking in with interruptions.
+spec fn could_print(
+  text: [u8],
+  candidates: Candidates,
+  expected: [Shape],
+  end: Int,
+  kept: [u8],
+) -> Bool {
+  decreases end
+
+  if end <= 0 or end > text.size or end >= candidates.starts_by_end.size {
+    return end == 0 and kept.size == 0
+  }
+
+  if kept.size > 0
+      and kept.size <= end
+      and kept[kept.size - 1] == text[end - 1]
+      and is_possible(expected, kept)
+      and could_print(text, candidates, expected, end - 1, kept[..kept.size - 1]) {
+    return true
+  }
+
+  any start in candidates.starts_by_end[end] {
+    start < end and could_print(text, candidates, expected, start, kept)
+  }
+}
+
+// Returns none if there are too many ways to follow.
+pub fn untangle(text: [u8], candidates: Candidates, expected: [Shape]) -> Tangle? {
+  require candidates.are_within(text)
+
+  var by_end: List<Remainders> = [[[]]]
+  for at, byte in text {
+    var here = Remainders()
+    for kept in by_end[at] {
+      longer = kept + [byte]
+      if is_possible(expected, longer) { here.push_unique(longer) }
+    }
+
+    for start in candidates.starts_by_end[at + 1] {
+      for kept in by_end[start] { here.push_unique(kept) }
+    }
+
+    if here.size > max_remainders { return none }
+    by_end.push(here)
+  }
+
+  Tangle { by_end, open_starts: candidates.open_starts }
+}
+
+// Everything that the console may have printed so far, apart from interruptions. That includes the
+// ways in which the text ends in the middle of one.
+pub fn Tangle.remainders(self) -> List<List<u8>> {
+  var all = copy @by_end[@by_end.size - 1]
+  for start in @open_starts {
+    for kept in @by_end[start] { all.push_unique(kept) }
+  }
+
+  all
+}
+
+// Where the text that leaves `kept` ends. Whatever follows may be an interruption that's still
+// arriving.
+pub fn Tangle.end_of(self, kept: [u8]) -> Size {
+  @open_starts.first_where(start => @by_end[start].any(each => each == kept)) else @by_end.size - 1
+}
+
+// The candidates, as (start, end), that are taken out of text[..end] by some way of leaving one of
+// `wanted`. The others only looked like interruptions.
+pub fn Tangle.cuts_leaving(
+  self,
+  text: [u8],
+  candidates: Candidates,
+  end: Size,
+  wanted: [List<u8>],
+) -> Set<(Size, Size)> {
+  var cuts = Set<(Size, Size)>(), useful = List.filled(end + 1, Remainders())
+  useful[end] = @by_end[end].filter(kept => wanted.has(kept))
+  for at in reverse 1..=end {
+    for kept in replace(edit useful[at], []) {
+      if kept.last() == text[at - 1] {
+        shorter = copy kept[..kept.size - 1]
+        if @by_end[at - 1].has(shorter) { useful[at - 1].push_unique(shorter) }
+      }
+
+      for start in candidates.starts_by_end[at] {
+        if not @by_end[start].has(kept) { continue }
+        cuts.add((start, at))
+        useful[start].push_unique(kept)
+      }
+    }
+  }
+
+  cuts
+}
