@@ -25,8 +25,13 @@ pub fn Candidates.are_within(self, text: [u8]) -> Bool {
 
 type Remainders = List<List<u8>>
 
-// For each position in a text, the remainders of the text before it.
-pub type Tangle { by_end: List<Remainders>, open_starts: List<Size> }
+pub type Tangle {
+  // Everything that the console may have printed so far, apart from interruptions.
+  pub readonly remainders: List<List<u8>>,
+  // For each position in the text, the remainders of what's before it.
+  by_end: List<Remainders>,
+  open_starts: List<Size>,
+}
 
 fn is_possible(expected: [Shape], kept: [u8]) -> Bool {
   expected.any(shape => shape.may_begin_with(kept))
@@ -60,38 +65,73 @@ spec fn could_print(
   }
 }
 
+// The same for the whole text, which may stop in the middle of an interruption.
+pub spec fn could_be_printing(
+  text: [u8],
+  candidates: Candidates,
+  expected: [Shape],
+  kept: [u8],
+) -> Bool {
+  could_print(text, candidates, expected, text.size, kept)
+    or any start in candidates.open_starts { could_print(text, candidates, expected, start, kept) }
+}
+
 // Returns none if there are too many ways to follow.
 pub fn untangle(text: [u8], candidates: Candidates, expected: [Shape]) -> Tangle? {
   require candidates.are_within(text)
 
+  // Whatever the console was really printing, it's among the remainders.
+  claim if result is some(tangle) {
+    every kept: List<u8> {
+      if could_be_printing(text, candidates, expected, kept) { tangle.remainders.has(kept) }
+    }
+  }
+
   var by_end: List<Remainders> = [[[]]]
   for at, byte in text {
-    var here = Remainders()
-    for kept in by_end[at] {
-      longer = kept + [byte]
-      if is_possible(expected, longer) { here.push_unique(longer) }
+    invariant by_end.size == at + 1
+    invariant every end in 0..=at {
+      every kept: List<u8> {
+        if could_print(text, candidates, expected, end, kept) { by_end[end].has(kept) }
+      }
     }
 
-    for start in candidates.starts_by_end[at + 1] {
-      for kept in by_end[start] { here.push_unique(kept) }
-    }
-
+    here = merged(extended(by_end[at], byte, expected), by_end, candidates.starts_by_end[at + 1])
     if here.size > max_remainders { return none }
     by_end.push(here)
   }
 
-  Tangle { by_end, open_starts: candidates.open_starts }
+  remainders = merged(by_end[text.size], by_end, candidates.open_starts)
+  Tangle { remainders, by_end, open_starts: candidates.open_starts }
 }
 
-// Everything that the console may have printed so far, apart from interruptions. That includes the
-// ways in which the text ends in the middle of one.
-pub fn Tangle.remainders(self) -> List<List<u8>> {
-  var all = copy @by_end[@by_end.size - 1]
-  for start in @open_starts {
-    for kept in @by_end[start] { all.push_unique(kept) }
+// The remainders that can go on with this byte.
+fn extended(remainders: [List<u8>], byte: u8, expected: [Shape]) -> Remainders {
+  claim every kept: List<u8> {
+    if kept.size > 0
+        and kept[kept.size - 1] == byte
+        and is_possible(expected, kept)
+        and remainders.has(kept[..kept.size - 1]) {
+      result.has(kept)
+    }
   }
 
-  all
+  remainders.map(kept => kept + [byte]).filter(longer => is_possible(expected, longer))
+}
+
+// Adds the remainders from just before each of these interruptions.
+fn merged(take remainders: Remainders, by_end: [Remainders], starts: [Size]) -> Remainders {
+  require starts.all(start => start < by_end.size)
+  claim every kept in old remainders { result.has(kept) }
+  claim every start in starts {
+    every kept in by_end[start] { result.has(kept) }
+  }
+
+  for start in starts {
+    for kept in by_end[start] { remainders.push_unique(kept) }
+  }
+
+  remainders
 }
 
 // Where the text that leaves `kept` ends. Whatever follows may be an interruption that's still

@@ -16,7 +16,7 @@ fn tangle_of(text: Str, alarm: Str) -> Tangle? {
 
 fn remainders_of(text: Str, alarm: Str) -> Text {
   tangle = tangle_of(text, alarm) else return "too many"
-  tangle.remainders().map(kept => kept.utf8_lossy()).sorted().join(" ")
+  tangle.remainders.map(kept => kept.utf8_lossy()).sorted().join(" ")
 }
 
 test "an alarm with clear edges comes out of the middle of a number" {
