@@ -171,3 +171,49 @@ pub fn Shape.may_begin_with(self, text: [u8]) -> Bool {
   fit = @fit(text, 0)
   fit.is_open or fit.matches.any(way => way.end == text.size)
 }
+
+pub fn Shape.field(self) -> Field? {
+  for part in @parts {
+    if part is :field(field, _) { return field }
+  }
+
+  none
+}
+
+pub fn Shape.has_token(self) -> Bool { @parts.has(:blank(:token)) }
+
+fn Part.is_free_text(self) -> Bool { self is :blank(:text) | :field(_, :text) }
+
+pub fn Shape.has_free_text(self) -> Bool { @parts.any(part => part.is_free_text()) }
+
+pub fn Shape.has_free_text_at_an_end(self) -> Bool {
+  @parts.first_items(1).any(part => part.is_free_text())
+    or @parts.last_items(1).any(part => part.is_free_text())
+}
+
+// How much of the shape is fixed text. A shape with more says more about a message that it fits.
+pub fn Shape.fixed_size(self) -> Int {
+  @parts.sum(part => if part is :fixed(bytes) { bytes.size } else { 0 })
+}
+
+pub fn Shape.fixed_ending(self) -> List<u8>? {
+  if @parts.last() is some(:fixed(bytes)) { copy bytes } else { none }
+}
+
+// Makes the shape fit only this token, where it would have fitted any.
+pub fn Shape.with_token(self, token: [u8]) -> Shape {
+  Shape {
+    parts: @parts.map(part => if part is :blank(:token) { Part.fixed(token) } else { copy part }),
+  }
+}
+
+// The only text that the shape fits, or none if it has a blank.
+pub fn Shape.only_text(self) -> List<u8>? {
+  var text = List<u8>()
+  for part in @parts {
+    :fixed(bytes) = part else return none
+    text.extend(bytes)
+  }
+
+  text
+}
