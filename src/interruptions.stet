@@ -1,0 +1,95 @@
+// Finds the places in a text where an alarm or chatter could be, and works out what each one says.
+import ./printable { printable }
+import ./profile { Interruption, Meaning }
+import ./untangling { Candidates }
+
+// One way in which an interruption's shape fits. Here an alarm's name includes its id.
+pub data Sighting { start: Size, end: Size, meaning: Meaning, fixed_size: Int }
+
+// The sightings are in order of their starts.
+pub data Search { sightings: List<Sighting>, candidates: Candidates }
+
+pub fn search(text: [u8], known: [Interruption]) -> Search {
+  var sightings = List<Sighting>()
+  var candidates = Candidates { starts_by_end: List.filled(text.size + 1, []), open_starts: [] }
+  for start in 0..text.size {
+    var is_open = false
+    for kind in known {
+      fit = kind.shape.fit(text, start)
+      if fit.is_open { is_open = true }
+      for way in fit.matches {
+        meaning = with_id(kind.meaning, way.field)
+        sightings.push(Sighting {
+          start,
+          end: way.end,
+          meaning,
+          fixed_size: kind.shape.fixed_size(),
+        })
+
+        candidates.starts_by_end[way.end].push_unique(start)
+      }
+    }
+
+    if is_open { candidates.open_starts.push(start) }
+  }
+
+  Search { sightings, candidates }
+}
+
+fn with_id(meaning: Meaning, id: [u8]) -> Meaning {
+  suffix = if id.is_empty() { "" } else { " {printable(id.trim())}" }
+  match meaning {
+    :raised(name) => :raised("{name}{suffix}")
+    :cleared(name) => :cleared("{name}{suffix}")
+    :chatter => :chatter
+  }
+}
+
+// A stretch of text that's covered by overlapping sightings, and all that it may mean.
+pub data Cluster { start: Size, end: Size, meanings: List<Meaning> }
+
+pub fn clusters(sightings: [Sighting]) -> List<Cluster> {
+  var found = List<Cluster>(), first = 0
+  while first < sightings.size {
+    var end = sightings[first].end, next = first + 1
+    while next < sightings.size and sightings[next].start < end {
+      end = max(end, sightings[next].end)
+      next += 1
+    }
+
+    found.push(Cluster {
+      start: sightings[first].start,
+      end,
+      meanings: meanings_of(sightings[first..next]),
+    })
+
+    first = next
+  }
+
+  found
+}
+
+fn meanings_of(rivals: [Sighting]) -> List<Meaning> {
+  most_fixed = rivals.map(rival => rival.fixed_size).max()
+  var meanings = Set<Meaning>()
+  for sighting in rivals {
+    if most_fixed == sighting.fixed_size or not rivals.any(rival => rival.overrules(sighting)) {
+      meanings.add(sighting.meaning)
+    }
+  }
+
+  meanings.keys()
+}
+
+// The more exact shape wins where two fit the same text, as "ALARM 17 CLEARED" does over
+// "ALARM 17 {text}". It also wins where it contains another message about the same alarm, as
+// "CLEARED ALARM 17" contains "ALARM 17".
+fn Sighting.overrules(self, other: Sighting) -> Bool {
+  if @fixed_size <= other.fixed_size or other.start < @start or other.end > @end { return false }
+  (@start, @end) == (other.start, other.end) or are_same_alarm(@meaning, other.meaning)
+}
+
+fn are_same_alarm(a: Meaning, b: Meaning) -> Bool {
+  (:raised(one) | :cleared(one), :raised(other) | :cleared(other)) = (a, b) else return false
+  one == other
+}
