@@ -33,6 +33,21 @@ pub data Question { typed: Shape, answer: Shape, refusals: List<Refusal> }
 // `whole` is as above, and `reply` is the part of it that's worth showing.
 pub data Refusal { whole: Shape, reply: Shape }
 
+pub fn Question.expected(self) -> List<Shape> {
+  [copy @answer] + @refusals.map(refusal => copy refusal.whole)
+}
+
+pub fn Question.with_token(self, token: [u8]) -> Question {
+  Question {
+    typed: @typed.with_token(token),
+    answer: @answer.with_token(token),
+    refusals: @refusals.map(refusal => Refusal {
+      ..refusal,
+      whole: refusal.whole.with_token(token),
+    }),
+  }
+}
+
 pub data Reading { name: Text, unit: Text, question: Question }
 
 // What an interruption says. The text is an alarm's name.

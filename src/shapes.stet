@@ -217,3 +217,13 @@ pub fn Shape.only_text(self) -> List<u8>? {
 
   text
 }
+
+// What the field holds, in each way that the shape fits the whole text.
+pub fn Shape.fields_in(self, text: [u8]) -> List<List<u8>> {
+  @fit(text, 0).matches.filter(way => way.end == text.size).map(way => copy way.field)
+}
+
+// Where the longest message of this shape that begins at `start` ends.
+pub fn Shape.longest_end(self, text: [u8], start: Size) -> Size? {
+  @fit(text, start).matches.map(way => way.end).max()
+}

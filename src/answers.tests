@@ -1,0 +1,101 @@
+import ./profile { Profile }
+import ./samples { sample, sample_with }
+
+fn verdict_on(text: Str, plant: Profile = sample()) -> Verdict {
+  judge(text, plant.readings[0].question, plant.interruptions)
+}
+
+fn answered(value: Str) -> Verdict { :answered(value.bytes) }
+
+test "an alarm may land at any byte of the echo, the reply or the prompt" {
+  (answer, plant) = ("level\n=42.5\n$ ", sample())
+  for at in 0..=answer.size {
+    expect verdict_on("{answer[..at]}<17 CL2 0.19>\n{answer[at..]}", plant) == answered("42.5")
+  }
+}
+
+test "an alarm that ends in digits is harmless until it touches the number" {
+  expect verdict_on("level\n!17=42.5\n$ ") == answered("42.5")
+  expect verdict_on("level\n=4!172.5\n$ ") == :ambiguous
+  expect verdict_on("level\n=42.5!17\n$ ") == :ambiguous
+}
+
+test "a fixed number of places can settle it" {
+  plant = sample_with(`{value}`, `{value:1}`)
+  expect verdict_on("level\n=42.!175\n$ ", plant) == answered("42.5")
+}
+
+test "a reply whose own shape can be split in two ways is ambiguous" {
+  expect verdict_on("level\n=425\n$ ", sample_with(`{value}`, `{value}{digits}`)) == :ambiguous
+}
+
+test "an answer counts only once its prompt has come" {
+  expect verdict_on(each("", "lev", "level\n=42", "level\n=42\n$", "level\n=4<17 LO"))
+    == :unfinished
+  expect verdict_on("level\n=42\n$ <17 LO") == answered("42")
+}
+
+test "unknown text, a wrong echo or a second reply spoils the answer" {
+  expect verdict_on(
+    each(
+      "level\n=4PAPER LOW 7\n2\n$ ",
+      "cl2\n=42\n$ ",
+      "=42\n$ ",
+      "level\n=41\n$ =42\n$ ",
+      "level\n=4<17 LO<18 HI>\n9>\n2\n$ ",
+    )
+  ) == :garbled
+}
+
+test "a refusal is passed on in the console's words" {
+  expect verdict_on("level\n? SENSOR 4 OPEN\n$ ") == :refused("? SENSOR 4 OPEN".bytes)
+}
+
+test "only the marker's own token answers it" {
+  plant = sample()
+  marker = plant.marker.with_token("BCDFGHJKLM")
+  expect judge("say BCDFGHJKLM\nBCDFGHJKLM\n$ ", marker, plant.interruptions) == answered("")
+  expect judge("say BCDFGHJKLM\nZZZZZZZZZZ\n$ ", marker, plant.interruptions) == :garbled
+}
+
+// These alarms are as like a reading as they can be.
+table Blurt | text: Str     | has_edges: Bool {
+  bracketed | "<17 =9.5>\n" | true
+  chatter   | "(pump 3)"    | true
+  trailing  | "!17"         | false
+  one_digit | "!5"          | false
+  leading   | "80#"         | false
+  new_line  | "\n6*"        | false
+}
+
+type Blurts = List<(u8, Blurt)> where it.size <= 5
+
+test "however alarms land, and wherever the text stops, a value is the true one" (
+  whole: u16,
+  tenths: u8?,
+  blurts: Blurts,
+) {
+  plant = sample_with(
+    `"alarms": [`,
+    `"alarms": [{"raised": "{id:digits}#", "cleared": "\n{id:digits}*"},`,
+  )
+  value = if tenths is some(digit) { "{whole}.{digit % 10}" } else { "{whole}" }
+  answer = "level\n={value}\n$ "
+  var text = ""
+  for at in 0..=answer.size {
+    for (place, blurt) in blurts {
+      if Int(place) % (answer.size + 1) == at { text.add(blurt.text) }
+    }
+
+    text.add(answer[at..].first_bytes(1))
+  }
+
+  for size in 0..=text.size {
+    verdict = verdict_on(text[..size], plant)
+    expect verdict == answered(value) or verdict is :ambiguous | :unfinished
+  }
+
+  if blurts.all(((_, blurt)) => blurt.has_edges) {
+    expect verdict_on(text, plant) == answered(value)
+  }
+}
