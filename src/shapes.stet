@@ -4,6 +4,8 @@
 // No blank is longer than this, so a message that has begun is soon either whole or ruled out.
 pub const max_blank_bytes = 256
 
+// A token has no digits, which could pass for a reading, and no vowels, so no word passes for one.
+pub const token_letters = "BCDFGHJKLMNPQRSTVWXZ"
 pub const token_size = 10
 
 type Width = Int where 0 <= it <= max_blank_bytes
@@ -26,6 +28,8 @@ pub fn BadShape.message(self) -> Text {
     :two_fields => `it has more than one {value} or {id}`
   }
 }
+
+pub fn Shape.empty() -> Shape { Shape { parts: [] } }
 
 pub fn parse(source: Str) -> Shape {
   var parts = List<Part>(), fixed = List<u8>(), rest = source
@@ -145,7 +149,7 @@ fn Blank.progress(self, bytes: [u8]) -> Progress {
     :word if last.is_digit() or last.is_letter() or last is '_' | '-' | '.' => :enough
     :text if last is not '\r' | '\n' => :enough
     :spaces if last == ' ' => :enough
-    :token if last is 'A'..='Z' => if bytes.size == token_size { :full } else { :short }
+    :token if token_letters.bytes.has(last) => if bytes.size == token_size { :full } else { :short }
     else => :wrong
   }
 }

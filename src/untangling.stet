@@ -134,23 +134,18 @@ fn merged(take remainders: Remainders, by_end: [Remainders], starts: [Size]) -> 
   remainders
 }
 
-// Where the text that leaves `kept` ends. Whatever follows may be an interruption that's still
+// Where the text stops being settled. Whatever follows may be an interruption that's still
 // arriving.
-pub fn Tangle.end_of(self, kept: [u8]) -> Size {
-  @open_starts.first_where(start => @by_end[start].any(each => each == kept)) else @by_end.size - 1
+pub fn Tangle.settled_end(self) -> Size {
+  @open_starts.first_where(start => not @by_end[start].is_empty()) else @by_end.size - 1
 }
 
-// The candidates, as (start, end), that are taken out of text[..end] by some way of leaving one of
-// `wanted`. The others only looked like interruptions.
-pub fn Tangle.cuts_leaving(
-  self,
-  text: [u8],
-  candidates: Candidates,
-  end: Size,
-  wanted: [List<u8>],
-) -> Set<(Size, Size)> {
+// The candidates, as (start, end), that some way of reading the settled text takes out. The others
+// only looked like interruptions.
+pub fn Tangle.cuts(self, text: [u8], candidates: Candidates) -> Set<(Size, Size)> {
+  end = @settled_end()
   var cuts = Set<(Size, Size)>(), useful = List.filled(end + 1, Remainders())
-  useful[end] = @by_end[end].filter(kept => wanted.has(kept))
+  useful[end] = @by_end[end]
   for at in reverse 1..=end {
     for kept in replace(edit useful[at], []) {
       if kept.last() == text[at - 1] {

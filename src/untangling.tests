@@ -44,12 +44,11 @@ test "the search gives up when the ways multiply" {
 
 test "an alarm that's still arriving is left for later" {
   tangle = tangle_of("L=4;!17", `!{digits}`) else panic("there are few ways")
-  expect tangle.end_of("L=4;") == 4
+  expect tangle.settled_end() == 4
 }
 
-test "only the candidates that leave the wanted text are cuts" {
-  (text, alarm) = ("L=4!172;", `!{digits}`)
+test "only the candidates that leave a remainder are cuts" {
+  (text, alarm) = ("L!17=4;", `!{digits}`)
   tangle = tangle_of(text, alarm) else panic("there are few ways")
-  cuts = tangle.cuts_leaving(text, candidates_in(text, alarm), text.size, [copy "L=42;".bytes])
-  expect cuts.keys() == [(3, 6)]
+  expect tangle.cuts(text, candidates_in(text, alarm)).keys() == [(1, 4)]
 }

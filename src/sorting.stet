@@ -1,0 +1,148 @@
+// Sorts what the console printed into alarms, text to keep for the operator, and routine text.
+// Nothing here makes a reading. That's for the answers module alone.
+import ./answers { Verdict }
+import ./events { AlarmMessage, Event, KeptText, UnclearAlarm, WhyKept }
+import ./interruptions { Cluster, Search, Sighting }
+import ./printable { printable }
+import ./profile { Meaning, Profile, Question }
+import ./shapes { Shape }
+import ./untangling
+
+// `start` is where in the text the event began.
+pub data Finding { start: Size, event: Event }
+
+// The findings are all from text[..end]. The rest may be the start of an alarm, so it has to be
+// sorted again along with what comes next.
+pub data Sorted { findings: List<Finding>, end: Size }
+
+// Sorts the text that came after a question.
+pub fn sort_answer(text: [u8], question: Question, verdict: Verdict, plant: Profile) -> Sorted {
+  located = locate(text, interruptions.search(text, plant.interruptions), question.expected())
+  kept: List<Finding> = match verdict {
+    :answered(_) | :refused(_) => []
+    :ambiguous if located.end > 0 => [keep(text, 0, located.end, :ambiguous)]
+    :ambiguous | :garbled | :unfinished => sort_leftovers(text, located, plant)
+  }
+
+  with_alarms(kept, text, located)
+}
+
+// Sorts text that came while no question was waiting. If `is_complete`, it holds none of it back.
+pub fn sort_unasked(text: [u8], is_complete: Bool, plant: Profile) -> Sorted {
+  var search = interruptions.search(text, plant.interruptions)
+  if is_complete { search.candidates.open_starts.clear() }
+  located = locate(text, search, [Shape.empty()])
+  with_alarms(sort_leftovers(text, located, plant), text, located)
+}
+
+// The interruptions in text[..end].
+data Located { clusters: List<Cluster>, end: Size }
+
+// If the text can be read as one of the expected shapes, that narrows down where the interruptions
+// are. If it can't, everything that looks like one counts.
+fn locate(text: [u8], search: Search, expected: [Shape]) -> Located {
+  Search { sightings, candidates } = search
+  if untangling.untangle(text, candidates, expected) is some(tangle)
+      and not tangle.remainders.is_empty() {
+    cuts = tangle.cuts(text, candidates)
+    real = sightings.filter(each => cuts.has((each.start, each.end)))
+    return Located { clusters: interruptions.clusters(real), end: tangle.settled_end() }
+  }
+
+  all = interruptions.clusters(sightings)
+  end = candidates.open_starts.first_where(at => not all.any(each => each.start < at < each.end))
+    else text.size
+  Located { clusters: all.filter(each => each.end <= end), end }
+}
+
+fn with_alarms(take findings: List<Finding>, text: [u8], located: Located) -> Sorted {
+  for cluster in located.clusters {
+    if alarm_event(cluster.meanings, printable(text[cluster.start..cluster.end].trim()))
+        is some(event) {
+      findings.push(Finding { start: cluster.start, event })
+    }
+  }
+
+  findings.sort_by(finding => finding.start)
+  Sorted { findings, end: located.end }
+}
+
+fn alarm_event(meanings: [Meaning], text: Str) -> Event? {
+  // An alarm is cleared only by a message that can mean nothing else.
+  claim if result is some(:cleared(message)) {
+    meanings is [:cleared(alarm)] and alarm == message.alarm
+  }
+
+  claim (result is none) == (meanings is [:chatter])
+
+  match meanings {
+    [:raised(alarm)] => :raised(AlarmMessage { alarm, text })
+    [:cleared(alarm)] => :cleared(AlarmMessage { alarm, text })
+    [:chatter] => none
+    else => :unclear_alarm(UnclearAlarm { could_be: meanings.map(describe), text })
+  }
+}
+
+fn describe(meaning: Meaning) -> Text {
+  match meaning {
+    :raised(alarm) => "{alarm} raised"
+    :cleared(alarm) => "{alarm} cleared"
+    :chatter => "chatter"
+  }
+}
+
+// Goes through what's outside the interruptions. It drops routine text, and keeps the rest just as
+// the console printed it, along with any interruption inside it.
+fn sort_leftovers(text: [u8], located: Located, plant: Profile) -> List<Finding> {
+  places = places_outside(located)
+  leftovers = places.map(place => text[place])
+  var findings = List<Finding>(), at = 0
+  while at < leftovers.size {
+    if longest_end(plant.routine, leftovers, at) is some(end) {
+      at = end
+      continue
+    }
+
+    (end, why) = match longest_end(plant.replies, leftovers, at) {
+      some(reply_end) => (reply_end, WhyKept.unused_reply)
+      none => (end_of_unknown_lines(leftovers, at, plant), WhyKept.unknown)
+    }
+
+    findings.push(keep(text, places[at], places[end - 1] + 1, why))
+    at = end
+  }
+
+  findings
+}
+
+fn places_outside(located: Located) -> List<Size> {
+  var places = List<Size>(), from = 0
+  for cluster in located.clusters {
+    for place in from..cluster.start { places.push(place) }
+    from = cluster.end
+  }
+
+  for place in from..located.end { places.push(place) }
+  places
+}
+
+// An empty match, as of a console's missing echo, doesn't count.
+fn longest_end(known: [Shape], text: [u8], start: Size) -> Size? {
+  known.filter_map(shape => shape.longest_end(text, start)).filter(end => end > start).max()
+}
+
+fn end_of_unknown_lines(text: [u8], start: Size, plant: Profile) -> Size {
+  for end in start + 1..text.size {
+    if text[end - 1] != '\n' { continue }
+    if longest_end(plant.routine, text, end) is not none
+        or longest_end(plant.replies, text, end) is not none {
+      return end
+    }
+  }
+
+  text.size
+}
+
+fn keep(text: [u8], start: Size, end: Size, why: WhyKept) -> Finding {
+  Finding { start, event: :kept(KeptText { why, text: printable(text[start..end]) }) }
+}

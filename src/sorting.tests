@@ -1,0 +1,107 @@
+import ./samples { sample, sample_with }
+
+fn summary(text: Str, sorted: Sorted) -> Text {
+  var lines = List<Text>()
+  for finding in sorted.findings {
+    lines.push(match finding.event {
+      :raised(message) => "+{message.alarm}"
+      :cleared(message) => "-{message.alarm}"
+      :unclear_alarm(unclear) => unclear.could_be.join(" or ")
+      :kept(kept) => "{kept.why.name} {kept.text}"
+    })
+  }
+
+  if sorted.end < text.size { lines.push("held {text[sorted.end..]}") }
+  lines.join(" | ")
+}
+
+fn after_asking(text: Str) -> Text {
+  plant = sample()
+  question = plant.readings[0].question
+  verdict = answers.judge(text, question, plant.interruptions)
+  summary(text, sort_answer(text, question, verdict, plant))
+}
+
+fn unasked(text: Str, is_complete: Bool = false, plant: Profile = sample()) -> Text {
+  summary(text, sort_unasked(text, is_complete, plant))
+}
+
+test "a clean answer leaves only its alarms" {
+  expect after_asking("lev!17el\n=4<3 OK>\n2(pump 1)\n$ ") == "+Fault 17 | -Alarm 3"
+}
+
+test "an ambiguous answer is kept whole, and its alarm isn't guessed" {
+  expect after_asking("level\n=4~172\n$ ")
+    == `ambiguous level\n=4~172\n$  | Fault 1 cleared or Fault 17 cleared or Fault 172 cleared`
+}
+
+test "alarms are still found in a garbled answer, and the rest is kept" {
+  expect after_asking("level\n=4<3 LOW>\n2PAPER 7\n.5\n$ ")
+    == `unknown =4<3 LOW>\n2PAPER 7\n.5\n | +Alarm 3`
+}
+
+test "half a reply is kept, and an echo alone isn't" {
+  expect after_asking("level\n=4") == "unknown =4"
+  expect after_asking("level\n!17<3 LOW>\n") == "+Fault 17 | +Alarm 3"
+}
+
+test "a late reply is kept as one" {
+  expect after_asking("level\n=41\n$ =42\n$ ") == `unused_reply =41\n | unused_reply =42\n`
+  expect unasked("=4<3 LOW>\n1\n$ ") == `unused_reply =4<3 LOW>\n1\n | +Alarm 3`
+}
+
+test "a late marker is routine, but a word as long as a token isn't" {
+  expect unasked("say BCDFGHJKLM\nBCDFGHJKLM\n$ POWERFAILS\n") == `unknown POWERFAILS\n`
+}
+
+test "an alarm that may still be arriving is held back" {
+  expect after_asking("level\n=42\n$ !1") == "held !1"
+  expect unasked("<3 LOW>\n<4 HI") == "+Alarm 3 | held <4 HI"
+  expect unasked("HELLO\n<4 HI") == `unknown HELLO\n | held <4 HI`
+}
+
+test "nothing is held back once the console has gone quiet" {
+  expect unasked("!17", is_complete: true) == "+Fault 17"
+  expect unasked("<4 HI", is_complete: true) == "unknown <4 HI"
+}
+
+test "the end of one alarm isn't taken for the start of the next" {
+  plant = sample_with(`"<{id:digits} {text}>`, `"\n<{id:digits} {text}>`)
+  expect unasked("HELLO\n<3 LOW>\n", plant: plant) == "unknown HELLO | +Alarm 3"
+}
+
+// Only a stray has an x in it.
+table Piece   | text: Str {
+  stray       | "x"
+  line_end    | "\n"
+  digit       | "7"
+  echo        | "level\n"
+  reply       | "=4\n"
+  prompt      | "$ "
+  alarm       | "<3 LOW>\n"
+  alarm_start | "<3 "
+  alarm_end   | ">\n"
+  fault       | "!1"
+  chatter     | "(pump 1)"
+}
+
+test "stray text is never dropped, whatever is around it" (pieces: List<Piece>) {
+  text = pieces.map(piece => piece.text).join("")
+  sorted = sort_unasked(text, true, sample())
+  expect sorted.end == text.size
+
+  var is_shown = List.filled(text.size, false)
+  for finding in sorted.findings {
+    escaped = match finding.event {
+      :raised(message) | :cleared(message) => message.text
+      :unclear_alarm(unclear) => unclear.text
+      :kept(kept) => kept.text
+    }
+
+    shown = escaped.replace(`\n`, "\n")
+    expect text[finding.start..].starts_with(shown)
+    for at in finding.start..finding.start + shown.size { is_shown[at] = true }
+  }
+
+  for at, byte in text.bytes { expect byte != 'x' or is_shown[at] }
+}
