@@ -1,10 +1,50 @@
 // What the collector records. Console text in an event is in `printable`'s form.
+import json { Json }
+import ./profile { Minutes }
+
+pub data Entry { at: Moment, event: Event }
+
+pub Entry is Json { is_saved = true }
 
 pub type Event =
+  | started(Plan)
+  | listening  // The console has shown that it's there, so alarms are being heard.
+  | not_listening(Outage)
+  | reading(Result)
   | raised(AlarmMessage)
   | cleared(AlarmMessage)
   | unclear_alarm(UnclearAlarm)
   | kept(KeptText)
+
+pub Event is Json { tag = :member("type") }
+
+// The part of the profile that a sheet needs. It's recorded so that editing the profile doesn't
+// change the sheets of earlier days.
+pub data Plan { plant: Text, every_minutes: Minutes, columns: List<Column> }
+
+pub data Column { name: Text, unit: Text }
+
+pub data Outage { reason: Text }
+
+// A round asks for each reading once, and is known by the time when it began.
+pub data Result { round: Moment, column: Column, outcome: Outcome }
+
+// A value is kept just as the console wrote it.
+pub type Outcome = value(Text) | missing(Gap)
+
+pub type Gap = no_reply | ambiguous | garbled | refused(Text) | out_of_step | no_console | stopped
+
+pub fn Gap.reason(self) -> Text {
+  match self {
+    :no_reply => "no whole reply came in time"
+    :ambiguous => "the reply could be read in more than one way"
+    :garbled => "the reply was mixed with text that didn't belong"
+    :refused(reply) => "the console said: {reply}"
+    :out_of_step => "not asked, since the console wasn't answering cleanly"
+    :no_console => "the console was silent or disconnected"
+    :stopped => "the collector was stopped"
+  }
+}
 
 pub data AlarmMessage { alarm: Text, text: Text }
 

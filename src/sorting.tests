@@ -8,6 +8,7 @@ fn summary(text: Str, sorted: Sorted) -> Text {
       :cleared(message) => "-{message.alarm}"
       :unclear_alarm(unclear) => unclear.could_be.join(" or ")
       :kept(kept) => "{kept.why.name} {kept.text}"
+      else => panic("sorting finds only alarms and text to keep")
     })
   }
 
@@ -96,6 +97,7 @@ test "stray text is never dropped, whatever is around it" (pieces: List<Piece>) 
       :raised(message) | :cleared(message) => message.text
       :unclear_alarm(unclear) => unclear.text
       :kept(kept) => kept.text
+      else => panic("sorting finds only alarms and text to keep")
     }
 
     shown = escaped.replace(`\n`, "\n")

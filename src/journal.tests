@@ -1,0 +1,34 @@
+import system { FakeDisk }
+import ./events { Column, Result }
+
+with Fs, Disk, FileInfo, FileControl = FakeDisk.new()
+
+fn lines() -> List<Line> {
+  var all = List<Line>()
+  each_line("data", line => all.push(line))
+  all
+}
+
+fn level(value: Str) -> Entry {
+  (at, column) = (Moment.epoch(), Column { name: "Level", unit: "%" })
+  Entry { at, event: :reading(Result { round: at, column, outcome: :value(value) }) }
+}
+
+test "every kind of entry reads back, even after a power cut" (
+  recorded: List<events.Event>,
+  lost: u8,
+) {
+  entries = [level("1")] + recorded.map(event => Entry { at: Clock.now(), event })
+  io.make_folders("data")
+  add("data", entries)
+  Disk.restart(Int(lost))
+  expect lines() == entries.map(entry => Line.entry(entry))
+}
+
+test "a line that was cut short is never read as a shorter number, and spoils no other" {
+  io.make_folders("data")
+  whole = json.encode(level("42.5"))
+  Fs.files["data/journal.jsonl"] = copy whole.bytes[..each(1..whole.size)]
+  add("data", [level("43.0")])
+  expect lines() == [Line.damaged(1), Line.entry(level("43.0"))]
+}
