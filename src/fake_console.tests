@@ -1,0 +1,125 @@
+// A console that fits the sample profile, in simulated time. It answers its nth question for a
+// reading with "n.5", so a test can tell which question a value belongs to.
+import sim
+import ./events { Entry }
+import ./journal
+import ./wire { Wire }
+
+// How it treats one question for a reading.
+pub type Mood =
+  | prompt
+  | after(Duration)  // Later answers wait their turn behind this one.
+  | stall(Duration)  // It stops in the middle of the number.
+  | interrupt(Text)  // This lands in the middle of the number.
+  | followed_by(Text)
+  | ignore
+  | refuse
+  | exit
+
+pub shared type FakeConsole {
+  pub moods: List<Mood> = [],
+  // Some consoles echo a line as it's typed, and others only when they get to it.
+  pub echoes_at_once: Bool = false,
+  pub is_dead: Bool = false,
+  pub is_missing: Bool = false,
+  pub is_open: Bool = false,
+  pub opens: Int = 0,
+  pub typed: List<Text> = [],
+  pub questions: Size = 0,
+  // What it has yet to print, and when. As on a serial line, that outlasts the connection.
+  pub output: List<(Moment, Text)> = [],
+  pub busy_until: Moment = Moment.epoch(),
+}
+
+pub fn FakeConsole.print_at(edit self, at: Moment, text: Str) {
+  @output.push((at, copy text))
+  @output.sort_by(((time, _)) => time)
+}
+
+pub FakeConsole is Wire {
+  fn open(edit self) -> Wire.open {
+    if @is_missing { return :ok(:failed("it's missing")) }
+    @is_open = true
+    @opens += 1
+    :ok(:opened)
+  }
+
+  fn send(edit self, bytes: [u8], _wait: Duration) -> Wire.send {
+    line = bytes.utf8_lossy()
+    @typed.push(line)
+    if not @is_open { return :closed }
+    if @is_dead { return :sent }
+
+    var at = max(Clock.now(), @busy_until)
+    @print_at(if @echoes_at_once { Clock.now() } else { at }, line)
+    if line.strip_prefix("say ") is some(token) {
+      @print_at(at, "{token}$ ")
+      return :sent
+    }
+
+    mood = copy (@moods.get(@questions) else Mood.prompt)
+    @questions += 1
+    (start, end) = ("={@questions}", ".5\n$ ")
+    match mood {
+      :prompt => @print_at(at, start + end)
+      :after(delay) => {
+        at += delay
+        @print_at(at, start + end)
+      }
+      :stall(delay) => {
+        @print_at(at, start)
+        at += delay
+        @print_at(at, end)
+      }
+      :interrupt(text) => @print_at(at, "{start}{text}{end}")
+      :followed_by(text) => @print_at(at, "{start}{end}{text}")
+      :ignore => {}
+      :refuse => @print_at(at, "? BUSY\n$ ")
+      :exit => {
+        @print_at(at, start)
+        @is_open = false
+      }
+    }
+
+    @busy_until = at
+    :sent
+  }
+
+  fn receive(edit self, wait: Duration) -> Wire.receive {
+    if @output.first() is some((at, _)) and at <= Clock.now() + wait {
+      Sim.delay(max((at - Clock.now()).ms(), 0))
+      return :ok(:bytes(@output.remove(0).1.into_bytes()))
+    }
+
+    if not @is_open { return :ok(:closed) }
+    Sim.delay(wait.ms())
+    :ok(:bytes([]))
+  }
+
+  fn close(edit self) -> Wire.close {
+    @is_open = false
+    :ok("exit code 1")
+  }
+}
+
+pub fn recorded() -> List<Entry> {
+  var entries = List<Entry>()
+  journal.each_line("data", line => if line is :entry(entry) { entries.push(entry) })
+  entries
+}
+
+// The journal in brief, with a few words for each entry.
+pub fn story() -> Text {
+  recorded()
+    .map(entry => match entry.event {
+      :started(_) => "started"
+      :listening => "listening"
+      :not_listening(outage) => "not listening: {outage.reason}"
+      :reading(taken) => "{taken.column.name} {taken.outcome}"
+      :raised(message) => "+{message.alarm}"
+      :cleared(message) => "-{message.alarm}"
+      :unclear_alarm(unclear) => "unclear {unclear.text}"
+      :kept(kept) => "{kept.why.name} {kept.text}"
+    })
+    .join(" | ")
+}

@@ -1,0 +1,210 @@
+// The conversation with the console. Every byte that it prints passes through here, and is sorted
+// into the journal.
+//
+// The console answers in order, so an answer is the latest question's only if no earlier one is
+// still to come. That's called being *in step*. Anything but a clean answer ends it, and only the
+// marker, whose answer repeats a fresh token, brings it back.
+import system
+import tasks
+import ./answers { Verdict }
+import ./events { Entry, Event, Gap, Outage, Outcome }
+import ./journal
+import ./printable { printable }
+import ./profile { Profile, Question }
+import ./shapes
+import ./sorting { Sorted }
+import ./wire { Wire }
+
+// Text is gathered until the console pauses, so that a message is seldom looked at in halves.
+const pause = 100ms
+const longest_gathering = 1s
+
+// A flood is sorted in pieces of about this size, which ends any wait for an answer.
+const flood_bytes = 16_384
+
+type Link = closed | out_of_step | in_step
+
+pub type Session {
+  pub readonly plant: Profile,
+  folder: Path,
+  link: Link = :closed,
+  // The text that hasn't been sorted yet, and when each byte of it came.
+  heard: List<u8> = [],
+  arrivals: List<Moment> = [],
+  last_arrival: MonotonicTime,
+  // The latest `listening` or `not_listening` event, so that it isn't repeated.
+  status: Event? = none,
+}
+
+pub fn Session.new(take plant: Profile, folder: Path) -> Session {
+  Session { plant, folder, last_arrival: Clock.monotonic() }
+}
+
+// Asks until there's a clean answer or the tries run out.
+pub fn Session.take_reading(edit self, question: Question) -> Outcome {
+  var gap: Gap? = none
+  for _ in 0..@plant.tries {
+    if not @get_in_step() { break }
+    gap = match @exchange(:reading(question)) {
+      :answered(value) => return :value(value.utf8() else panic("a number is ASCII"))
+      :refused(reply) => :refused(printable(reply))
+      :ambiguous => :ambiguous
+      :garbled => :garbled
+      :unfinished if @link is :closed => :no_console
+      :unfinished => :no_reply
+    }
+  }
+
+  if tasks.is_canceled() { return :missing(:stopped) }
+  :missing(gap else if @link is :closed { :no_console } else { :out_of_step })
+}
+
+// Connects if it has to. Returns false if the console can't be brought into step.
+pub fn Session.get_in_step(edit self) -> Bool {
+  if tasks.is_canceled() { return false }
+  if @link is :closed { @connect() }
+
+  (began, began_at) = (Clock.monotonic(), Clock.now())
+  for _ in 0..@plant.tries {
+    if @link is not :out_of_step or tasks.is_canceled() { break }
+    if @exchange(:marker) is :answered(_) { @set_status(:listening, Clock.now()) }
+  }
+
+  // A console that's still printing is left connected, since it may print an alarm.
+  if @link is :out_of_step and not tasks.is_canceled() {
+    if @last_arrival < began {
+      @hang_up("the console was silent", began_at)
+    } else {
+      @set_status(
+        :not_listening(Outage { reason: "the console wasn't answering cleanly" }),
+        began_at,
+      )
+    }
+  }
+
+  @link is :in_step
+}
+
+type Asking = marker | reading(read Question)
+
+// Types one question, and waits for a clean answer. Anything else gets the whole timeout, so that
+// the console has most likely finished before the marker is typed.
+fn Session.exchange(edit self, asking: Asking) -> Verdict {
+  token = new_token()
+  question = match asking {
+    :marker => @plant.marker.with_token(token)
+    :reading(template) => template.with_token(token)
+  }
+
+  @link = :out_of_step
+  typed = question.typed.only_text() else panic("the profile allows an ask no blank but its token")
+  var is_open = Wire.send(typed, @plant.timeout) is not :closed, verdict = Verdict.unfinished
+  (deadline, size_limit) = (Clock.monotonic() + @plant.timeout, @heard.size + flood_bytes)
+  while is_open
+      and Clock.monotonic() < deadline
+      and @heard.size < size_limit
+      and not tasks.is_canceled() {
+    is_open = @gather(deadline - Clock.monotonic())
+    verdict = answers.judge(@heard, question, @plant.interruptions)
+    if verdict is :answered(_) | :refused(_) { break }
+  }
+
+  @record_sorted(sorting.sort_answer(@heard, question, verdict, @plant))
+  if not is_open { @notice_closing() } else if verdict is :answered(_) { @link = :in_step }
+
+  verdict
+}
+
+// It's random so that it differs from those of earlier runs, whose answers may be late too.
+fn new_token() -> List<u8> {
+  letters = shapes.token_letters
+  List.filled_by(shapes.token_size, _ => letters[Random.below(letters.size)])
+}
+
+// Waits up to `wait` for text, and then takes it until there's a pause. Returns false if the
+// connection has closed.
+fn Session.gather(edit self, wait: Duration) -> Bool {
+  size_limit = @heard.size + flood_bytes
+  var deadline: MonotonicTime? = none
+  loop {
+    bytes = match Wire.receive(if deadline is none { wait } else { pause }) {
+      :ok(:bytes(bytes)) => bytes
+      :ok(:closed) | :malformed => return false
+      :timed_out | :canceled => return true
+    }
+
+    if bytes.is_empty() { return true }
+    @heard.extend(bytes)
+    @arrivals.grow_by(bytes.size, Clock.now())
+    @last_arrival = Clock.monotonic()
+    end = deadline else (@last_arrival + longest_gathering)
+    if @last_arrival >= end or @heard.size >= size_limit { return true }
+    deadline = end
+  }
+}
+
+pub fn Session.is_connected(self) -> Bool { @link is not :closed }
+
+// Records what the console prints unasked. It returns after `wait` or after some text, whichever
+// comes first. The next question will need a marker, since anything may have happened meanwhile.
+pub fn Session.listen(edit self, wait: Duration) {
+  require @is_connected()
+
+  @link = :out_of_step
+  is_open = @gather(wait)
+  is_quiet = Clock.monotonic() - @last_arrival >= @plant.timeout
+  @record_sorted(sorting.sort_unasked(@heard, is_quiet, @plant))
+  if not is_open { @notice_closing() }
+}
+
+fn Session.connect(edit self) {
+  match Wire.open() {
+    :ok(:opened) => {
+      @link = :out_of_step
+      @listen(longest_gathering)  // There may be a greeting.
+    }
+    :ok(:failed(reason)) => @set_status(:not_listening(Outage { reason }), Clock.now())
+    :timed_out | :canceled | :malformed => {}
+  }
+}
+
+fn Session.notice_closing(edit self) {
+  now = Clock.now()
+  ending = @disconnect() else "no exit code"
+  @set_status(:not_listening(Outage { reason: "the console's program ended, with {ending}" }), now)
+}
+
+pub fn Session.hang_up(edit self, reason: Str, since: Moment) {
+  _ = @disconnect()
+  @set_status(:not_listening(Outage { reason }), since)
+}
+
+// Returns how the console's program ended.
+fn Session.disconnect(edit self) -> Text? {
+  @link = :closed
+  @record_sorted(sorting.sort_unasked(@heard, true, @plant))
+  :ok(ending) = tasks.uncanceled(forever, () => Wire.close()) else return none
+  ending
+}
+
+fn Session.set_status(edit self, status: Event, at: Moment) {
+  if @status == status { return }
+  journal.add(@folder, [Entry { at, event: status }])
+  @status = status
+  if status is :not_listening(outage) {
+    Log.line("not listening: {system.unquoted_line(outage.reason)}")
+  } else {
+    Log.line("listening")
+  }
+}
+
+fn Session.record_sorted(edit self, sorted: Sorted) {
+  entries = sorted.findings.map(found => Entry { at: @arrivals[found.start], event: found.event })
+  journal.add(@folder, entries)
+  @heard.remove_range(0, sorted.end)
+  @arrivals.remove_range(0, sorted.end)
+}
+
+pub fn Session.record(self, event: Event) {
+  journal.add(@folder, [Entry { at: Clock.now(), event }])
+}

@@ -1,0 +1,150 @@
+import io
+import system { FakeDisk, FakeLog }
+import ./fake_console { FakeConsole, Mood, recorded, story }
+import ./samples { sample, sample_with }
+
+with Wire = FakeConsole {}, Fs, Disk, FileInfo, FileControl = FakeDisk.new(), Log = FakeLog.new()
+
+fn session_with(moods: [Mood], take plant: Profile = sample()) -> Session {
+  io.make_folders("data")
+  Wire.moods = copy moods
+  Session.new(plant, "data")
+}
+
+fn Session.read(edit self, index: Size = 0) -> Outcome {
+  @take_reading(copy @plant.readings[index].question)
+}
+
+fn commands() -> Text {
+  Wire.typed.map(line => copy line.cut(' ').0.trim()).join(" ")
+}
+
+test "one marker serves for as long as the answers are clean" {
+  var session = session_with([:interrupt("<17 CL2 0.19>\n")])
+  expect session.read(0) == :value("1.5") and session.read(1) == :value("2.5")
+  expect commands() == "say level cl2" and story() == "listening | +Alarm 17"
+}
+
+test "it asks again when a reply can be read in more than one way" {
+  var session = session_with([:interrupt("!17")])
+  expect session.read() == :value("2.5")
+  expect commands() == "say level say level"
+  expect story() == `listening | ambiguous level\n=1!17.5\n$  | unclear !17`
+}
+
+test "a late reply is kept, and isn't the next question's" {
+  Wire.echoes_at_once = each(true, false)
+  var session = session_with([:after(7s)])
+  expect session.read() == :value("2.5")
+  expect story() == `listening | unused_reply =1.5\n`
+}
+
+test "a late reply isn't credited to a question on a new connection" {
+  var session = session_with([:after(22s)])
+  expect session.read(0) == :missing(:no_reply)
+  expect session.read(1) == :value("2.5") and Wire.opens == 2
+}
+
+test "when the tries run out, the reason is the last one's" {
+  (mood, gap) = each(
+    (Mood.ignore, Gap.no_reply),
+    (Mood.refuse, Gap.refused("? BUSY")),
+    (Mood.interrupt("!17"), Gap.ambiguous),
+    (Mood.interrupt("PAPER 7\n"), Gap.garbled),
+    (Mood.exit, Gap.no_console),
+  )
+  var session = session_with([:ignore, :refuse, mood])
+  expect session.read() == :missing(gap) and Wire.questions == 3
+}
+
+test "a silent console is asked for no reading, and is hung up on" {
+  Wire.is_dead = true
+  var session = session_with([])
+  expect session.read() == :missing(:no_console)
+  expect commands() == "say say say" and not Wire.is_open
+  expect story() == "not listening: the console was silent"
+}
+
+test "a console that prints but doesn't answer stays connected for its alarms" {
+  Wire.is_dead = true
+  Wire.print_at(Clock.now() + 3s, "<3 LOW>\n")
+  var session = session_with([])
+  expect session.read() == :missing(:out_of_step) and Wire.is_open
+  expect story() == "+Alarm 3 | not listening: the console wasn't answering cleanly"
+}
+
+test "an alarm that begins after one answer and ends before the next is still one alarm" {
+  var session = session_with([:followed_by("<17 CL2 0.")])
+  expect session.read(0) == :value("1.5")
+  first_seen = Clock.now()
+  Wire.busy_until = first_seen + 2s
+  Wire.print_at(first_seen + 2s, "19>\n")
+  expect session.read(1) == :value("2.5") and story() == "listening | +Alarm 17"
+  expect recorded()[1].at <= first_seen
+}
+
+test "half an alarm is kept when the console goes quiet or exits" {
+  var session = session_with([:followed_by("<17 CL")])
+  _ = session.read()
+  if each(true, false) { Wire.is_open = false }
+  session.listen(6s)
+  expect story().starts_with("listening | unknown <17 CL")
+}
+
+test "a question and its reply may carry a token" {
+  plant = sample_with(`"level", "reply": "=`, `"level {token}", "reply": "{token}=`)
+  var session = session_with([], plant)
+  expect session.read() == :missing(:garbled)  // This console doesn't repeat it.
+}
+
+type Seconds = Int where 0 <= it <= 40
+
+type Trouble =
+  | fine
+  | late(Seconds)
+  | stall(Seconds)
+  | alarm
+  | fault
+  | noise
+  | ignore
+  | refuse
+  | exit
+
+type Troubles = List<Trouble> where it.size <= 8
+
+fn Trouble.mood(self) -> Mood {
+  match self {
+    :fine => :prompt
+    :late(seconds) => :after(Duration.from_seconds(seconds))
+    :stall(seconds) => :stall(Duration.from_seconds(seconds))
+    :alarm => :interrupt("<17 =9.5>\n")
+    :fault => :interrupt("!17")
+    :noise => :interrupt("7 PAPER\n")
+    :ignore => :ignore
+    :refuse => :refuse
+    :exit => :exit
+  }
+}
+
+// Both readings have the same reply, so only the order of things tells them apart.
+test "whatever the console does, a value is the answer to the latest question" (
+  troubles: Troubles,
+  echoes_at_once: Bool,
+) {
+  Wire.echoes_at_once = echoes_at_once
+  var session = session_with(troubles.map(trouble => trouble.mood()))
+  var turn = 0
+  while Wire.questions < troubles.size or Clock.now() < Wire.busy_until {
+    if session.read(turn % 2) is :value(value) {
+      expect value == "{Wire.questions}.5"
+      expect Wire.typed.last() == if turn % 2 == 0 { "level\n" } else { "cl2\n" }
+    }
+
+    turn += 1
+  }
+
+  // Once the trouble is over, it recovers.
+  expect session.read() == :value("{Wire.questions}.5")
+  expect recorded().count(entry => entry.event is :raised(m) and m.alarm == "Alarm 17")
+    == troubles.count(trouble => trouble is :alarm)
+}
