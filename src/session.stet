@@ -42,6 +42,8 @@ pub fn Session.new(take plant: Profile, folder: Path) -> Session {
 
 // Asks until there's a clean answer or the tries run out.
 pub fn Session.take_reading(edit self, question: Question) -> Outcome {
+  claim never uses Wire.send except [Session.exchange]
+
   var gap: Gap? = none
   for _ in 0..@plant.tries {
     if not @get_in_step() { break }
@@ -61,6 +63,11 @@ pub fn Session.take_reading(edit self, question: Question) -> Outcome {
 
 // Connects if it has to. Returns false if the console can't be brought into step.
 pub fn Session.get_in_step(edit self) -> Bool {
+  claim if succeeds and result { @link is :in_step }
+  claim if succeeds and result and old @link is not :in_step {
+    last Session.exchange(asking: :marker) returned :answered(_)
+  }
+
   if tasks.is_canceled() { return false }
   if @link is :closed { @connect() }
 
@@ -90,6 +97,10 @@ type Asking = marker | reading(read Question)
 // Types one question, and waits for a clean answer. Anything else gets the whole timeout, so that
 // the console has most likely finished before the marker is typed.
 fn Session.exchange(edit self, asking: Asking) -> Verdict {
+  // A reading is asked for only in step, and only a clean answer leaves the session in step.
+  proved require asking is :marker or @link is :in_step
+  claim if @link is :in_step and succeeds { result is :answered(_) }
+
   token = new_token()
   question = match asking {
     :marker => @plant.marker.with_token(token)
@@ -149,6 +160,7 @@ pub fn Session.is_connected(self) -> Bool { @link is not :closed }
 // comes first. The next question will need a marker, since anything may have happened meanwhile.
 pub fn Session.listen(edit self, wait: Duration) {
   require @is_connected()
+  claim @link is not :in_step
 
   @link = :out_of_step
   is_open = @gather(wait)
