@@ -47,6 +47,7 @@ pub FakeConsole is Wire {
   fn send(edit self, bytes: [u8], _wait: Duration) -> Wire.send {
     line = bytes.utf8_lossy()
     @typed.push(line)
+    if sim.should_fail("the line drops") { @is_open = false }
     if not @is_open { return :closed }
     if @is_dead { return :sent }
 
@@ -86,6 +87,7 @@ pub FakeConsole is Wire {
   }
 
   fn receive(edit self, wait: Duration) -> Wire.receive {
+    if sim.should_fail("the line drops while it's being read") { @is_open = false }
     if @output.first() is some((at, _)) and at <= Clock.now() + wait {
       Sim.delay(max((at - Clock.now()).ms(), 0))
       return :ok(:bytes(@output.remove(0).1.into_bytes()))
