@@ -1,0 +1,73 @@
+#!/usr/bin/env python3
+"""Runs the built program against real consoles on a real pseudo-terminal."""
+import json
+import os
+import signal
+import subprocess
+import time
+from pathlib import Path
+
+PROGRAM = os.environ["PROGRAM"]
+DEMO = Path(__file__).resolve().parent.parent / "demo"
+
+
+def collect(data, *options):
+    return [PROGRAM, "collect", "--profile", DEMO / "plant.json", "--data", data, *options]
+
+
+def events(data, kind):
+    journal = Path(data, "journal.jsonl")
+    lines = journal.read_text().split("\n")[:-1] if journal.exists() else []
+    return [event for line in lines if (event := json.loads(line)["event"])["type"] == kind]
+
+
+def wait_until(is_true):
+    deadline = time.monotonic() + 30
+    while not is_true():
+        assert time.monotonic() < deadline, "it never happened"
+        time.sleep(0.05)
+
+
+def is_running(pid):
+    try:
+        return Path(f"/proc/{pid}/stat").read_text().split()[2] != "Z"
+    except OSError:
+        return False
+
+
+def the_demo_gives_the_true_readings():
+    assert subprocess.run(collect("demo", "--once", "--console", DEMO / "console.py")).returncode == 3
+    assert [event["outcome"] for event in events("demo", "reading")] == [
+        {"value": "72.4"},
+        {"value": "12.85"},
+        {"value": "0.62"},
+        {"missing": {"refused": "ERROR: AT302 IN CALIBRATION"}},
+    ]
+    assert [event["alarm"] for event in events("demo", "raised")] == ["Alarm 17"]
+    assert [event["alarm"] for event in events("demo", "cleared")] == ["Alarm 17"]
+
+
+def a_console_that_exits_leaves_its_last_words():
+    command = collect("exits", "--once", "--console", "sh", "--", "-c", "test -t 0 && echo refused; exit 7")
+    assert subprocess.run(command).returncode == 3
+    assert [event["outcome"] for event in events("exits", "reading")] == [{"missing": "no_console"}] * 4
+    assert events("exits", "kept")[0]["text"] == r"refused\n"
+    assert events("exits", "not_listening")[0]["reason"].endswith("exit code 7")
+
+
+def nothing_outlives_the_collector(stop):
+    data, pid_file = stop.name, Path(f"{stop.name}.pid")
+    script = rf"trap '' HUP; sleep 60 & echo $! > {pid_file}; printf '\r\n*** ALARM 3 LOW ***\r\n'; wait"
+    collector = subprocess.Popen(collect(data, "--console", "sh", "--", "-c", script))
+    try:
+        wait_until(lambda: events(data, "raised"))
+    finally:
+        collector.send_signal(stop)
+    assert collector.wait(20) == -stop
+    wait_until(lambda: not is_running(int(pid_file.read_text())))
+
+
+the_demo_gives_the_true_readings()
+a_console_that_exits_leaves_its_last_words()
+nothing_outlives_the_collector(signal.SIGTERM)
+nothing_outlives_the_collector(signal.SIGKILL)
