@@ -73,6 +73,7 @@ pub fn Session.get_in_step(edit self) -> Bool {
 
   (began, began_at) = (Clock.monotonic(), Clock.now())
   for _ in 0..@plant.tries {
+    @settle()
     if @link is not :out_of_step or tasks.is_canceled() { break }
     if @exchange(:marker) is :answered(_) { @set_status(:listening, Clock.now()) }
   }
@@ -90,6 +91,18 @@ pub fn Session.get_in_step(edit self) -> Bool {
   }
 
   @link is :in_step
+}
+
+// Gives text that was held back a chance to be finished or given up on, so that it doesn't spoil
+// the marker's answer.
+fn Session.settle(edit self) {
+  deadline = Clock.monotonic() + @plant.timeout
+  while @link is :out_of_step
+      and not @heard.is_empty()
+      and Clock.monotonic() < deadline
+      and not tasks.is_canceled() {
+    @listen(pause)
+  }
 }
 
 type Asking = marker | reading(read Question)

@@ -91,6 +91,13 @@ test "half an alarm is kept when the console goes quiet or exits" {
   expect story().starts_with("listening | unknown <17 CL")
 }
 
+test "an echo that ends as an alarm may begin isn't kept, and costs no extra marker" {
+  var session =
+    session_with([:ignore], sample_with(`"<{id:digits} {text}>`, `"\n<{id:digits} {text}>`))
+  expect session.read() == :value("2.5")
+  expect commands() == "say level say level" and story() == "listening"
+}
+
 test "a question and its reply may carry a token" {
   plant = sample_with(`"level", "reply": "=`, `"level {token}", "reply": "{token}=`)
   var session = session_with([], plant)

@@ -17,7 +17,8 @@ pub data Sorted { findings: List<Finding>, end: Size }
 
 // Sorts the text that came after a question.
 pub fn sort_answer(text: [u8], question: Question, verdict: Verdict, plant: Profile) -> Sorted {
-  located = locate(text, interruptions.search(text, plant.interruptions), question.expected())
+  var located = locate(text, interruptions.search(text, plant.interruptions), question.expected())
+  if verdict is :garbled | :unfinished { located.hold_whole_line(text) }
   kept: List<Finding> = match verdict {
     :answered(_) | :refused(_) => []
     :ambiguous if located.end > 0 => [keep(text, 0, located.end, :ambiguous)]
@@ -31,7 +32,8 @@ pub fn sort_answer(text: [u8], question: Question, verdict: Verdict, plant: Prof
 pub fn sort_unasked(text: [u8], is_complete: Bool, plant: Profile) -> Sorted {
   var search = interruptions.search(text, plant.interruptions)
   if is_complete { search.candidates.open_starts.clear() }
-  located = locate(text, search, [Shape.empty()])
+  var located = locate(text, search, [Shape.empty()])
+  located.hold_whole_line(text)
   with_alarms(sort_leftovers(text, located, plant), text, located)
 }
 
@@ -53,6 +55,14 @@ fn locate(text: [u8], search: Search, expected: [Shape]) -> Located {
   end = candidates.open_starts.first_where(at => not all.any(each => each.start < at < each.end))
     else text.size
   Located { clusters: all.filter(each => each.end <= end), end }
+}
+
+// Many alarms begin with a line ending. Holding back only that would cut an echo or a reply in two,
+// and neither half would fit a shape.
+fn Located.hold_whole_line(edit self, text: [u8]) {
+  if @end == text.size { return }
+  earliest = max(@clusters.last()?.end else 0, @end - shapes.max_blank_bytes)
+  while @end > earliest and text[@end - 1] != '\n' { @end -= 1 }
 }
 
 fn with_alarms(take findings: List<Finding>, text: [u8], located: Located) -> Sorted {

@@ -71,6 +71,11 @@ test "the end of one alarm isn't taken for the start of the next" {
   expect unasked("HELLO\n<3 LOW>\n", plant: plant) == "unknown HELLO | +Alarm 3"
 }
 
+test "a line isn't cut in two because its ending could begin an alarm" {
+  plant = sample_with(`"<{id:digits} {text}>`, `"\n<{id:digits} {text}>`)
+  expect unasked("HELLO\nlevel\n", plant: plant) == "unknown HELLO\\n | held level\n"
+}
+
 // Only a stray has an x in it.
 table Piece   | text: Str {
   stray       | "x"

@@ -45,6 +45,11 @@ def the_demo_gives_the_true_readings():
     ]
     assert [event["alarm"] for event in events("demo", "raised")] == ["Alarm 17"]
     assert [event["alarm"] for event in events("demo", "cleared")] == ["Alarm 17"]
+    assert [(event["why"], event["text"]) for event in events("demo", "kept")] == [
+        ("ambiguous", r"READ LT201\r\nLT201 = 1!F232.85 M\r\nWTP> "),
+        ("unused_reply", r"AT301 = 0.19 MG/L\r\n"),
+        ("unknown", r"PRINTER 2 OUT OF PAPER\r\n"),
+    ]
 
 
 def a_console_that_exits_leaves_its_last_words():
