@@ -81,7 +81,8 @@ pub fn Session.get_in_step(edit self) -> Bool {
   // A console that's still printing is left connected, since it may print an alarm.
   if @link is :out_of_step and not tasks.is_canceled() {
     if @last_arrival < began {
-      @hang_up("the console was silent", began_at)
+      // The line may have been dead ever since its last byte.
+      @hang_up("the console was silent", Clock.now() - (Clock.monotonic() - @last_arrival))
     } else {
       @set_status(
         :not_listening(Outage { reason: "the console wasn't answering cleanly" }),

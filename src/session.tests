@@ -65,6 +65,18 @@ test "a silent console is asked for no reading, and is hung up on" {
   expect story() == "not listening: the console was silent"
 }
 
+test "a silence is dated from the console's last byte" {
+  var session = session_with([])
+  _ = session.read()
+  last_heard = Clock.now()
+  Wire.is_dead = true
+  session.listen(1h)
+  _ = session.read()
+  expect recorded().last() is some(outage)
+    and outage.event is :not_listening(_)
+    and last_heard - 1s < outage.at <= last_heard
+}
+
 test "a console that prints but doesn't answer stays connected for its alarms" {
   Wire.is_dead = true
   Wire.print_at(Clock.now() + 3s, "<3 LOW>\n")

@@ -1,0 +1,46 @@
+import ./events { Outage }
+import ./history { at, entry, started, taken, the_day }
+
+fn down(when: Str, reason: Str) -> Entry { entry(when, :not_listening(Outage { reason })) }
+
+fn periods(entries: [Entry], now: Str) -> List<Period> {
+  var outages = Outages.new()
+  for each in [started("2027-01-06 08:00", 60, ["A"]), entry("2027-01-06 08:00", :listening)]
+      + entries {
+    outages.add(each, the_day())
+  }
+
+  outages.on(the_day(), at(now), 60)
+}
+
+test "an outage lasts until the console answers again, whatever its reasons" {
+  entries = [
+    down("2027-01-06 09:00", "yesterday's"),
+    entry("2027-01-06 10:00", :listening),
+    down("2027-01-06 23:00", "stopped"),
+    started("01:00", 60, ["A"]),
+    down("01:01", "silent"),
+    entry("02:00", :listening),
+    down("03:00", "silent"),
+  ]
+  expect periods(entries, "03:30") == [
+    Period { start: at("2027-01-06 23:00"), end: at("02:00"), reasons: ["stopped", "silent"] },
+    Period { start: at("03:00"), reasons: ["silent"] },
+  ]
+}
+
+test "a start with no stop before it shows a crash" {
+  entries = [
+    taken("01:00", "A", :value("1")),
+    started("03:00", 60, ["A"]),
+    entry("03:01", :listening),
+  ]
+  expect periods(entries, "03:30")
+    == [Period { start: at("01:00"), end: at("03:01"), reasons: [died] }]
+}
+
+test "a collector that died and never came back shows once a round is overdue" {
+  entries = [taken("01:00", "A", :value("1"))]
+  expect periods(entries, "02:05").is_empty()
+  expect periods(entries, "02:06") == [Period { start: at("01:00"), reasons: [died] }]
+}
