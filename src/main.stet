@@ -1,17 +1,23 @@
 // readings collect --profile FILE --data FOLDER [--once] --console PROGRAM [-- ARGUMENT...]
+// readings sheet --data FOLDER [--date DATE]
 import cli
 import exec
 import io
 import sockets
 import system
+import time
 import zone { Zone }
 import ./collector
-import ./profile { Profile }
+import ./day { Day }
+import ./journal
+import ./profile
+import ./sheet { Sheet }
 import ./wire { Terminal, Wire }
 
 // Takes a water plant's routine readings from its console.
 type Readings =
-  | collect(Collect)  // ask for readings on schedule, and listen for alarms
+  | collect(Collect)     // ask for readings on schedule, and listen for alarms
+  | sheet(SheetOptions)  // print the daily sheet
 
 data Collect {
   profile: cli.File,      // what to ask, and the shapes of the console's messages
@@ -21,7 +27,13 @@ data Collect {
   arguments: List<Text>,  // that program's arguments, after --
 }
 
+data SheetOptions {
+  data: cli.File,    // where the journal is
+  date: time.Date?,  // the day to print, as 2027-01-07, if it isn't today
+}
+
 Readings is cli.Cli
+SheetOptions is cli.Cli { data as "--data FOLDER", date as "--date DATE" }
 
 Collect is cli.Cli {
   profile as "--profile FILE"
@@ -62,6 +74,18 @@ fn run_collect(options: Collect, here: Zone) -> u8 {
   if is_complete { 0 } else { 3 }
 }
 
+fn run_sheet(options: SheetOptions, here: Zone) -> u8 {
+  now = Clock.now()
+  today = here.to_local(now).date
+  date = options.date else today
+  if date > today { return report(2, "{date} hasn't come yet") }
+
+  var daily = Sheet.new(Day.of(date, here) else panic("the clock is before the year 10000"))
+  journal.each_line(options.data.path(), line => daily.add(line))
+  io.write_stdout(daily.text(now))
+  0
+}
+
 fn report(exit_code: u8, message: Str) -> u8 {
   io.report(exit_code, "readings: {system.unquoted_line(message)}")
 }
@@ -71,5 +95,6 @@ fn main() -> u8 {
   here = zone.local(system.time_zone()) catch e { return report(2, "{e}") }
   match command {
     :collect(options) => run_collect(options, here) catch e { report(1, "{e}") }
+    :sheet(options) => run_sheet(options, here) catch e { report(1, "{e}") }
   }
 }

@@ -51,3 +51,27 @@ test "a second collector is refused, and the first stops cleanly at a signal" wi
       and text.contains("the collector was stopped")
   })
 }
+
+test "the sheet shows what was collected, for today unless it's given a date" with scenarios {
+  with_tool(() => {
+    Exec.register("console", deaf_console())
+    _ = run_command("{collect} --once")
+    today = run_command("sheet --data data")
+    expect today.exit_code == 0 and today.stdout.contains("<17 LOW>")
+    expect today.stdout.contains("every reading  the console was silent or disconnected")
+    expect run_command("sheet --data data --date 2027-03-01") == today
+    expect not run_command("sheet --data data --date 2027-02-28").stdout.contains("<17 LOW>")
+  })
+}
+
+test "there's no sheet without a journal, or for a day to come" with scenarios {
+  with_tool(() => {
+    expect run_command("sheet --data data") == CommandResult {
+      exit_code: 1,
+      stderr: "readings: \"data/journal.jsonl\": no such file or folder\n",
+    }
+
+    expect run_command("sheet --data data --date 9999-12-31")
+      == CommandResult { exit_code: 2, stderr: "readings: 9999-12-31 hasn't come yet\n" }
+  })
+}

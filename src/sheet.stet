@@ -1,0 +1,180 @@
+// The daily sheet. It's built from the journal's lines, in order, and keeps only what the day
+// needs.
+import unicode
+import ./day { Day }
+import ./episodes { Episode, Episodes }
+import ./events { Entry }
+import ./journal { Line }
+import ./outages { Outages, Period }
+import ./printable { printable }
+import ./rounds { Rounds, Table }
+
+const minutes = "%H:%M"
+const seconds = "%H:%M:%S"
+
+// The times when the very same text came.
+data Repeats { first: Moment, last: Moment, count: Int = 0 }
+
+// Each key is a description and the console's text.
+type Texts = Map<(Text, Text), Repeats>
+
+pub type Sheet {
+  day: Day,
+  rounds: Rounds = Rounds.new(),
+  episodes: Episodes = Episodes.new(),
+  outages: Outages = Outages.new(),
+  unclear: Texts = Map(),
+  kept: Texts = Map(),
+  // A damaged line has no time, so it's shown on every day between its neighbors.
+  damaged: List<Int> = [],
+  damaged_since_last_entry: List<Int> = [],
+  last_entry: Moment? = none,
+}
+
+pub fn Sheet.new(take day: Day) -> Sheet { Sheet { day } }
+
+pub fn Sheet.add(edit self, line: Line) {
+  match line {
+    :entry(entry) => @add_entry(entry)
+    :damaged(number) => if (@last_entry else @day.start) < @day.end {
+      @damaged_since_last_entry.push(number)
+    }
+  }
+}
+
+fn Sheet.add_entry(edit self, entry: Entry) {
+  damaged = replace(edit @damaged_since_last_entry, [])
+  if entry.at >= @day.start { @damaged.append(damaged) }
+  @last_entry = entry.at
+
+  @rounds.add(entry, @day)
+  @episodes.add(entry, @day)
+  @outages.add(entry, @day)
+  if not @day.has(entry.at) { return }
+  if entry.event is :kept(kept) { note(edit @kept, kept.why.label, kept.text, entry.at) }
+  if entry.event is :unclear_alarm(unclear) {
+    note(edit @unclear, unclear.could_be.join(", or "), unclear.text, entry.at)
+  }
+}
+
+fn note(edit texts: Texts, description: Str, text: Str, at: Moment) {
+  edit repeats = texts.get_or_insert((copy description, copy text), Repeats { first: at, last: at })
+  repeats.last = at
+  repeats.count += 1
+}
+
+pub fn Sheet.text(self, now: Moment) -> Text {
+  plan = @rounds.plan_at(@day.end - 1ms)
+  var sections: List<Text> = [
+    "Daily sheet for {@day.date} ({@day.here.format("%Z", @day.start)})\n",
+  ]
+  if plan is some(known) {
+    sections[0].insert(0, "{printable(known.plant)}\n")
+  } else {
+    sections.push("The collector hadn't been started by this day.\n")
+  }
+
+  table = @rounds.table(@day, now)
+  outages = @outages.on(@day, now, plan?.every_minutes else 1440)
+  damaged = @damaged + @damaged_since_last_entry
+  sections.append([
+    readings_section(table, @day),
+    section("GAPS", gap_rows(table, @day)),
+    section("ALARMS", alarm_rows(@episodes.on(@day), @day)),
+    section("UNCLEAR ALARM MESSAGES (check these at the console)", text_rows(@unclear, @day)),
+    section(
+      "NOT LISTENING (alarms may have been missed)",
+      outages.map(each => outage_row(each, @day)),
+    ),
+    section("TEXT KEPT FOR THE OPERATOR", text_rows(@kept, @day)),
+  ])
+  if not damaged.is_empty() {
+    sections.push("DAMAGED LINES IN THE JOURNAL\n{damaged.map(number => "{number}").join(", ")}\n")
+  }
+
+  sections.join("\n")
+}
+
+fn section(title: Str, rows: [List<Text>], alignments: [unicode.Align] = []) -> Text {
+  if rows.is_empty() { return "{title}\nnone\n" }
+  "{title}\n{unicode.format_table(rows, alignments)}"
+}
+
+fn readings_section(table: Table, day: Day) -> Text {
+  if table.rows.is_empty() { return section("READINGS", []) }
+
+  var rows: List<List<Text>> = [["Time"], [""]], alignments: List<unicode.Align> = [:left]
+  for column in table.columns {
+    rows[0].push(column.name)
+    rows[1].push(column.unit)
+    alignments.push(:right)
+  }
+
+  for row in table.rows {
+    values = row.cells.map(cell => if cell is :value(value) { copy value } else { "" })
+    rows.push([day.format(minutes, row.at)] + values)
+  }
+
+  section("READINGS", rows, alignments)
+}
+
+// A line for each reason in each round, with the readings that it left blank.
+fn gap_rows(table: Table, day: Day) -> List<List<Text>> {
+  var rows = List<List<Text>>()
+  for row in table.rows {
+    var names_by_reason = Map<Text, List<Text>>()
+    for index, cell in row.cells {
+      if cell is :blank(reason) {
+        names_by_reason.get_or_insert(reason, []).push(table.columns[index].name)
+      }
+    }
+
+    for reason, names in names_by_reason {
+      which = if names.size == table.columns.size { "every reading" } else { names.join(", ") }
+      rows.push([day.format(minutes, row.at), which, reason])
+    }
+  }
+
+  rows
+}
+
+fn alarm_rows(episodes: [Episode], day: Day) -> List<List<Text>> {
+  if episodes.is_empty() { return [] }
+
+  var rows: List<List<Text>> = [["Alarm", "First seen", "Cleared", "Message"]]
+  for episode in episodes {
+    var message = copy episode.text
+    if episode.times_raised > 1 { message.add(" ({episode.times_raised} times)") }
+    if episode.has_gap { message.add(" (not listening for part of this)") }
+    rows.push([
+      episode.alarm,
+      episode.first.map(at => day.format(seconds, at)) else "not heard",
+      episode.cleared.map(at => day.format(seconds, at)) else "NOT YET",
+      message,
+    ])
+  }
+
+  rows
+}
+
+fn outage_row(period: Period, day: Day) -> List<Text> {
+  end = period.end.map(at => "to {day.format(seconds, at)}") else "onward"
+  ["{day.format(seconds, period.start)} {end}", period.reasons.join("; ")]
+}
+
+// The console's text has a line to itself, since it may be long.
+fn text_rows(texts: Texts, day: Day) -> List<List<Text>> {
+  var rows = List<List<Text>>()
+  for (description, text), repeats in texts {
+    again = if repeats.count == 1 {
+      ""
+    } else {
+      " ({repeats.count} times, the last at {day.format(seconds, repeats.last)})"
+    }
+
+    rows.push([day.format(seconds, repeats.first), "{description}{again}:"])
+    rows.push(["", text])
+  }
+
+  rows
+}

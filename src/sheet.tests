@@ -1,0 +1,86 @@
+import ./events { AlarmMessage, KeptText, Outage, UnclearAlarm }
+import ./history { at, entry, started, taken, the_day }
+
+fn sheet_of(lines: [Line]) -> Text {
+  var sheet = Sheet.new(the_day())
+  for line in lines { sheet.add(line) }
+  sheet.text(at("2027-01-08 00:00"))
+}
+
+fn paper(when: Str) -> Entry {
+  entry(when, :kept(KeptText { why: :unknown, text: `PAPER 7\n` }))
+}
+
+test "a whole sheet" {
+  entries = [
+    started("2027-01-06 20:00", 480, ["Level", "Tower"]),
+    entry("2027-01-06 20:00", :listening),
+    entry("2027-01-06 21:00", :raised(AlarmMessage { alarm: "Alarm 3", text: "<3 LOW>" })),
+    paper("2027-01-06 23:59"),
+    taken("00:00", "Level", :value("72.40")),
+    taken("00:00", "Tower", :value("-1")),
+    entry("01:00", :raised(AlarmMessage { alarm: "Alarm 3", text: "<3 LOW>" })),
+    entry("02:00", :cleared(AlarmMessage { alarm: "Alarm 3", text: "<3 OK>" })),
+    entry("03:00", :raised(AlarmMessage { alarm: "Alarm 4", text: "<4 HIGH>" })),
+    paper("04:00"),
+    paper("05:00"),
+    entry("06:00", :unclear_alarm(UnclearAlarm {
+      could_be: ["F 1 raised", "F 17 raised"],
+      text: "!17",
+    })),
+    taken("08:00", "Level", :missing(:ambiguous)),
+    taken("08:00", "Tower", :value("12")),
+    entry("09:00", :not_listening(Outage { reason: "the collector was stopped" })),
+  ]
+  expect sheet_of(entries.map(each => Line.entry(each))) == """
+    Test plant
+    Daily sheet for 2027-01-07 (UTC)
+
+    READINGS
+    Time   Level  Tower
+               %      %
+    00:00  72.40     -1
+    08:00            12
+    16:00
+
+    GAPS
+    08:00  Level          the reply could be read in more than one way
+    16:00  every reading  no round was taken: the collector was off or held up
+
+    ALARMS
+    Alarm    First seen           Cleared   Message
+    Alarm 3  2027-01-06 21:00:00  02:00:00  <3 LOW> (2 times)
+    Alarm 4  03:00:00             NOT YET   <4 HIGH> (not listening for part of this)
+
+    UNCLEAR ALARM MESSAGES (check these at the console)
+    06:00:00  F 1 raised, or F 17 raised:
+              !17
+
+    NOT LISTENING (alarms may have been missed)
+    09:00:00 onward  the collector was stopped
+
+    TEXT KEPT FOR THE OPERATOR
+    04:00:00  fits no known shape (2 times, the last at 05:00:00):
+              PAPER 7\\n
+
+    """
+}
+
+test "a damaged line is shown only if it may be from this day" {
+  lines: List<Line> = [
+    :damaged(1),
+    :entry(paper("2027-01-06 23:00")),
+    :damaged(3),
+    :entry(paper("01:00")),
+    :damaged(5),
+    :entry(paper("2027-01-08 01:00")),
+    :damaged(7),
+  ]
+  expect sheet_of(lines).ends_with("DAMAGED LINES IN THE JOURNAL\n3, 5\n")
+  expect sheet_of(lines[..3]).ends_with("DAMAGED LINES IN THE JOURNAL\n3\n")
+}
+
+test "a day before the collector first ran doesn't pass for a quiet one" {
+  expect sheet_of([:entry(started("2027-01-08 00:00", 60, ["A"]))])
+    .contains("The collector hadn't been started")
+}
