@@ -1,0 +1,93 @@
+#!/usr/bin/env python3
+"""Runs the built program on an alarm storm, on line noise and on years of journal."""
+import datetime
+import json
+import os
+import subprocess
+import sys
+from pathlib import Path
+
+PROGRAM = os.environ["PROGRAM"]
+PROFILE = json.loads((Path(__file__).resolve().parent.parent / "demo/plant.json").read_text())
+
+# Answers "READ n" with n.5, and puts an alarm with a new number before each byte that it prints.
+STORM = r"""
+import os, sys
+count = 0
+def say(text):
+    global count
+    for letter in text:
+        count += 1
+        sys.stdout.write(f"\r\n*** ALARM {count} LT = 9.9 % ***\r\n{letter}")
+    open("alarms-sent", "w").write(str(count))
+    sys.stdout.flush()
+line = ""
+while letter := os.read(0, 1).decode():
+    if letter != "\r":
+        line += letter
+        continue
+    verb, word = line.split()
+    say(line + "\r\n" + (word if verb == "ECHO" else f"LT = {word}.5 %") + "\r\nWTP> ")
+    line = ""
+"""
+
+NOISE = r"""
+import random, sys
+random.seed(1)
+pieces = [b"!F", b"1234567890" * 30, b"\r\n*** ALARM 1 ", b" ***", b"\r\n", b"WTP> ", b"\x1b[2J"]
+for _ in range(10_000):
+    sys.stdout.buffer.write(random.choice(pieces) + random.randbytes(random.randrange(3)))
+"""
+
+
+def collect(data, console, **changes):
+    Path("plant.json").write_text(json.dumps(PROFILE | changes))
+    options = ["--profile", "plant.json", "--data", data, "--once", "--console", sys.executable]
+    code = subprocess.run([PROGRAM, "collect", *options, "--", "-c", console]).returncode
+    with open(f"{data}/journal.jsonl", "rb") as journal:
+        return code, [json.loads(line)["event"] for line in journal]
+
+
+def sheet(data, *options):
+    environment = os.environ | {"TZ": "CST6CDT,M3.2.0,M11.1.0"}
+    return subprocess.check_output([PROGRAM, "sheet", "--data", data, *options], env=environment, text=True)
+
+
+def a_storm_spoils_no_reading_and_loses_no_alarm():
+    readings = [{"name": f"R{n}", "ask": f"READ {n}", "reply": "LT = {value} %\r\n"} for n in range(50)]
+    code, events = collect("storm", STORM, readings=readings, timeout_seconds=20)
+    assert code == 0
+    assert [e["outcome"] for e in events if e["type"] == "reading"] == [{"value": f"{n}.5"} for n in range(50)]
+    sent = int(Path("alarms-sent").read_text())
+    assert [e["alarm"] for e in events if e["type"] == "raised"] == [f"Alarm {n + 1}" for n in range(sent)]
+    assert not [e for e in events if e["type"] in ("kept", "unclear_alarm")]
+
+
+def noise_gives_no_reading_and_is_safe_to_print():
+    code, events = collect("noise", NOISE, readings=PROFILE["readings"][:1])
+    assert code == 3 and all("missing" in e["outcome"] for e in events if e["type"] == "reading")
+    assert any(r"\x1b[2J" in e["text"] for e in events if e["type"] == "kept")
+    assert "\x1b" not in sheet("noise")
+
+
+def five_years_of_journal_give_one_day():
+    columns = [{"name": f"R{n}", "unit": "%"} for n in range(10)]
+    start = datetime.datetime(2020, 1, 1)
+    os.mkdir("years")
+    with open("years/journal.jsonl", "w") as journal:
+        for hour in range(5 * 365 * 24):
+            at = f"{start + datetime.timedelta(hours=hour):%Y-%m-%dT%H:%M:%SZ}"
+            events = [{"type": "reading", "round": at, "column": c, "outcome": {"value": "7.5"}} for c in columns]
+            events.append({"type": "raised", "alarm": "Alarm 1", "text": "STUCK"})
+            if hour == 0:
+                events.insert(0, {"type": "started", "plant": "Old", "every_minutes": 60, "columns": columns})
+            journal.writelines(json.dumps({"at": at, "event": event}) + "\n" for event in events)
+
+    text = sheet("years", "--date", "2024-11-03")  # The clocks went back.
+    assert text.count("7.5") == 25 * 10 and "01:00 CDT" in text and "01:00 CST" in text
+    assert "GAPS\nnone" in text and "2019-12-31 18:00:00 CST" in text
+
+
+a_storm_spoils_no_reading_and_loses_no_alarm()
+noise_gives_no_reading_and_is_safe_to_print()
+five_years_of_journal_give_one_day()
