@@ -94,14 +94,12 @@ pub fn Session.get_in_step(edit self) -> Bool {
   @link is :in_step
 }
 
-// Gives text that was held back a chance to be finished or given up on, so that it doesn't spoil
-// the marker's answer.
+// Waits for a flood to pass, and for text that was held back to be finished or given up on, since
+// either would spoil the marker's answer.
 fn Session.settle(edit self) {
   deadline = Clock.monotonic() + @plant.timeout
-  while @link is :out_of_step
-      and not @heard.is_empty()
-      and Clock.monotonic() < deadline
-      and not tasks.is_canceled() {
+  while @link is :out_of_step and Clock.monotonic() < deadline and not tasks.is_canceled() {
+    if @heard.is_empty() and Clock.monotonic() - @last_arrival >= pause { return }
     @listen(pause)
   }
 }

@@ -110,6 +110,16 @@ test "an echo that ends as an alarm may begin isn't kept, and costs no extra mar
   expect commands() == "say level say level" and story() == "listening"
 }
 
+test "a backlog of alarms doesn't use up the tries" {
+  var session = session_with([])
+  for _ in 0..5 {
+    Wire.print_at(Clock.now(), "<3 {"LOW ".repeat(60)}>\n".repeat(70))
+  }
+
+  expect session.read() == :value("1.5") and commands() == "say level"
+  expect recorded().count(entry => entry.event is :raised(_)) == 350
+}
+
 test "a question and its reply may carry a token" {
   plant = sample_with(`"level", "reply": "=`, `"level {token}", "reply": "{token}=`)
   var session = session_with([], plant)
