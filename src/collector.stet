@@ -46,6 +46,10 @@ fn column_of(reading: Reading) -> Column { Column { name: reading.name, unit: re
 // one that was missed.
 fn take_round(edit console: Session, plant: Profile) -> Bool {
   round = Clock.now()
+
+  // If the line has died since the last round, finding that out mustn't cost the first reading.
+  _ = console.get_in_step()
+
   var is_complete = true
   for reading in plant.readings {
     outcome = console.take_reading(reading.question)

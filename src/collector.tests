@@ -73,6 +73,19 @@ test "a console that goes away leaves gaps, and is picked up again when it's bac
     and zone.format("%H:%M", entry.at) == "09:30"
 }
 
+test "a line that died between rounds is reopened in time for the first reading" {
+  _ = tasks.all(
+    () => collect_for(90m),
+    () => {
+      _ = tasks.sleep(30m)
+      Wire.is_dead = true
+      while Wire.opens == 1 and tasks.sleep(500ms) is :woke {}
+      Wire.is_dead = false
+    },
+  )
+  expect readings() == ["09:00 1.5", "09:00 2.5", "10:00 3.5", "10:00 4.5"] and Wire.opens == 2
+}
+
 test "stopping in the middle of a round leaves blanks, and keeps the half reply" {
   Wire.moods = [:stall(1m)]
   collect_for(3s)
