@@ -206,7 +206,7 @@ pub fn Session.hang_up(edit self, reason: Str, since: Moment) {
 // Returns how the console's program ended.
 fn Session.disconnect(edit self) -> Text? {
   @link = :closed
-  @record_sorted(sorting.sort_unasked(@heard, true, @plant))
+  @record_sorted(sorting.sort_last(@heard, @plant))
   :ok(ending) = tasks.uncanceled(forever, () => Wire.close()) else return none
   ending
 }

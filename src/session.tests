@@ -103,6 +103,13 @@ test "half an alarm is kept when the console goes quiet or exits" {
   expect story().starts_with("listening | unknown <17 CL")
 }
 
+test "a clearing that may have been cut off clears nothing" {
+  var session = session_with([:followed_by("<3 OK>\n~1")])
+  _ = session.read()
+  session.hang_up("stopped", Clock.now())
+  expect story() == "listening | -Alarm 3 | unclear ~1 | not listening: stopped"
+}
+
 test "an echo that ends as an alarm may begin isn't kept, and costs no extra marker" {
   var session =
     session_with([:ignore], sample_with(`"<{id:digits} {text}>`, `"\n<{id:digits} {text}>`))

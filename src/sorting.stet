@@ -37,6 +37,26 @@ pub fn sort_unasked(text: [u8], is_complete: Bool, plant: Profile) -> Sorted {
   with_alarms(sort_leftovers(text, located, plant), text, located)
 }
 
+// Sorts the last text before the connection ended. An alarm that could have gone on is unclear,
+// since it may have lost the end of its id.
+pub fn sort_last(text: [u8], plant: Profile) -> Sorted {
+  settled_end = sort_unasked(text, false, plant).end
+  var sorted = sort_unasked(text, true, plant)
+  for edit finding in sorted.findings {
+    if finding.start < settled_end { continue }
+    (meaning, shown) = match finding.event {
+      :raised(message) => (Meaning.raised(message.alarm), copy message.text)
+      :cleared(message) => (Meaning.cleared(message.alarm), copy message.text)
+      else => continue
+    }
+
+    could_be: List<Text> = [describe(meaning), "the start of a longer message"]
+    finding.event = :unclear_alarm(UnclearAlarm { could_be, text: shown })
+  }
+
+  sorted
+}
+
 // The interruptions in text[..end].
 data Located { clusters: List<Cluster>, end: Size }
 
