@@ -15,3 +15,17 @@ The spec names no console, so a profile describes one, and these are assumed of 
 4. Each alarm is shown from its first appearance to its clearing, and is never cleared by a guess.
 5. Text that fits no known shape is kept for the operator.
 6. What has been recorded survives a crash or a power cut.
+
+## Other rules
+- A question is also asked again after a timeout, a refusal or unknown text. If the tries run out, the gap gives the last one's reason.
+- A late reply is kept as text, and isn't used even for its own question.
+- A value is shown just as the console wrote it. None is refused for being unlikely.
+- A row has the time when its round began. A round that begins a minute or more late has its own row, and the one that was due is blank.
+- When the clocks go back, a repeated time has two rounds. When they go forward, a skipped one is taken once they've changed.
+- Each sheet goes by the profile that was in use that day.
+- If two shapes fit the same alarm, the one with more fixed text wins. Any other alarm message with several meanings, or one that a hang-up may have cut short, is listed as unclear, and neither raises nor clears anything.
+- A repeated alarm is one line with a count, until it clears. One that cleared while nothing was listening stays open, with a note, until a clearing is heard.
+- A blank fits at most 256 bytes. An alarm with a longer one, or one that pauses for the whole timeout, may be kept as unknown text.
+- Kept text shows line endings, control characters and bytes that aren't UTF-8 as `\r`, `\n` and `\xNN`. The same text is listed once a day, with a count.
+- A console whose program ends, or that's silent through all the marker's tries, is restarted for the next reading, and between rounds after ten seconds. One that prints but doesn't answer is left connected.
+- Only one collector may use a data folder. It stops if it can't write the journal, and never trims it. A damaged line is skipped, and its number is on the sheet.
