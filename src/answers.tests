@@ -1,5 +1,5 @@
 import ./profile { Profile }
-import ./samples { sample, sample_with }
+import ./samples { sample, sample_json, sample_with }
 
 fn verdict_on(text: Str, plant: Profile = sample()) -> Verdict {
   judge(text, plant.readings[0].question, plant.interruptions)
@@ -33,6 +33,13 @@ test "an answer counts only once its prompt has come" {
   expect verdict_on(each("", "lev", "level\n=42", "level\n=42\n$", "level\n=4<17 LO"))
     == :unfinished
   expect verdict_on("level\n=42\n$ <17 LO") == answered("42")
+}
+
+test "a console may have no echo and no prompt" {
+  plant = profile.parse(sample_json.replace(`"{ask}\n"`, `""`).replace(`"$ "`, `""`))
+  expect verdict_on("=4<17 LOW>\n2\n", plant) == answered("42")
+  expect verdict_on("=4<17 LOW>\n", plant) == :unfinished
+  expect verdict_on("level\n=42\n", plant) == :garbled
 }
 
 test "unknown text, a wrong echo or a second reply spoils the answer" {

@@ -37,6 +37,8 @@ pub type Session {
 }
 
 pub fn Session.new(take plant: Profile, folder: Path) -> Session {
+  claim result.link is :closed
+
   Session { plant, folder, last_arrival: Clock.monotonic() }
 }
 
@@ -199,6 +201,8 @@ fn Session.notice_closing(edit self) {
 }
 
 pub fn Session.hang_up(edit self, reason: Str, since: Moment) {
+  claim @link is :closed
+
   _ = @disconnect()
   @set_status(:not_listening(Outage { reason }), since)
 }

@@ -143,6 +143,9 @@ pub fn Tangle.settled_end(self) -> Size {
 // The candidates, as (start, end), that some way of reading the settled text takes out. The others
 // only looked like interruptions.
 pub fn Tangle.cuts(self, text: [u8], candidates: Candidates) -> Set<(Size, Size)> {
+  // They have to be the text and candidates that were untangled.
+  require candidates.are_within(text), @by_end.size == text.size + 1
+
   end = @settled_end()
   var cuts = Set<(Size, Size)>(), useful = List.filled(end + 1, Remainders())
   useful[end] = @by_end[end]
