@@ -142,6 +142,15 @@ fn Session.exchange(edit self, asking: Asking) -> Verdict {
 
 // It's random so that it differs from those of earlier runs, whose answers may be late too.
 fn new_token() -> List<u8> {
+  // Each of ten letters has its own draw from twenty, so two tokens match once in 10^13. These
+  // numbers aren't taken from the constants, so that shrinking those breaks the claim.
+  claim result.size == 10
+  claim before Random.below(choices) { choices == 20 }
+  claim Random.below.calls.size == 10
+  claim every at, draw in Random.below.calls {
+    draw.result is some(choice) and result.get(at) == shapes.token_letters.get(choice)
+  }
+
   letters = shapes.token_letters
   List.filled_by(shapes.token_size, _ => letters[Random.below(letters.size)])
 }

@@ -133,6 +133,34 @@ test "a question and its reply may carry a token" {
   expect session.read() == :missing(:garbled)  // This console doesn't repeat it.
 }
 
+test "a token doesn't come again, and any letter may be at any place in it" {
+  tokens = List.filled_by(20_000, _ => new_token())
+  expect Set.of(tokens).size == tokens.size
+  for place in 0..10 { expect Set.of(tokens.map(token => token[place])).size == 20 }
+}
+
+test "each question has a new token, from try to try and from run to run" {
+  plant = sample_with(`"level", "reply": "=`, `"level {token}", "reply": "{token}=`)
+  for _ in 0..3 {
+    var session = session_with([], plant)
+    _ = session.read()
+  }
+
+  tokens = Wire.typed.map(line => copy line.last_bytes(11))
+  expect tokens.size == 18 and Set.of(tokens).size == 18
+}
+
+test "the answer to an earlier marker doesn't bring the session into step" {
+  Wire.is_dead = true
+  var session = session_with([])
+  expect not session.get_in_step()
+
+  // It's whole and clean, and comes while a later marker is waiting.
+  earlier = copy Wire.typed[each(0..3)]
+  Wire.print_at(Clock.now() + 2s, "{earlier}{earlier.trim_prefix("say ")}$ ")
+  expect session.read() == :missing(:out_of_step) and not commands().contains("level")
+}
+
 type Seconds = Int where 0 <= it <= 40
 
 type Trouble =
