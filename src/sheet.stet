@@ -18,6 +18,8 @@ data Repeats { first: Moment, last: Moment, count: Int = 0 }
 // Each key is a description and the console's text.
 type Texts = Map<(Text, Text), Repeats>
 
+spec fn times_noted(texts: Texts, key: (Text, Text)) -> Int { texts.get(key)?.count else 0 }
+
 pub type Sheet {
   day: Day,
   rounds: Rounds = Rounds.new(),
@@ -43,6 +45,13 @@ pub fn Sheet.add(edit self, line: Line) {
 }
 
 fn Sheet.add_entry(edit self, entry: Entry) {
+  // Each of the day's texts is counted once under its whole self, and no other count changes.
+  claim every key: (Text, Text) {
+    is_its_entry = entry.event is :kept(kept) and key.0 == kept.why.label and key.1 == kept.text
+    times_noted(@kept, key) - times_noted(old @kept, key)
+      == if is_its_entry and @day.start <= entry.at < @day.end { 1 } else { 0 }
+  }
+
   damaged = replace(edit @damaged_since_last_entry, [])
   if entry.at >= @day.start { @damaged.append(damaged) }
   @last_entry = entry.at

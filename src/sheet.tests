@@ -1,4 +1,5 @@
-import ./events { AlarmMessage, KeptText, Outage, UnclearAlarm }
+import ./drawn_journal { Journal, Landmark, date_of, dates, shown_on, table_of }
+import ./events { AlarmMessage, KeptText, Outage, UnclearAlarm, WhyKept }
 import ./history { at, entry, started, taken, the_day }
 
 fn sheet_of(lines: [Line]) -> Text {
@@ -83,4 +84,72 @@ test "a damaged line is shown only if it may be from this day" {
 test "a day before the collector first ran doesn't pass for a quiet one" {
   expect sheet_of([:entry(started("2027-01-08 00:00", 60, ["A"]))])
     .contains("The collector hadn't been started")
+}
+
+// Few enough to repeat, and so alike that any shortening or tidying would make two into one.
+type Wording = plain | lower_case | spaced | other_digit | long | long_other_end | long_other_start
+
+fn Wording.written(self) -> Text {
+  filler = `4 °C \x1b\r\n`.repeat(400)
+  match self {
+    :plain => "PAPER 7"
+    :lower_case => "paper 7"
+    :spaced => " PAPER 7"
+    :other_digit => "PAPER 8"
+    :long => "1{filler}1"
+    :long_other_end => "1{filler}2"
+    :long_other_start => "2{filler}1"
+  }
+}
+
+data Noted { at: Moment, description: Text, text: Text }
+
+fn model_of_texts(all: [Noted], date: Str) -> Text {
+  that_day = all.filter(noted => date_of(noted.at) == date)
+  var rows = List<List<Text>>()
+  for index, noted in that_day {
+    if that_day[..index].any(other => other.repeats(noted)) { continue }
+    same = that_day.filter(other => other.repeats(noted))
+    last = shown_on(date, same[same.size - 1].at)
+    again = if same.size > 1 { " ({same.size} times, the last at {last})" } else { "" }
+    rows.push([shown_on(date, noted.at), "{noted.description}{again}:"])
+    rows.push(["", noted.text])
+  }
+
+  table_of(rows)
+}
+
+fn Noted.repeats(self, other: Noted) -> Bool {
+  @description == other.description and @text == other.text
+}
+
+test "each kept text and unclear alarm is printed whole, on its own day and in its own section" (
+  steps: List<(Landmark?, WhyKept, Wording, Bool)>,
+) {
+  var written = Journal {}, kept = List<Noted>(), unclear = List<Noted>()
+  for (landmark, why, wording, is_alarm) in steps {
+    written.set_clock(landmark)
+    text = wording.written()
+    if is_alarm {
+      unclear.push(Noted { at: written.clock, description: "F 1 raised, or {why.name}", text })
+      written.write(:unclear_alarm(UnclearAlarm { could_be: ["F 1 raised", why.name], text }))
+    } else {
+      kept.push(Noted { at: written.clock, description: why.label, text })
+      written.write(:kept(KeptText { why, text }))
+    }
+  }
+
+  for date in dates {
+    expect written.printed(date, "TEXT KEPT") == model_of_texts(kept, date)
+    expect written.printed(date, "UNCLEAR") == model_of_texts(unclear, date)
+  }
+}
+
+test "however many texts a day has, they're all printed" {
+  var written = Journal {}
+  written.set_clock(:midnight)
+  texts = List.filled_by(5000, number => "PAPER {number}")
+  for text in texts { written.write(:kept(KeptText { why: :unknown, text })) }
+  printed = written.printed("2027-11-07", "TEXT KEPT")
+  expect printed.lines().chunks(2).map(pair => copy pair[1].trim()) == texts
 }
