@@ -26,7 +26,7 @@ pub data Column { name: Text, unit: Text }
 
 pub data Outage { reason: Text }
 
-// A round asks for each reading once, and is known by the time when it began.
+// A round asks for each reading once. `round` is the time when it began.
 pub data Result { round: Moment, column: Column, outcome: Outcome }
 
 // A value is kept just as the console wrote it.

@@ -1,6 +1,6 @@
 // The day's table of readings: a row for each round that was taken or should have been.
 import ./day { Day }
-import ./events { Column, Entry, Outcome, Plan }
+import ./events { Column, Entry, Outcome, Plan, Result }
 import ./schedule
 
 // A round counts as the one that was due if it began within this time.
@@ -12,21 +12,60 @@ pub data Row { at: Moment, cells: List<Cell> }
 
 pub data Table { columns: List<Column>, rows: List<Row> }
 
+// A round that was missed has no outcomes.
+data Round { began: Moment, outcomes: Map<Column, Outcome> = Map() }
+
 pub type Rounds {
   plans: List<(Moment, Plan)> = [],
-  taken: Map<Moment, Map<Column, Outcome>> = Map(),
+  // In the journal's order. If the clock was set back, two may have begun at the very same time.
+  taken: List<Round> = [],
+  has_restarted: Bool = false,  // Since the last of them.
+}
+
+spec fn outcome_in(rounds: [Round], index: Int, column: Column) -> Outcome? {
+  if 0 <= index < rounds.size { rounds[index].outcomes.get(column) } else { none }
 }
 
 pub fn Rounds.new() -> Rounds { Rounds {} }
 
 pub fn Rounds.add(edit self, entry: Entry, day: Day) {
-  if entry.event is :started(plan) {
-    @plans.insert(@plans.partition_point(((since, _)) => since <= entry.at), (entry.at, plan))
+  // A reading belongs to the day on which its round began, whenever it was recorded. It goes in its
+  // own column of a round with that time, and nowhere else.
+  claim if entry.event is :reading(reading) and day.start <= reading.round < day.end {
+    @taken.last()?.began == reading.round and every index: Size, column: Column {
+      outcome_in(@taken, index, column)
+        == if index == @taken.size - 1 and column == reading.column {
+          reading.outcome
+        } else {
+          outcome_in(old @taken, index, column)
+        }
+    }
+  } else {
+    identical(@taken, old @taken)
   }
 
-  if entry.event is :reading(result) and day.has(result.round) {
-    @taken.get_or_insert(result.round, Map())[result.column] = result.outcome
+  // No later entry fills a gap, replaces a value or moves a round.
+  claim every index, round in old @taken {
+    @taken.get(index)?.began == round.began
+      and every column, outcome in round.outcomes { outcome_in(@taken, index, column) == outcome }
   }
+
+  if entry.event is :started(plan) {
+    @plans.insert(@plans.partition_point(((since, _)) => since <= entry.at), (entry.at, plan))
+    @has_restarted = true
+  }
+
+  if entry.event is :reading(reading) and day.has(reading.round) {
+    if not @is_in_last_round(reading) { @taken.push(Round { began: reading.round }) }
+    @taken[@taken.size - 1].outcomes[reading.column] = reading.outcome
+    @has_restarted = false
+  }
+}
+
+// A round is the work of one run, and asks for each reading once.
+fn Rounds.is_in_last_round(self, reading: Result) -> Bool {
+  last = @taken.last() else return false
+  last.began == reading.round and not @has_restarted and not last.outcomes.has(reading.column)
 }
 
 pub fn Rounds.plan_at(self, at: Moment) -> read Plan? {
@@ -34,45 +73,48 @@ pub fn Rounds.plan_at(self, at: Moment) -> read Plan? {
 }
 
 pub fn Rounds.table(self, day: Day, now: Moment) -> Table {
-  times = (@taken.keys() + @missed(day, now)).sorted()
+  rounds = (@taken + @missed(day, now)).sorted_by(round => round.began)
   var columns = Set<Column>()
-  for at in times {
-    if @plan_at(at) is some(plan) { columns.extend(plan.columns) }
-    if @taken.get(at) is some(outcomes) { columns.extend(outcomes.keys()) }
+  for round in rounds {
+    if @plan_at(round.began) is some(plan) { columns.extend(plan.columns) }
+    columns.extend(round.outcomes.keys())
   }
 
-  rows = times.map(at => Row { at, cells: columns.map(column => @cell(at, column)) })
+  rows =
+    rounds.map(round => Row { at: round.began, cells: columns.map(column => @cell(round, column)) })
   Table { columns: columns.keys(), rows }
 }
 
-fn Rounds.missed(self, day: Day, now: Moment) -> List<Moment> {
-  var missed = List<Moment>()
-  rounds = @taken.keys()
+fn Rounds.missed(self, day: Day, now: Moment) -> List<Round> {
+  var missed = List<Round>()
   for every_minutes in Set.of(@plans.map(((_, plan)) => plan.every_minutes)) {
     for due in schedule.due_on(day.date, every_minutes, day.here) {
       if @plan_at(due)?.every_minutes != every_minutes or now < due + punctual { continue }
-      if not rounds.any(round => due <= round < due + punctual) { missed.push(due) }
+      if not @taken.any(round => due <= round.began < due + punctual) {
+        missed.push(Round { began: due })
+      }
     }
   }
 
   missed
 }
 
-fn Rounds.cell(self, round: Moment, column: Column) -> Cell {
+fn Rounds.cell(self, round: Round, column: Column) -> Cell {
   // A cell has a value exactly when that round recorded it for that column.
   claim every value: Text {
-    (result == :value(value))
-      == (@taken.get(round) is some(outcomes) and outcomes.get(column) == :value(value))
+    (result == :value(value)) == (round.outcomes.get(column) == :value(value))
   }
 
   claim if result is :blank(reason) { reason.size > 0 }
 
-  outcomes =
-    @taken.get(round) else return :blank("no round was taken: the collector was off or held up")
-  match outcomes.get(column) {
+  if round.outcomes.is_empty() {
+    return :blank("no round was taken: the collector was off or held up")
+  }
+
+  match round.outcomes.get(column) {
     some(:value(value)) => :value(value)
     some(:missing(gap)) => :blank(gap.reason())
-    none if @plan_at(round) is some(plan) and not plan.columns.has(column) =>
+    none if @plan_at(round.began) is some(plan) and not plan.columns.has(column) =>
       :blank("not in the profile at the time")
     none => :blank("not recorded: the round was cut short, or is still going")
   }
