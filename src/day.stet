@@ -2,7 +2,7 @@
 import time
 import zone { Zone }
 
-pub data Day { date: time.Date, here: Zone, start: Moment, end: Moment }
+pub data Day { date: time.Date, here: Zone, start: Moment, end: Moment } where start <= end
 
 pub fn Day.of(date: time.Date, here: Zone) -> Day? {
   end = here.start_of_day(try date.plus_days(1))

@@ -21,8 +21,11 @@ pub fn Outages.add(edit self, entry: Entry, day: Day) {
   match entry.event {
     :not_listening(outage) => @begin(entry.at, outage.reason)
     :started(_) => if @current is none and @last_entry is some(last) { @begin(last, died) }
-    :listening => if @current.take() is some(period) and day.overlaps(period.start, entry.at) {
-      @ended.push(Period { ..period, end: entry.at })
+    :listening => if @current.take() is some(period) {
+      // If the clock was set back in between, it's shown on the days of its two ends.
+      if day.overlaps(period.start, entry.at) or day.has(period.start) or day.has(entry.at) {
+        @ended.push(Period { ..period, end: entry.at })
+      }
     }
     :reading(_) | :raised(_) | :cleared(_) | :unclear_alarm(_) | :kept(_) => {}
   }

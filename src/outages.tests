@@ -44,3 +44,9 @@ test "a collector that died and never came back shows once a round is overdue" {
   expect periods(entries, "02:05").is_empty()
   expect periods(entries, "02:06") == [Period { start: at("01:00"), reasons: [died] }]
 }
+
+test "an outage isn't lost if the machine comes back with its clock behind" {
+  entries = [down("03:00", "stopped"), entry("1970-01-01 00:00", :listening)]
+  expect periods(entries, "03:30")
+    .has(Period { start: at("03:00"), end: at("1970-01-01 00:00"), reasons: ["stopped"] })
+}
