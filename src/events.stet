@@ -56,5 +56,5 @@ pub data KeptText { why: WhyKept, text: Text }
 pub table WhyKept | label: Str {
   unknown         | "fits no known shape"
   ambiguous       | "can be read in more than one way"
-  unused_reply    | "a late or disturbed reply, not used"
+  unused_reply    | "a refusal, or a late or disturbed reply, not used"
 }

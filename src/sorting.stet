@@ -20,9 +20,10 @@ pub fn sort_answer(text: [u8], question: Question, verdict: Verdict, plant: Prof
   var located = locate(text, interruptions.search(text, plant.interruptions), question.expected())
   if verdict is :garbled | :unfinished { located.hold_whole_line(text) }
   kept: List<Finding> = match verdict {
-    :answered(_) | :refused(_) => []
+    :answered(_) => []
     :ambiguous if located.end > 0 => [keep(text, 0, located.end, :ambiguous)]
-    :ambiguous | :garbled | :unfinished => sort_leftovers(text, located, plant)
+    // A refusal is kept too, since its free text may have swallowed an unknown alarm.
+    :refused(_) | :ambiguous | :garbled | :unfinished => sort_leftovers(text, located, plant)
   }
 
   with_alarms(kept, text, located)

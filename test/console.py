@@ -49,6 +49,8 @@ def the_demo_gives_the_true_readings():
         ("ambiguous", r"READ LT201\r\nLT201 = 1!F232.85 M\r\nWTP> "),
         ("unused_reply", r"AT301 = 0.19 MG/L\r\n"),
         ("unknown", r"PRINTER 2 OUT OF PAPER\r\n"),
+        ("unused_reply", r"ERROR: AT302 IN CALIBRATION\r\n"),
+        ("unused_reply", r"ERROR: AT302 IN CALIBRATION\r\n"),
     ]
 
 
