@@ -5,6 +5,7 @@ import sim
 import system { FakeDisk, FakeLog }
 import ./events { Event }
 import ./fake_console { recorded }
+import ./profile { Profile }
 import ./samples { sample, sample_with }
 import ./session { Session }
 import ./unruly_console { Act, UnrulyConsole }
@@ -54,21 +55,20 @@ fn Mishap.act(self) -> Act {
   }
 }
 
+// `truth` is what the console answered to the latest question.
+data Value { text: Text, truth: Text }
+
 // Takes rounds until the script is over, and hangs up. Returns the values that it read.
-fn converse(take script: List<(Size, Act)>, begins_with_line_end: Bool = false) -> List<Text> {
+fn converse(take script: List<(Size, Act)>, plant: Profile = sample()) -> List<Value> {
   sim.set_max_delay(0ms)
   io.make_folders("data")
   Wire.script = script
-  plant = if begins_with_line_end {
-    sample_with(`"<{id:digits} {text}`, `"\n<{id:digits} {text}`)
-  } else {
-    sample()
-  }
-
-  var console = Session.new(plant, "data"), values = List<Text>()
+  var console = Session.new(plant, "data"), values = List<Value>()
   loop {
     for reading in plant.readings {
-      if console.take_reading(reading.question) is :value(value) { values.push(value) }
+      if console.take_reading(reading.question) is :value(value) {
+        values.push(Value { text: value, truth: "{Wire.questions}.5" })
+      }
     }
 
     if Wire.script.is_empty() { break }
@@ -134,10 +134,10 @@ fn without_chatter(text: Str) -> Text {
 
 // Apart from chatter, prompts, echoes and markers, all that's missing from the journal is one reply
 // for each value.
-fn expect_all_accounted_for(values: [Text]) {
+fn expect_all_accounted_for(values: [Value]) {
   rest = without_chatter(unrecorded()).replace("$ ", "")
   replies = rest.split('\n').filter(line => not is_routine(line)).join("\n")
-  expect replies == values.map(value => "={value}\n").join("")
+  expect replies == values.map(value => "={value.text}\n").join("")
 }
 
 type Distance = Int where 0 <= it <= 40
@@ -148,7 +148,13 @@ test "every byte is in the journal, or is routine, or is part of a reply that wa
   begins_with_line_end: Bool,
 ) {
   script = mishaps.map(((distance, mishap)) => (Size(distance), mishap.act()))
-  expect_all_accounted_for(converse(script, begins_with_line_end))
+  plant = if begins_with_line_end {
+    sample_with(`"<{id:digits} {text}`, `"\n<{id:digits} {text}`)
+  } else {
+    sample()
+  }
+
+  expect_all_accounted_for(converse(script, plant))
 }
 
 test "unknown text may land at any byte of a round, and be cut by a pause or an exit" {
@@ -158,6 +164,62 @@ test "unknown text may land at any byte of a round, and be cut by a pause or an 
 
 test "unknown text inside a refusal is kept, though the next try succeeds" {
   values = converse([(0, :refuse), (each(28..44), :print("paper 7"))])
-  expect values == ["2.5", "3.5"]
+  expect values.map(value => copy value.text) == ["2.5", "3.5"]
   expect_all_accounted_for(values)
+}
+
+// These alarms run into each other and into a reading as readily as they can.
+table Blurt | text: Str     | meaning: Str {
+  low       | "<17 =9.5>\n" | "Alarm 17 raised"
+  nested    | "<18 ~1 M>\n" | "Alarm 18 raised"
+  ok        | "<17 OK>\n"   | "Alarm 17 cleared"
+  fault     | "!17"         | "Fault 17 raised"
+  mended    | "~17"         | "Fault 17 cleared"
+  trip      | "23 TRIP"     | "Pump 23 raised"
+  reset     | "23 RESET"    | "Pump 23 cleared"
+}
+
+fn with_pumps() -> Profile {
+  sample_with(
+    `"alarms": [`,
+    `"alarms": [{"name": "Pump", "raised": "{id:digits} TRIP", "cleared": "{id:digits} RESET"},`,
+  )
+}
+
+// Each may hesitate after some of its bytes.
+type Blurts = List<(Distance, Blurt, Distance?)> where it.size <= 8
+
+test "wherever alarms land or hesitate, each is recorded, none is made up, and each value is true" (
+  blurts: Blurts,
+) {
+  var script = List<(Size, Act)>(), real = List<(Int, Blurt)>(), position = 0
+  for (distance, blurt, hesitation) in blurts {
+    cut = (hesitation else 0) % blurt.text.size
+    script.push((distance, :print(blurt.text)))
+    script.push((cut, :pause(if hesitation is none { 0s } else { 300ms })))
+    script.push((blurt.text.size - cut, :pause(0s)))
+    real.push((position + distance, blurt))
+    position += distance + blurt.text.size
+  }
+
+  for value in converse(script, with_pumps()) { expect value.text == value.truth }
+
+  var unheard = copy real
+  for entry in recorded() {
+    meanings: List<Text> = match entry.event {
+      :raised(message) => ["{message.alarm} raised"]
+      :cleared(message) => ["{message.alarm} cleared"]
+      :unclear_alarm(unclear) => unclear.could_be
+      else => continue
+    }
+
+    start = Wire.times.find(entry.at) else panic("an entry has the time of its first byte")
+    end = start + (console_text(entry.event) else panic("an alarm has a text")).size
+    inside = unheard.filter(((at, _)) => start <= at < end)
+    unheard.retain(((at, _)) => not start <= at < end)
+    for (_, blurt) in inside { expect meanings.has(blurt.meaning) }
+    if entry.event is not :unclear_alarm(_) { expect inside is [(at, _)] and at == start }
+  }
+
+  expect unheard.is_empty()
 }

@@ -68,14 +68,27 @@ fn locate(text: [u8], search: Search, expected: [Shape]) -> Located {
   if untangling.untangle(text, candidates, expected) is some(tangle)
       and not tangle.remainders.is_empty() {
     cuts = tangle.cuts(text, candidates)
-    real = sightings.filter(each => cuts.has((each.start, each.end)))
-    return Located { clusters: interruptions.clusters(real), end: tangle.settled_end() }
+    starts = Set.of(cuts.map(((start, _)) => start))
+    widest = interruptions.clusters(sightings.filter(each => starts.has(each.start)))
+    end = before_overlap(tangle.settled_end(), widest)
+    real = sightings.filter(each => each.end <= end and cuts.has((each.start, each.end)))
+    return Located { clusters: interruptions.clusters(real), end }
   }
 
+  // The ending of the last interruption isn't taken for the start of another, until more follows.
   all = interruptions.clusters(sightings)
-  end = candidates.open_starts.first_where(at => not all.any(each => each.start < at < each.end))
-    else text.size
+  first_open = candidates.open_starts.first_where(
+    at => not (all.last() is some(last) and last.start < at and last.end == text.size)
+  )
+
+  end = before_overlap(first_open else text.size, all)
   Located { clusters: all.filter(each => each.end <= end), end }
+}
+
+// An interruption that may still be arriving unsettles those that it overlaps, since it isn't known
+// yet where one ends and the other begins.
+fn before_overlap(first_open: Size, clusters: [Cluster]) -> Size {
+  clusters.first_where(each => each.start < first_open < each.end)?.start else first_open
 }
 
 // Many alarms begin with a line ending. Holding back only that would cut an echo or a reply in two,

@@ -76,6 +76,13 @@ test "a line isn't cut in two because its ending could begin an alarm" {
   expect unasked("HELLO\nlevel\n", plant: plant) == "unknown HELLO\\n | held level\n"
 }
 
+test "an alarm isn't cut short where another may be beginning" {
+  plant = sample_with(`"!{id:digits}"`, `"{id:digits} TRIP"`)
+  expect unasked("~17 ", plant: plant) == "held ~17 "
+  expect unasked("~1723 T", plant: plant) == "held ~1723 T"
+  expect unasked("x\n~1723 T", plant: plant) == `unknown x\n | held ~1723 T`
+}
+
 // Only a stray has an x in it.
 table Piece   | text: Str {
   stray       | "x"

@@ -140,16 +140,15 @@ pub fn Tangle.settled_end(self) -> Size {
   @open_starts.first_where(start => not @by_end[start].is_empty()) else @by_end.size - 1
 }
 
-// The candidates, as (start, end), that some way of reading the settled text takes out. The others
-// only looked like interruptions.
+// The candidates, as (start, end), that some way of reading the text takes out. The others only
+// looked like interruptions.
 pub fn Tangle.cuts(self, text: [u8], candidates: Candidates) -> Set<(Size, Size)> {
   // They have to be the text and candidates that were untangled.
   require candidates.are_within(text), @by_end.size == text.size + 1
 
-  end = @settled_end()
-  var cuts = Set<(Size, Size)>(), useful = List.filled(end + 1, Remainders())
-  useful[end] = @by_end[end]
-  for at in reverse 1..=end {
+  var cuts = Set<(Size, Size)>(), useful = List.filled(text.size + 1, Remainders())
+  for end in @open_starts + [text.size] { useful[end] = @by_end[end] }
+  for at in reverse 1..=text.size {
     for kept in replace(edit useful[at], []) {
       if kept.last() == text[at - 1] {
         shorter = copy kept[..kept.size - 1]
