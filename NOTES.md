@@ -23,7 +23,7 @@ The spec names no console, so a profile describes one, and these are assumed of 
 - A row has the time when its round began, and is on that day's sheet even if the round ran past midnight. If the machine's clock is set back, a round that's taken again has its own row. A round that begins a minute or more late has its own row, and the one that was due is blank.
 - When the clocks go back, a repeated time has two rounds. When they go forward, a skipped one is taken once they've changed.
 - Each sheet goes by the profile that was in use that day.
-- If two shapes fit the same alarm, the one with more fixed text wins. Any other alarm message with several meanings, or one that a hang-up may have cut short, is listed as unclear, and neither raises nor clears anything.
+- If two shapes fit the same alarm, the one with more fixed text wins. Any other alarm message with several meanings, or one that a hang-up may have cut short, or whose id may have begun before the connection did, is listed as unclear, and neither raises nor clears anything.
 - A repeated alarm is one line with a count, until it clears. One that cleared while nothing was listening stays open, with a note, until a clearing is heard.
 - An alarm that's dated by a wrong clock is still shown on each day when it was raised again, or was open at a reading.
 - A blank fits at most 256 bytes. An alarm with a longer one, or one that pauses for the whole timeout, may be kept as unknown text.

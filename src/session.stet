@@ -22,6 +22,9 @@ const longest_gathering = 1s
 // A flood is sorted in pieces of about this size, which ends any wait for an answer.
 const flood_bytes = 16_384
 
+// Overlapping alarms are held back together, until there's this much of them.
+const max_held_bytes = 4 * flood_bytes
+
 type Link = closed | out_of_step | in_step
 
 pub type Session {
@@ -32,6 +35,8 @@ pub type Session {
   heard: List<u8> = [],
   arrivals: List<Moment> = [],
   last_arrival: MonotonicTime,
+  // That text may begin in the middle of a message, as it does on a new connection.
+  may_begin_midway: Bool = true,
   // The latest `listening` or `not_listening` event, so that it isn't repeated.
   status: Event? = none,
 }
@@ -189,6 +194,7 @@ pub fn Session.listen(edit self, wait: Duration) {
   is_open = @gather(wait)
   is_quiet = Clock.monotonic() - @last_arrival >= @plant.timeout
   @record_sorted(sorting.sort_unasked(@heard, is_quiet, @plant))
+  if @heard.size >= max_held_bytes { @record_held() }
   if not is_open { @notice_closing() }
 }
 
@@ -204,6 +210,7 @@ fn Session.connect(edit self) {
 }
 
 fn Session.notice_closing(edit self) {
+  _ = @gather(pause)  // If it was the typing that failed, its last words haven't been read.
   now = Clock.now()
   ending = @disconnect() else "no exit code"
   @set_status(:not_listening(Outage { reason: "the console's program ended, with {ending}" }), now)
@@ -219,7 +226,7 @@ pub fn Session.hang_up(edit self, reason: Str, since: Moment) {
 // Returns how the console's program ended.
 fn Session.disconnect(edit self) -> Text? {
   @link = :closed
-  @record_sorted(sorting.sort_last(@heard, @plant))
+  @record_held()
   :ok(ending) = tasks.uncanceled(forever, () => Wire.close()) else return none
   ending
 }
@@ -235,7 +242,17 @@ fn Session.set_status(edit self, status: Event, at: Moment) {
   }
 }
 
-fn Session.record_sorted(edit self, sorted: Sorted) {
+// Stops waiting for the rest of what was held back.
+fn Session.record_held(edit self) {
+  @record_sorted(sorting.sort_last(@heard, @plant))
+  @may_begin_midway = true
+}
+
+fn Session.record_sorted(edit self, take sorted: Sorted) {
+  if sorted.end > 0 and replace(edit @may_begin_midway, false) {
+    sorted.doubt_start(@heard, @plant)
+  }
+
   entries = sorted.findings.map(found => Entry { at: @arrivals[found.start], event: found.event })
   journal.add(@folder, entries)
   @heard.remove_range(0, sorted.end)

@@ -110,6 +110,41 @@ test "a clearing that may have been cut off clears nothing" {
   expect story() == "listening | -Alarm 3 | unclear ~1 | not listening: stopped"
 }
 
+test "a clearing whose id may have begun before the connection clears nothing" {
+  var session = session_with([], sample_with(`"~{id:digits}"`, `"{id:digits} OK\n"`))
+  for _ in 0..2 {
+    Wire.print_at(Clock.now(), "7 O")
+    Wire.print_at(Clock.now() + 2s, "K\n")
+    Wire.print_at(Clock.now() + 4s, "18 OK\n")
+    expect session.get_in_step()
+    session.listen(5s)
+    session.hang_up("stopped", Clock.now())
+  }
+
+  once = "unclear 7 OK | listening | -Fault 18 | not listening: stopped"
+  expect story() == "{once} | {once}"
+}
+
+test "an endless run of overlapping alarms isn't held back forever" {
+  var session = session_with([], sample_with(`"<{id:digits} {text}>`, `"\n<{id:digits} {text}>`))
+  expect session.get_in_step()
+  for _ in 0..5 {
+    Wire.print_at(Clock.now(), "{"LOW ".repeat(60)}>\n<3 ".repeat(70))
+    session.listen(1s)
+  }
+
+  expect story().contains("unclear <3 LOW")
+}
+
+test "a console's last words are kept, though typing to it has failed" {
+  var session = session_with([])
+  _ = session.read()
+  Wire.print_at(Clock.now(), "NO CARRIER\n")
+  Wire.is_open = false
+  Wire.is_missing = true
+  expect session.read() == :missing(:no_console) and story().contains("unknown NO CARRIER")
+}
+
 test "an echo that ends as an alarm may begin isn't kept, and costs no extra marker" {
   var session =
     session_with([:ignore], sample_with(`"<{id:digits} {text}>`, `"\n<{id:digits} {text}>`))

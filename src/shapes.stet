@@ -184,6 +184,11 @@ pub fn Shape.field(self) -> Field? {
   none
 }
 
+// Whether it has a field with no fixed text before it.
+pub fn Shape.begins_with_field(self) -> Bool {
+  @parts.first_where(part => part is not :blank(_)) is some(:field(_, _))
+}
+
 pub fn Shape.has_token(self) -> Bool { @parts.has(:blank(:token)) }
 
 fn Part.is_free_text(self) -> Bool { self is :blank(:text) | :field(_, :text) }

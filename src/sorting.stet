@@ -44,18 +44,31 @@ pub fn sort_last(text: [u8], plant: Profile) -> Sorted {
   settled_end = sort_unasked(text, false, plant).end
   var sorted = sort_unasked(text, true, plant)
   for edit finding in sorted.findings {
-    if finding.start < settled_end { continue }
-    (meaning, shown) = match finding.event {
-      :raised(message) => (Meaning.raised(message.alarm), copy message.text)
-      :cleared(message) => (Meaning.cleared(message.alarm), copy message.text)
-      else => continue
-    }
-
-    could_be: List<Text> = [describe(meaning), "the start of a longer message"]
-    finding.event = :unclear_alarm(UnclearAlarm { could_be, text: shown })
+    if finding.start >= settled_end { finding.doubt("the start of a longer message") }
   }
 
   sorted
+}
+
+// This is for a text that may begin in the middle of a message. An alarm that begins it with an id
+// is unclear, since it may have lost the start of that.
+pub fn Sorted.doubt_start(edit self, text: [u8], plant: Profile) {
+  exposed =
+    plant.interruptions.map(kind => copy kind.shape).filter(shape => shape.begins_with_field())
+  if longest_end(exposed, text, 0) is none { return }
+  for edit finding in @findings {
+    if finding.start == 0 { finding.doubt("the end of a longer message") }
+  }
+}
+
+fn Finding.doubt(edit self, alternative: Str) {
+  (meaning, text) = match @event {
+    :raised(message) => (Meaning.raised(message.alarm), copy message.text)
+    :cleared(message) => (Meaning.cleared(message.alarm), copy message.text)
+    else => return
+  }
+
+  @event = :unclear_alarm(UnclearAlarm { could_be: [describe(meaning), alternative], text })
 }
 
 // The interruptions in text[..end].
