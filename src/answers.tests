@@ -29,6 +29,10 @@ test "a reply whose own shape can be split in two ways is ambiguous" {
   expect verdict_on("level\n=425\n$ ", sample_with(`{value}`, `{value}{digits}`)) == :ambiguous
 }
 
+test "a reply that can be read in too many ways to follow is ambiguous" {
+  expect verdict_on("level\n={"!123456".repeat(30)}\n$ ") == :ambiguous
+}
+
 test "an answer counts only once its prompt has come" {
   expect verdict_on(each("", "lev", "level\n=42", "level\n=42\n$", "level\n=4<17 LO"))
     == :unfinished

@@ -1,6 +1,7 @@
 // Finds the places in a text where an alarm or chatter could be, and works out what each one says.
 import ./printable { printable }
 import ./profile { Interruption, Meaning }
+import ./shapes { Fit }
 import ./untangling { Candidates }
 
 // One way in which an interruption's shape fits. Here an alarm's name includes its id.
@@ -9,14 +10,45 @@ pub data Sighting { start: Size, end: Size, meaning: Meaning, fixed_size: Int }
 // The sightings are in order of their starts.
 pub data Search { sightings: List<Sighting>, candidates: Candidates }
 
+spec fn is_listed(fit: Fit, start: Size, candidates: Candidates) -> Bool {
+  (not fit.is_open or candidates.open_starts.has(start))
+    and every way in fit.matches { has_start(candidates.starts_by_end, way.end, start) }
+}
+
+spec fn has_start(starts_by_end: [List<Size>], end: Int, start: Size) -> Bool {
+  0 <= end < starts_by_end.size and starts_by_end[end].has(start)
+}
+
 pub fn search(text: [u8], known: [Interruption]) -> Search {
+  // No place is missed where a known shape fits, or may still be arriving.
+  claim every start in 0..text.size {
+    every kind in known {
+      is_listed(kind.shape.fit(text, start), start, result.candidates)
+    }
+  }
+
   var sightings = List<Sighting>()
   var candidates = Candidates { starts_by_end: List.filled(text.size + 1, []), open_starts: [] }
   for start in 0..text.size {
-    var is_open = false
-    for kind in known {
+    invariant every earlier in 0..start {
+      every kind in known {
+        is_listed(kind.shape.fit(text, earlier), earlier, candidates)
+      }
+    }
+
+    for index, kind in known {
+      invariant every earlier in 0..start {
+        every other in known {
+          is_listed(other.shape.fit(text, earlier), earlier, candidates)
+        }
+      }
+
+      invariant every other in known[..index] {
+        is_listed(other.shape.fit(text, start), start, candidates)
+      }
+
       fit = kind.shape.fit(text, start)
-      if fit.is_open { is_open = true }
+      add_candidates(fit, start, edit candidates)
       for way in fit.matches {
         meaning = with_id(kind.meaning, way.field)
         sightings.push(Sighting {
@@ -25,15 +57,21 @@ pub fn search(text: [u8], known: [Interruption]) -> Search {
           meaning,
           fixed_size: kind.shape.fixed_size(),
         })
-
-        candidates.starts_by_end[way.end].push_unique(start)
       }
     }
-
-    if is_open { candidates.open_starts.push(start) }
   }
 
   Search { sightings, candidates }
+}
+
+fn add_candidates(fit: Fit, start: Size, edit candidates: Candidates) {
+  claim is_listed(fit, start, candidates)
+  claim every other: Fit, at: Size {
+    if is_listed(other, at, old candidates) { is_listed(other, at, candidates) }
+  }
+
+  if fit.is_open and candidates.open_starts.last() != start { candidates.open_starts.push(start) }
+  for way in fit.matches { candidates.starts_by_end[way.end].push_unique(start) }
 }
 
 fn with_id(meaning: Meaning, id: [u8]) -> Meaning {

@@ -51,6 +51,14 @@ pub fn Session.new(take plant: Profile, folder: Path) -> Session {
 pub fn Session.take_reading(edit self, question: Question) -> Outcome {
   claim never uses Wire.send except [Session.exchange]
 
+  // A value is the clean answer to the last thing that was typed, which was this question.
+  claim if succeeds and result is :value(value) {
+    last Session.exchange(_, asking) returned :answered(answer)
+      and answer == value.bytes
+      and asking is :reading(asked)
+      and asked == question
+  }
+
   var gap: Gap? = none
   for _ in 0..@plant.tries {
     if not @get_in_step() { break }
@@ -119,6 +127,15 @@ fn Session.exchange(edit self, asking: Asking) -> Verdict {
   // A reading is asked for only in step, and only a clean answer leaves the session in step.
   proved require asking is :marker or @link is :in_step
   claim if @link is :in_step and succeeds { result is :answered(_) }
+
+  // Each question has a new token, and only `judge` makes a value, knowing all the alarms.
+  claim before Wire.send(_, _) { new_token returned _ }
+  claim Wire.send.calls.size <= 1
+  claim if succeeds and result is :answered(_) {
+    last answers.judge(_, _, known) returned judged
+      and judged == result
+      and known == @plant.interruptions
+  }
 
   token = new_token()
   question = match asking {

@@ -100,3 +100,23 @@ test "any two blanks fit just the strings that the model allows, and stay open o
     }
   }
 }
+
+test "a value holds just its own bytes, in each way that it fits between two blanks" {
+  (before, after) = (each(Sample.all), each(Sample.all))
+  shape = parse("{before.source}\{value}{after.source}")
+  for middle in strings_up_to(3) {
+    text = "1{middle}23"
+    var values = Set<List<u8>>()
+    for start in 0..text.size {
+      for end in start..=text.size {
+        if before.allows(text[..start])
+            and Sample.number.allows(text[start..end])
+            and after.allows(text[end..]) {
+          values.add(text[start..end].bytes)
+        }
+      }
+    }
+
+    expect shape.fields_in(text).sorted() == values.keys().sorted()
+  }
+}
