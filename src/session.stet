@@ -266,6 +266,12 @@ fn Session.record_held(edit self) {
 }
 
 fn Session.record_sorted(edit self, take sorted: Sorted) {
+  // Text is forgotten only as far as it was sorted, and only once the journal has its findings.
+  claim if succeeds { @heard == (old @heard)[old sorted.end..] } else { @heard == old @heard }
+  claim if succeeds {
+    last journal.add(_, entries) returned _ and entries.size == old sorted.findings.size
+  }
+
   if sorted.end > 0 and replace(edit @may_begin_midway, false) {
     sorted.doubt_start(@heard, @plant)
   }

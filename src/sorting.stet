@@ -8,17 +8,54 @@ import ./profile { Meaning, Profile, Question }
 import ./shapes { Shape }
 import ./untangling
 
-// `start` is where in the text the event began.
-pub data Finding { start: Size, event: Event }
+// The event is about text[start..end].
+pub data Finding { start: Size, end: Size, event: Event }
 
 // The findings are all from text[..end]. The rest may be the start of an alarm, so it has to be
 // sorted again along with what comes next.
 pub data Sorted { findings: List<Finding>, end: Size }
 
+// Whether each byte before `located.end` is kept, is in an interruption, or is routine.
+spec fn loses_no_text(findings: [Finding], text: [u8], located: Located, plant: Profile) -> Bool {
+  places = places_outside(located)
+  leftovers = bytes_at(places, text)
+  every index, place in places {
+    is_kept(findings, text, place) or is_routine(leftovers, index, plant)
+  }
+}
+
+spec fn is_kept(findings: [Finding], text: [u8], place: Int) -> Bool {
+  any finding in findings {
+    finding.start <= place < finding.end and is_whole(finding, text)
+  }
+}
+
+spec fn is_whole(finding: Finding, text: [u8]) -> Bool {
+  finding.start <= finding.end <= text.size
+    and finding.event is :kept(kept)
+    and kept.text == printable(text[finding.start..finding.end])
+}
+
+// Whether this byte is in a whole echo, prompt or marker's reply.
+spec fn is_routine(leftovers: [u8], index: Int, plant: Profile) -> Bool {
+  any start in 0..leftovers.size {
+    longest_end(plant.routine, leftovers, start) is some(end) and start <= index < end
+  }
+}
+
+spec fn is_inside(clusters: [Cluster], place: Int) -> Bool {
+  any cluster in clusters { cluster.start <= place < cluster.end }
+}
+
 // Sorts the text that came after a question.
 pub fn sort_answer(text: [u8], question: Question, verdict: Verdict, plant: Profile) -> Sorted {
-  var located = locate(text, interruptions.search(text, plant.interruptions), question.expected())
-  if verdict is :garbled | :unfinished { located.hold_whole_line(text) }
+  // Unless it's a clean answer, each byte is held back, kept, in an interruption or routine.
+  claim if verdict is not :answered(_)
+      and locate_in_answer(text, question, verdict, plant) returns located {
+    result.end == located.end and loses_no_text(result.findings, text, located, plant)
+  }
+
+  located = locate_in_answer(text, question, verdict, plant)
   kept: List<Finding> = match verdict {
     :answered(_) => []
     :ambiguous if located.end > 0 => [keep(text, 0, located.end, :ambiguous)]
@@ -26,16 +63,32 @@ pub fn sort_answer(text: [u8], question: Question, verdict: Verdict, plant: Prof
     :refused(_) | :ambiguous | :garbled | :unfinished => sort_leftovers(text, located, plant)
   }
 
+  prove if verdict is not :answered(_) { loses_no_text(kept, text, located, plant) }
   with_alarms(kept, text, located)
+}
+
+fn locate_in_answer(text: [u8], question: Question, verdict: Verdict, plant: Profile) -> Located {
+  var located = locate(text, interruptions.search(text, plant.interruptions), question.expected())
+  if verdict is :garbled | :unfinished { located.hold_whole_line(text) }
+  located
 }
 
 // Sorts text that came while no question was waiting. If `is_complete`, it holds none of it back.
 pub fn sort_unasked(text: [u8], is_complete: Bool, plant: Profile) -> Sorted {
+  claim if locate_in_unasked(text, is_complete, plant) returns located {
+    result.end == located.end and loses_no_text(result.findings, text, located, plant)
+  }
+
+  located = locate_in_unasked(text, is_complete, plant)
+  with_alarms(sort_leftovers(text, located, plant), text, located)
+}
+
+fn locate_in_unasked(text: [u8], is_complete: Bool, plant: Profile) -> Located {
   var search = interruptions.search(text, plant.interruptions)
   if is_complete { search.candidates.open_starts.clear() }
   var located = locate(text, search, [Shape.empty()])
   located.hold_whole_line(text)
-  with_alarms(sort_leftovers(text, located, plant), text, located)
+  located
 }
 
 // Sorts the last text before the connection ended. An alarm that could have gone on is unclear,
@@ -113,10 +166,20 @@ fn Located.hold_whole_line(edit self, text: [u8]) {
 }
 
 fn with_alarms(take findings: List<Finding>, text: [u8], located: Located) -> Sorted {
+  claim result.end == located.end
+  claim every finding in old findings { result.findings.has(finding) }
+
+  // Of the interruptions, only those that can be nothing but chatter go unrecorded.
+  claim every cluster in located.clusters {
+    cluster.meanings is [:chatter] or any finding in result.findings {
+      finding.start == cluster.start and finding.end == cluster.end
+    }
+  }
+
   for cluster in located.clusters {
     if alarm_event(cluster.meanings, printable(text[cluster.start..cluster.end].trim()))
         is some(event) {
-      findings.push(Finding { start: cluster.start, event })
+      findings.push(Finding { start: cluster.start, end: cluster.end, event })
     }
   }
 
@@ -151,10 +214,16 @@ fn describe(meaning: Meaning) -> Text {
 // Goes through what's outside the interruptions. It drops routine text, and keeps the rest just as
 // the console printed it, along with any interruption inside it.
 fn sort_leftovers(text: [u8], located: Located, plant: Profile) -> List<Finding> {
+  claim loses_no_text(result, text, located, plant)
+
   places = places_outside(located)
-  leftovers = places.map(place => text[place])
+  leftovers = bytes_at(places, text)
   var findings = List<Finding>(), at = 0
   while at < leftovers.size {
+    invariant every index, place in places {
+      index >= at or is_kept(findings, text, place) or is_routine(leftovers, index, plant)
+    }
+
     if longest_end(plant.routine, leftovers, at) is some(end) {
       at = end
       continue
@@ -172,14 +241,27 @@ fn sort_leftovers(text: [u8], located: Located, plant: Profile) -> List<Finding>
   findings
 }
 
+fn bytes_at(places: [Size], text: [u8]) -> List<u8> { places.map(place => text[place]) }
+
 fn places_outside(located: Located) -> List<Size> {
-  var places = List<Size>(), from = 0
-  for cluster in located.clusters {
-    for place in from..cluster.start { places.push(place) }
-    from = cluster.end
+  claim every place in 0..located.end { result.has(place) or is_inside(located.clusters, place) }
+  claim result.is_sorted() and result.all(place => place < located.end)
+
+  var places = List<Size>(), next = 0
+  for place in 0..located.end {
+    invariant every earlier in 0..place {
+      places.has(earlier) or is_inside(located.clusters, earlier)
+    }
+
+    invariant places.is_sorted() and places.all(earlier => earlier < place)
+
+    if located.clusters.get(next) is some(cluster) and cluster.start <= place < cluster.end {
+      if place + 1 == cluster.end { next += 1 }
+    } else {
+      places.push(place)
+    }
   }
 
-  for place in from..located.end { places.push(place) }
   places
 }
 
@@ -201,5 +283,5 @@ fn end_of_unknown_lines(text: [u8], start: Size, plant: Profile) -> Size {
 }
 
 fn keep(text: [u8], start: Size, end: Size, why: WhyKept) -> Finding {
-  Finding { start, event: :kept(KeptText { why, text: printable(text[start..end]) }) }
+  Finding { start, end, event: :kept(KeptText { why, text: printable(text[start..end]) }) }
 }
