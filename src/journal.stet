@@ -8,6 +8,8 @@ fn file_in(folder: Path) -> Path { "{folder}/journal.jsonl" }
 
 // The entries are on the disk when this returns. A signal to stop doesn't interrupt it.
 pub fn add(folder: Path, entries: [Entry]) {
+  claim if succeeds and not entries.is_empty() { io.append_lines returned _ }
+
   if entries.is_empty() { return }
   lines = entries.map(entry => "{json.encode(entry)}\n").join("")
   tasks.uncanceled(forever, () => io.append_lines(file_in(folder), lines))

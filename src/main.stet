@@ -14,6 +14,10 @@ import ./profile
 import ./sheet { Sheet }
 import ./wire { Terminal, Wire }
 
+// The program never replaces, cuts or removes a file. It only adds lines. What the console's own
+// program does is beyond this claim.
+claim never uses files except [files.read, io.make_folders, io.lock, io.append_lines, exec.start]
+
 // Takes a water plant's routine readings from its console.
 type Readings =
   | collect(Collect)     // ask for readings on schedule, and listen for alarms

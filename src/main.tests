@@ -1,6 +1,8 @@
 // These run the real main on a simulated machine. test/console.py runs it on a real terminal.
 import exec { Script }
-import server/scenarios { CommandResult, read_file, run_command, start_command, wait }
+import server/scenarios {
+  CommandResult, power_loss, read_file, read_file_bytes, run_command, start_command, wait,
+}
 import ./samples { sample_json }
 
 fn with_tool(scene: fn()) {
@@ -73,5 +75,44 @@ test "there's no sheet without a journal, or for a day to come" with scenarios {
 
     expect run_command("sheet --data data --date 9999-12-31")
       == CommandResult { exit_code: 2, stderr: "readings: 9999-12-31 hasn't come yet\n" }
+  })
+}
+
+fn console_that_exits_after(text: Str) -> Script { Script { steps: [:stdout(text)] } }
+
+fn todays_sheet() -> Text {
+  result = run_command("sheet --data data")
+  expect result.exit_code == 0
+  result.stdout
+}
+
+test "an alarm is on the sheet while the collector runs, and still is after a power cut"
+    with scenarios {
+  with_tool(() => {
+    Exec.register("console", deaf_console())
+    _ = start_command(collect)
+    wait(1s)
+    expect todays_sheet().contains("<17 LOW>")
+    power_loss()
+    expect todays_sheet().contains("<17 LOW>")
+  })
+}
+
+test "a crash, a power cut or a bad disk spoils nothing recorded before it or after it"
+    with scenarios {
+  with_tool(() => {
+    Exec.register("console", console_that_exits_after("<1 BEFORE>\n"))
+    expect run_command("{collect} --once").exit_code == 3
+    before = read_file("data/journal.jsonl") else panic("there's a journal")
+
+    Exec.register("console", console_that_exits_after("<2 DURING>\n"))
+    _ = simulate(() => run_command("{collect} --once"))
+
+    Exec.register("console", console_that_exits_after("<3 AFTER>\n"))
+    expect run_command("{collect} --once").exit_code == 3
+    whole = read_file_bytes("data/journal.jsonl") else panic("there's a journal")
+    power_loss()
+    expect read_file_bytes("data/journal.jsonl") == whole and whole.starts_with(before)
+    expect todays_sheet().contains("<1 BEFORE>") and todays_sheet().contains("<3 AFTER>")
   })
 }

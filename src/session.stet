@@ -283,5 +283,7 @@ fn Session.record_sorted(edit self, take sorted: Sorted) {
 }
 
 pub fn Session.record(self, event: Event) {
+  claim if succeeds { journal.add returned _ }
+
   journal.add(@folder, [Entry { at: Clock.now(), event }])
 }
