@@ -22,6 +22,29 @@ test "an alarm inside another isn't lost" {
   expect meanings_in("<17 LO<18 OK>\nW>\n") == [[:raised("Alarm 17"), :cleared("Alarm 18")]]
 }
 
+test "a more exact shape doesn't win over one that sticks out of it" {
+  starts_sooner = sample_with(`<{id:digits} OK>\n`, `ended <{id:digits} L`)
+  expect meanings_in("ended <17 LOW>\n", starts_sooner)
+    == [[:cleared("Alarm 17"), :raised("Alarm 17")]]
+  starts_later = sample_with(`<{id:digits} OK>\n`, `{id:digits:2} LOW>\n`)
+  expect meanings_in("<17 LOW>\n", starts_later) == [[:raised("Alarm 17"), :cleared("Alarm 17")]]
+}
+
+test "chatter doesn't hide an alarm that's inside it" {
+  plant = sample_with(`(pump {digits})`, `(pump !{digits})`)
+  expect meanings_in("(pump !1)", plant) == [[:chatter, :raised("Fault 1")]]
+}
+
+test "a cluster covers all of its longest message" {
+  expect clusters(search("<17 !1 ~2 LOW>\n", sample().interruptions).sightings) is [only]
+    and (only.start, only.end) == (0, 15)
+}
+
+test "an id is the same however it's padded" {
+  plant = sample_with(`!{id:digits}`, `[{id:text}]`)
+  expect meanings_in(each("[P 1]", "[  P 1 ]"), plant) == [[:raised("Fault P 1")]]
+}
+
 test "an alarm that's cut off is open" {
   found = search("=4<17 LO", sample().interruptions)
   expect found.sightings.is_empty() and found.candidates.open_starts == [2]

@@ -9,6 +9,11 @@ test "a question's answer covers its echo, its reply and the prompt" {
   expect plant.timeout == 5s and plant.tries == 3
 }
 
+test "a profile's own timeout and tries are used" {
+  plant = sample_with(`"enter"`, `"timeout_seconds": 9, "tries": 7, "enter"`)
+  expect plant.timeout == 9s and plant.tries == 7
+}
+
 test "the marker is typed with its token" {
   expect sample().marker.typed.with_token("XYZ").only_text() == "say XYZ\n"
 }
@@ -25,10 +30,11 @@ test "a profile that could give a wrong reading is refused" {
     == `marker: the reply has a {token} that the ask doesn't`
   expect problem_with(`={value}`, `={value} {text}`)
     == `Level: {text} is only for alarms and refusals`
-  expect problem_with(`"level"`, `"level\nlevel"`) == "Level: an ask has to be one line"
+  expect problem_with(`"level"`, each(`"level\nlevel"`, `"level\rlevel"`))
+    == "Level: an ask has to be one line"
   expect problem_with(`"$ "`, `"$ {digits}"`)
     == "refusals: the reply or the prompt has to end in fixed text"
-  expect problem_with(`"$ "`, `"<"`).contains("would never be known to be over")
+  expect problem_with(`"$ "`, each(`"<"`, `"$<1 "`)).contains("would never be known to be over")
 }
 
 test "other mistakes say where they are" {

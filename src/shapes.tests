@@ -38,6 +38,24 @@ test "text stops at the end of its line, and at the size limit" {
   expect fits(`<{text}>`, "<" + "a".repeat(257) + ">") == ""
 }
 
+test "each blank takes just the bytes that README.md says" {
+  digits = "0123456789"
+  letters = "ABCDEFGHIJKLMNOPQRSTUVWXYZ"
+  expect bytes_that_fill(`{digits}`) == digits and bytes_that_fill(`{value}`) == digits
+  expect bytes_that_fill(each(`{word}`, `{id}`)) == "-.{digits}{letters}_{letters.lower_ascii()}"
+  expect bytes_that_fill(`{spaces}`) == " "
+  expect bytes_that_fill(`{token}`)
+    == letters.bytes.filter(letter => not "AEIOUY".bytes.has(letter))
+
+  free = bytes_that_fill(`{text}`)
+  expect free.size == 254 and not free.has('\r') and not free.has('\n')
+}
+
+fn bytes_that_fill(source: Str) -> List<u8> {
+  all = List.filled_by(256, byte => u8(byte))
+  all.filter(byte => not parse(source).fields_in(List.filled(10, byte)).is_empty())
+}
+
 test "a shape that makes no sense is refused" {
   expect parse(`{value`) fails BadShape.unclosed_brace
   expect parse(`{value} {id}`) fails BadShape.two_fields

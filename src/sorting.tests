@@ -66,6 +66,12 @@ test "nothing is held back once the console has gone quiet" {
   expect unasked("<4 HI", is_complete: true) == "unknown <4 HI"
 }
 
+test "at a hang-up, only an alarm that could have gone on is in doubt" {
+  text = "<3 OK>\n!1"
+  expect summary(text, sort_last(text, sample()))
+    == "-Alarm 3 | Fault 1 raised or the start of a longer message"
+}
+
 test "the end of one alarm isn't taken for the start of the next" {
   plant = sample_with(`"<{id:digits} {text}>`, `"\n<{id:digits} {text}>`)
   expect unasked("HELLO\n<3 LOW>\n", plant: plant) == "unknown HELLO | +Alarm 3"

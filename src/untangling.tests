@@ -52,3 +52,10 @@ test "only the candidates that leave a remainder are cuts" {
   tangle = tangle_of(text, alarm) else panic("there are few ways")
   expect tangle.cuts(text, candidates_in(text, alarm)).keys() == [(1, 4)]
 }
+
+test "a cut counts even where another way of reading the text is still open" {
+  (text, alarm) = ("L=4<a>", `<{text}>`)
+  tangle = tangle_of(text, alarm) else panic("there are few ways")
+  expect tangle.settled_end() == 3
+    and tangle.cuts(text, candidates_in(text, alarm)).keys() == [(3, 6)]
+}
