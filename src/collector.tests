@@ -1,3 +1,4 @@
+import clock { FakeClock }
 import io
 import sim
 import system { FakeDisk, FakeLog }
@@ -35,6 +36,51 @@ test "it takes a round at once, and then on the hour" {
     == ["09:20 1.5", "09:20 2.5", "10:00 3.5", "10:00 4.5", "11:00 5.5", "11:00 6.5"]
   expect Wire.typed.count(line => line.starts_with("say")) == 3
   expect story().ends_with("not listening: the collector was stopped") and not Wire.is_open
+}
+
+test "each value is recorded under the reading that was asked for" {
+  collect_for(1m)
+  expect Wire.typed[1..] == ["level\n", "cl2\n"]
+
+  (level, chlorine) =
+    (Column { name: "Level", unit: "%" }, Column { name: "Chlorine", unit: "mg/L" })
+  expect recorded().map(entry => copy entry.event)
+      is [:started(plan), :listening, :reading(first), :reading(second), :not_listening(_)]
+    and plan == Plan { plant: "Test plant", every_minutes: 60, columns: [level, chlorine] }
+    and first == Result { round: first.round, column: level, outcome: :value("1.5") }
+    and second == Result { round: first.round, column: chlorine, outcome: :value("2.5") }
+}
+
+test "a gap isn't filled from the reading or the round before it" {
+  Wire.moods = [:prompt, :prompt, :prompt, :ignore, :ignore, :ignore]
+  collect_for(90m)
+  expect readings() == ["09:00 1.5", "09:00 2.5", "10:00 3.5", "10:00 no_reply"]
+}
+
+test "rounds follow the machine's clock when it's set"
+    with Clock = FakeClock.new(), Wire = FakeConsole {} {
+  (jump, next) = each((-3h, "07:00"), (40m, "10:00"))
+  Clock.jump_after(10m, jump)
+  _ = tasks.all(
+    () => collect_for(70m),
+    () => {
+      _ = tasks.sleep(10m)
+      Wire.busy_until += jump  // Unlike a real console, this one goes by the machine's clock.
+    },
+  )
+  expect readings() == ["09:00 1.5", "09:00 2.5", "{next} 3.5", "{next} 4.5"]
+}
+
+test "an alarm is soon on the disk, though the console never pauses" {
+  start = Clock.now() + 1m
+  for tick in 0..200 { Wire.print_at(start + 50ms * tick, "<{tick} LOW>\n") }
+  _ = tasks.all(
+    () => collect_for(2m),
+    () => {
+      _ = tasks.sleep(1m + 3s)
+      expect story().contains("+Alarm 0 |")
+    },
+  )
 }
 
 test "a round that falls due during another is taken as soon as that's over" {

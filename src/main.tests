@@ -5,12 +5,12 @@ import server/scenarios {
 }
 import ./samples { sample_json }
 
-fn with_tool(scene: fn()) {
+fn with_tool(settings: [Str] = [], scene: fn()) {
   files: [(Str, [u8])] = [
     ("plant.json", sample_json),
     ("bad.json", sample_json.replace(`={value}`, "=")),
   ]
-  scenarios.run(main, autostart: false, files: files, scene)
+  scenarios.run(main, autostart: false, settings: settings, files: files, scene)
 }
 
 // It prints one alarm, and never answers.
@@ -63,6 +63,14 @@ test "the sheet shows what was collected, for today unless it's given a date" wi
     expect today.stdout.contains("every reading  the console was silent or disconnected")
     expect run_command("sheet --data data --date 2027-03-01") == today
     expect not run_command("sheet --data data --date 2027-02-28").stdout.contains("<17 LOW>")
+  })
+}
+
+test "today is the machine's own, and not UTC's" with scenarios {
+  with_tool(["TZ=HST10"], () => {
+    Exec.register("console", deaf_console())
+    _ = run_command("{collect} --once")
+    expect todays_sheet().contains("for 2027-02-28 (HST)") and todays_sheet().contains("<17 LOW>")
   })
 }
 

@@ -50,3 +50,9 @@ test "an outage isn't lost if the machine comes back with its clock behind" {
   expect periods(entries, "03:30")
     .has(Period { start: at("03:00"), end: at("1970-01-01 00:00"), reasons: ["stopped"] })
 }
+
+test "an outage is shown on a day that it covers, and not on one before it" {
+  covering = [down("2027-01-06 09:00", "silent"), entry("2027-01-08 09:00", :listening)]
+  expect periods(covering + [down("2027-01-08 10:00", "stopped")], "2027-01-09 00:00")
+    == [Period { start: at("2027-01-06 09:00"), end: at("2027-01-08 09:00"), reasons: ["silent"] }]
+}

@@ -26,7 +26,7 @@ test "every byte can be recovered from the sheet" (before: Text, bytes: List<u8>
   expect_faithful(concat([before, bytes, after]))
 }
 
-test "so can each byte by itself, and each character" {
+test "each lone byte and each character can be recovered from the sheet" {
   for byte in 0..256 { expect_faithful([u8(byte)]) }
   for code in 0..0x1_0000 {
     if Char.of(u32(code)) is some(char) { expect_faithful("{char}") }

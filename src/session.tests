@@ -162,6 +162,13 @@ test "a backlog of alarms doesn't use up the tries" {
   expect recorded().count(entry => entry.event is :raised(_)) == 350
 }
 
+test "a flood ends the wait for an answer, and is all kept" {
+  var session = session_with([:interrupt("x".repeat(20_000))])
+  began = Clock.now()
+  expect session.read() == :value("2.5") and Clock.now() - began < 5s
+  expect story().count("x") == 20_000
+}
+
 test "a question and its reply may carry a token" {
   plant = sample_with(`"level", "reply": "=`, `"level {token}", "reply": "{token}=`)
   var session = session_with([], plant)

@@ -86,6 +86,12 @@ test "a day before the collector first ran doesn't pass for a quiet one" {
     .contains("The collector hadn't been started")
 }
 
+test "a day on which the collector died doesn't pass for a quiet one" {
+  entries = [started("09:00", 60, ["A"]), entry("09:00", :listening)]
+  expect sheet_of(entries.map(each => Line.entry(each)))
+    .contains("09:00:00 onward  the collector ended without warning")
+}
+
 // Few enough to repeat, and so alike that any shortening or tidying would make two into one.
 type Wording = plain | lower_case | spaced | other_digit | long | long_other_end | long_other_start
 

@@ -12,7 +12,13 @@ test "it talks to a program on a raw terminal until that exits" {
 
   with Wire = terminal() {
     expect Wire.open() == :ok(:opened) and Exec.calls == [["console", "-b", "9600"]]
-    expect Exec.terminal is some(modes) and not modes.has(:echo) and not modes.has(:opost)
+    expect Exec.terminal is some(modes)
+      and not modes.has(:echo)
+      and not modes.has(:opost)
+      and not modes.has(:icrnl)
+      and not modes.has(:icanon)
+      and not modes.has(:isig)
+      and not modes.has(:ixon)
     expect Wire.send("hi\r", 1s) == :sent
     expect Wire.receive(1s) == :ok(:bytes([]))
     expect Wire.receive(5s) == :ok(:bytes("hello".bytes))
