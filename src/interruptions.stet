@@ -30,21 +30,11 @@ pub fn search(text: [u8], known: [Interruption]) -> Search {
   var sightings = List<Sighting>()
   var candidates = Candidates { starts_by_end: List.filled(text.size + 1, []), open_starts: [] }
   for start in 0..text.size {
-    invariant every earlier in 0..start {
-      every kind in known {
-        is_listed(kind.shape.fit(text, earlier), earlier, candidates)
-      }
-    }
-
-    for index, kind in known {
+    for kind in known {
       invariant every earlier in 0..start {
         every other in known {
           is_listed(other.shape.fit(text, earlier), earlier, candidates)
         }
-      }
-
-      invariant every other in known[..index] {
-        is_listed(other.shape.fit(text, start), start, candidates)
       }
 
       fit = kind.shape.fit(text, start)

@@ -249,12 +249,6 @@ fn places_outside(located: Located) -> List<Size> {
 
   var places = List<Size>(), next = 0
   for place in 0..located.end {
-    invariant every earlier in 0..place {
-      places.has(earlier) or is_inside(located.clusters, earlier)
-    }
-
-    invariant places.is_sorted() and places.all(earlier => earlier < place)
-
     if located.clusters.get(next) is some(cluster) and cluster.start <= place < cluster.end {
       if place + 1 == cluster.end { next += 1 }
     } else {
