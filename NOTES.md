@@ -5,7 +5,7 @@ The spec names no console, so a profile describes one, and these are assumed of 
 
 1. **Does the console answer in the order that it was asked?** It's assumed to, however late, and to answer each question once at most. If it can answer out of order, rule 2 holds only for readings whose question and reply carry a `{token}`.
 2. **Does it have a command that repeats a word?** It's assumed to: an `ECHO`, or an error that quotes an unknown command. Without one, nothing tells a late reply from a prompt one, so a profile has to name it.
-3. **Is each alarm printed in one piece?** It may land anywhere and take any time, but nothing else is expected inside it. If something is, the alarm is kept as unknown or unclear text, and the question is asked again.
+3. **Is each alarm printed in one piece?** It may land anywhere and hesitate, but nothing else is expected inside it, nor a pause of the whole timeout. If either comes, the alarm is kept as unknown or unclear text, and the question is asked again. But an alarm that begins or ends with its id has no edge to check there: `!R17`, broken after the 1, clears fault 1. Give such an id its width, as in `{id:digits:2}`, if the console keeps to one.
 4. **Are all of its alarms in the profile?** One that isn't spoils the reply that it lands in, which is asked for again. But bare digits with nothing around them, or a digit lost on the line, can't be told from a real reading, unless they change a width that the shape fixes.
 
 ## Rules that must always hold
@@ -24,6 +24,7 @@ The spec names no console, so a profile describes one, and these are assumed of 
 - When the clocks go back, a repeated time has two rounds. When they go forward, a skipped one is taken once they've changed.
 - Each sheet goes by the profile that was in use that day.
 - If two shapes fit the same alarm, the one with more fixed text wins. Any other alarm message with several meanings, or one that a hang-up may have cut short, or whose id may have begun before the connection did, is listed as unclear, and neither raises nor clears anything.
+- An alarm that overlaps what may be the start of another isn't recorded until that's settled, or until 64 KB are waiting.
 - A repeated alarm is one line with a count, until it clears. One that cleared while nothing was listening stays open, with a note, until a clearing is heard.
 - An alarm that's dated by a wrong clock is still shown on each day when it was raised again, or was open at a reading.
 - A blank fits at most 256 bytes. An alarm with a longer one, or one that pauses for the whole timeout, may be kept as unknown text.
