@@ -110,3 +110,8 @@ test "however alarms land, and wherever the text stops, a value is the true one"
     expect verdict_on(text, plant) == answered(value)
   }
 }
+
+test "an alarm that another breaks into leaves no digit in the reading" {
+  // The reading is 72.4, and alarm 17 lands inside fault 23.
+  expect verdict_on("level\n=7!2<17 LOW>\n32.4\n$ ") == :ambiguous
+}
