@@ -115,3 +115,38 @@ test "an alarm that another breaks into leaves no digit in the reading" {
   // The reading is 72.4, and alarm 17 lands inside fault 23.
   expect verdict_on("level\n=7!2<17 LOW>\n32.4\n$ ") == :ambiguous
 }
+
+// A piece of each of these passes for a whole alarm, and the rest for part of a reading.
+table Breakable | text: Str {
+  trailing      | "!17"
+  leading       | "80#"
+  fixed_width   | "36*"
+  to_line_end   | "ALARM CL2 0.19\n"
+  bracketed     | "<17 =9.5>\n"
+  chatter       | "(pump 3)"
+}
+
+// Where it lands, counted from the number or from the one before it.
+type Breaks = List<(u8, Breakable)> where it.size <= 4
+
+test "however alarms land inside each other, a value is the true one" (
+  breaks: Breaks,
+  has_prompt: Bool,
+) {
+  prompt = if has_prompt { "$ " } else { "" }
+  alarms = `"alarms": [{"name": "Pump", "raised": "{id:digits}#", "cleared": "{id:digits:2}*"},`
+    + `{"name": "Line", "raised": "ALARM {text}\n", "cleared": "NORMAL\n"},`
+  plant = profile.parse(sample_json.replace(`"alarms": [`, alarms).replace("$ ", prompt))
+
+  var text = "level\n=42.5\n{prompt}", start = 7, room = 4
+  for (place, alarm) in breaks {
+    start += Int(place) % (room + 1)
+    text.insert(start, alarm.text)
+    room = alarm.text.size
+  }
+
+  for size in 0..=text.size {
+    verdict = verdict_on(text[..size], plant)
+    expect verdict is not :answered(_) or verdict == answered("42.5")
+  }
+}
