@@ -1,5 +1,6 @@
 // Decides whether what the console has printed since a question is a clean answer to it.
 import ./interruptions
+import ./nesting
 import ./profile { Interruption, Question }
 import ./untangling { could_be_printing }
 
@@ -26,16 +27,42 @@ pub fn judge(text: [u8], question: Question, known: [Interruption]) -> Verdict {
     }
   }
 
+  // The same holds if they landed inside each other.
+  claim if result is :answered(value) {
+    nesting.candidates(text, known) is some(nested) and every kept: List<u8> {
+      if could_be_printing(text, nested, question.expected(), kept) {
+        question.answer.fields_in(kept) == [value]
+      }
+    }
+  }
+
   candidates = interruptions.search(text, known).candidates
   tangle = untangling.untangle(text, candidates, question.expected()) else return :ambiguous
   match tangle.remainders {
     [] => :garbled
-    [only] => judge_remainder(only, question)
+    [only] => {
+      verdict = judge_remainder(only, question)
+      is_in_doubt = verdict is :answered(_) and not survives_nesting(only, text, question, known)
+      if is_in_doubt { :ambiguous } else { verdict }
+    }
     else => {
       is_over = tangle.remainders.any(kept => judge_remainder(kept, question) is not :unfinished)
       if is_over { :ambiguous } else { :unfinished }
     }
   }
+}
+
+// Whether this is still the only remainder if interruptions may land inside each other.
+fn survives_nesting(only: [u8], text: [u8], question: Question, known: [Interruption]) -> Bool {
+  claim if result {
+    nesting.candidates(text, known) is some(nested) and every kept: List<u8> {
+      if could_be_printing(text, nested, question.expected(), kept) { kept == only }
+    }
+  }
+
+  candidates = nesting.candidates(text, known) else return false
+  tangle = untangling.untangle(text, candidates, question.expected()) else return false
+  tangle.remainders.all(kept => kept == only)
 }
 
 fn judge_remainder(kept: [u8], question: Question) -> Verdict {

@@ -150,3 +150,9 @@ test "however alarms land inside each other, a value is the true one" (
     expect verdict is not :answered(_) or verdict == answered("42.5")
   }
 }
+
+test "alarms that only follow each other cost no second question, unless there are too many" {
+  expect verdict_on("level\n=4{"<17 LOW>\n".repeat(1000)}2.5\n$ ") == answered("42.5")
+  expect verdict_on("level\n!10!21!32!43!54!65!76!87!98!19=42.5\n$ ") == answered("42.5")
+  expect verdict_on("level\n{"!17".repeat(1000)}=42.5\n$ ") == :ambiguous
+}
