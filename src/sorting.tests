@@ -125,3 +125,8 @@ test "stray text is never dropped, whatever is around it" (pieces: List<Piece>) 
 
   for at, byte in text.bytes { expect byte != 'x' or is_shown[at] }
 }
+
+test "a clearing that another alarm breaks into doesn't clear a shorter id" {
+  expect unasked("~1<3 LOW>\n7")
+    == "Fault 1 cleared or part of a message that another broke into | +Alarm 3 | unknown 7"
+}
