@@ -130,3 +130,23 @@ test "a clearing that another alarm breaks into doesn't clear a shorter id" {
   expect unasked("~1<3 LOW>\n7")
     == "Fault 1 cleared or part of a message that another broke into | +Alarm 3 | unknown 7"
 }
+
+test "wherever another message breaks into an alarm, no alarm is made up" {
+  plant = sample_with(`"!{id:digits}"`, `"{id:digits} TRIP"`)
+  (outer, inner) = (each("~172", "172 TRIP"), each("<3 LOW>\n", "(pump 1)", "(pump 1)<3 OK>\n"))
+  cut = each(1..outer.size)
+  broken = "{outer[..cut]}{inner}{outer[cut..]}"
+
+  question = plant.readings[0].question
+  text = "level\n={broken}\n$ "
+  sorted = each(
+    sort_unasked(broken, false, plant),
+    sort_last(broken, plant),
+    sort_answer(text, question, answers.judge(text, question, plant.interruptions), plant),
+  )
+  for finding in sorted.findings {
+    if finding.event is :raised(message) | :cleared(message) {
+      expect message.alarm is "Fault 172" | "Alarm 3"
+    }
+  }
+}
