@@ -74,7 +74,12 @@ fn with_id(meaning: Meaning, id: [u8]) -> Meaning {
 }
 
 // A stretch of text that's covered by overlapping sightings, and all that it may mean.
-pub data Cluster { start: Size, end: Size, meanings: List<Meaning> }
+pub data Cluster {
+  start: Size,
+  end: Size,
+  meanings: List<Meaning>,
+  may_be_broken: Bool = false,  // It may be only a part of a message, with another meaning.
+}
 
 pub fn clusters(sightings: [Sighting]) -> List<Cluster> {
   var found = List<Cluster>(), first = 0
@@ -120,4 +125,27 @@ fn Sighting.overrules(self, other: Sighting) -> Bool {
 fn are_same_alarm(a: Meaning, b: Meaning) -> Bool {
   (:raised(one) | :cleared(one), :raised(other) | :cleared(other)) = (a, b) else return false
   one == other
+}
+
+// Where interruptions touch, one may have landed in another and cut off part of its id. That shows
+// if a cluster would mean something else with the bytes on each side of the whole run.
+pub fn mark_broken(edit found: [Cluster], text: [u8], known: [Interruption]) {
+  var first = 0
+  while first < found.size {
+    var last = first
+    while last + 1 < found.size and found[last + 1].start == found[last].end { last += 1 }
+    if last > first {
+      before = text[..found[first].start].last_items(1)
+      after = text[found[last].end..].first_items(1)
+      for edit cluster in found[first..=last] {
+        joined = concat([before, text[cluster.start..cluster.end], after])
+        cluster.may_be_broken = search(joined, known).sightings.any(
+          wider => wider.end - wider.start > cluster.end - cluster.start
+            and not cluster.meanings.has(wider.meaning)
+        )
+      }
+    }
+
+    first = last + 1
+  }
 }

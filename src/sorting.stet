@@ -70,6 +70,10 @@ pub fn sort_answer(text: [u8], question: Question, verdict: Verdict, plant: Prof
 fn locate_in_answer(text: [u8], question: Question, verdict: Verdict, plant: Profile) -> Located {
   var located = locate(text, interruptions.search(text, plant.interruptions), question.expected())
   if verdict is :garbled | :unfinished { located.hold_whole_line(text) }
+  if verdict is not :answered(_) {
+    interruptions.mark_broken(edit located.clusters, text, plant.interruptions)
+  }
+
   located
 }
 
@@ -88,6 +92,7 @@ fn locate_in_unasked(text: [u8], is_complete: Bool, plant: Profile) -> Located {
   if is_complete { search.candidates.open_starts.clear() }
   var located = locate(text, search, [Shape.empty()])
   located.hold_whole_line(text)
+  interruptions.mark_broken(edit located.clusters, text, plant.interruptions)
   located
 }
 
@@ -179,7 +184,9 @@ fn with_alarms(take findings: List<Finding>, text: [u8], located: Located) -> So
   for cluster in located.clusters {
     if alarm_event(cluster.meanings, printable(text[cluster.start..cluster.end].trim()))
         is some(event) {
-      findings.push(Finding { start: cluster.start, end: cluster.end, event })
+      var finding = Finding { start: cluster.start, end: cluster.end, event }
+      if cluster.may_be_broken { finding.doubt("part of a message that another broke into") }
+      findings.push(finding)
     }
   }
 
