@@ -49,3 +49,16 @@ test "an alarm that's cut off is open" {
   found = search("=4<17 LO", sample().interruptions)
   expect found.sightings.is_empty() and found.candidates.open_starts == [2]
 }
+
+test "a clearing's free text doesn't swallow the alarm's return" {
+  plant = with_alarm(`[ALARM {id:digits} {text}]`, `[CLEARED {id:digits} {text}]`)
+  expect meanings_in("[CLEARED 17 LOW][ALARM 17 LOW]", plant)
+    == [[:cleared("Fault 17"), :raised("Fault 17")]]
+}
+
+fn with_alarm(raised: Str, cleared: Str) -> profile.Profile {
+  sample_with(
+    `"!{id:digits}", "cleared": "~{id:digits}"`,
+    "\"{raised}\", \"cleared\": \"{cleared}\"",
+  )
+}
