@@ -62,3 +62,34 @@ fn with_alarm(raised: Str, cleared: Str) -> profile.Profile {
     "\"{raised}\", \"cleared\": \"{cleared}\"",
   )
 }
+
+// None of these ends its line, so one message's free text can reach into the next.
+table Wording  | raised: Str                  | cleared: Str {
+  longer_clear | `[ALARM {id:digits} {text}]` | `[CLEARED {id:digits} {text}]`
+  longer_raise | `[ALARM {id:digits} {text}]` | `[OK {id:digits} {text}]`
+  prefixed     | `[{id:digits} {text}]`       | `END [{id:digits} {text}]`
+  suffixed     | `[{id:digits} {text}]`       | `[{id:digits} {text} OK]`
+}
+
+type Messages = List<(Bool, Bool)> where it.size <= 6
+
+test "each of several messages on one line is among the meanings of its place" (
+  wording: Wording,
+  messages: Messages,
+) {
+  var text = "", real = List<(Size, Meaning)>()
+  for (is_raised, is_other) in messages {
+    id = if is_other { "2" } else { "1" }
+    real.push((text.size, if is_raised { :raised("Fault {id}") } else { :cleared("Fault {id}") }))
+    shape = if is_raised { wording.raised } else { wording.cleared }
+    text.add(shape.replace(`{id:digits}`, id).replace(`{text}`, "LOW"))
+  }
+
+  found =
+    clusters(search(text, with_alarm(wording.raised, wording.cleared).interruptions).sightings)
+  for (at, meaning) in real {
+    expect found.any(cluster => cluster.start <= at < cluster.end and cluster.meanings.has(meaning))
+  }
+
+  if real is [(_, only)] { expect found is [cluster] and cluster.meanings == [only] }
+}
