@@ -106,7 +106,8 @@ fn meanings_of(rivals: [Sighting]) -> List<Meaning> {
   most_fixed = rivals.map(rival => rival.fixed_size).max()
   var meanings = Set<Meaning>()
   for sighting in rivals {
-    if most_fixed == sighting.fixed_size or not rivals.any(rival => rival.overrules(sighting)) {
+    if meanings.has(sighting.meaning) { continue }
+    if most_fixed == sighting.fixed_size or not sighting.is_overruled(rivals) {
       meanings.add(sighting.meaning)
     }
   }
@@ -116,10 +117,14 @@ fn meanings_of(rivals: [Sighting]) -> List<Meaning> {
 
 // The more exact shape wins where two fit the same text, as "ALARM 17 CLEARED" does over
 // "ALARM 17 {text}". It also wins where it contains another message about the same alarm, as
-// "CLEARED ALARM 17" contains "ALARM 17".
-fn Sighting.overrules(self, other: Sighting) -> Bool {
-  if @fixed_size <= other.fixed_size or other.start < @start or other.end > @end { return false }
-  (@start, @end) == (other.start, other.end) or are_same_alarm(@meaning, other.meaning)
+// "CLEARED ALARM 17" contains "ALARM 17", unless that could be one of two messages side by side.
+fn Sighting.is_overruled(self, rivals: [Sighting]) -> Bool {
+  has_neighbor = rivals.any(rival => rival.end <= @start or rival.start >= @end)
+  rivals.any(rival => {
+    if rival.fixed_size <= @fixed_size or @start < rival.start or @end > rival.end { return false }
+    (@start, @end) == (rival.start, rival.end)
+      or (not has_neighbor and are_same_alarm(@meaning, rival.meaning))
+  })
 }
 
 fn are_same_alarm(a: Meaning, b: Meaning) -> Bool {
