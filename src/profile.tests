@@ -52,3 +52,10 @@ test "other mistakes say where they are" {
   expect problem_with("60", "0").contains("every_minutes")
   expect problem_with("chatter", "chater").contains("chater")
 }
+
+test "two alarms aren't made into one by leaving out their names" {
+  two = `"alarms": [{"raised": "CL2 LOW", "cleared": "CL2 OK"},`
+    + `{"raised": "TANK HIGH", "cleared": "TANK OK"},`
+  expect problem_with(`"alarms": [`, two)
+    == `alarms: two have no "name", so either one's clearing would clear the other`
+}
