@@ -59,3 +59,19 @@ test "two alarms aren't made into one by leaving out their names" {
   expect problem_with(`"alarms": [`, two)
     == `alarms: two have no "name", so either one's clearing would clear the other`
 }
+
+test "two kinds of alarm share an identity only if the profile gives one of them that name" {
+  names: List<Text?> = [none, "Alarm", "Pump"]
+  var entries = "", chosen = List<(Text?, Bool)>()
+  for kind in ["A", "B"] {
+    (name, has_id) = (copy names[each(0..3)], each(true, false))
+    member = name.map(given => "\"name\": \"{given}\",") else ""
+    id = if has_id { `{id}` } else { "" }
+    entries.add("\{{member} \"raised\": \"{kind}{id}+\", \"cleared\": \"{kind}{id}!\"},")
+    chosen.push((name, has_id))
+  }
+
+  is_an_accident = chosen[0] == chosen[1] and chosen[0].0 is none
+  problem = problem_with(`{ "raised"`, "{entries} \{ \"name\": \"Other\", \"raised\"")
+  expect (problem != "accepted") == is_an_accident
+}
