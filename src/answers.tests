@@ -88,7 +88,7 @@ test "however alarms land, and wherever the text stops, a value is the true one"
 ) {
   plant = sample_with(
     `"alarms": [`,
-    `"alarms": [{"raised": "{id:digits}#", "cleared": "\n{id:digits}*"},`,
+    `"alarms": [{"name": "Pump", "raised": "{id:digits}#", "cleared": "\n{id:digits}*"},`,
   )
   value = if tenths is some(digit) { "{whole}.{digit % 10}" } else { "{whole}" }
   answer = "level\n={value}\n$ "

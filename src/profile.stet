@@ -25,7 +25,7 @@ data ProfileFile is Json {
 
 data MarkerEntry { ask: Text, reply: Text }
 data ReadingEntry { name: Name, unit: Text = "", ask: Text, reply: Text }
-data AlarmEntry { name: Name = "Alarm", raised: Text, cleared: Text }
+data AlarmEntry { name: Name?, raised: Text, cleared: Text }
 
 // The answer and the refusals each cover all that the question leads to: echo, reply and prompt.
 pub data Question { typed: Shape, answer: Shape, refusals: List<Refusal> }
@@ -111,7 +111,7 @@ pub fn parse(text: [u8]) -> Profile {
 }
 
 fn ProfileFile.interruptions(self) -> List<Interruption> {
-  var all = List<Interruption>()
+  var all = List<Interruption>(), unnamed = List<Field?>()
   for alarm in @alarms {
     (raised, cleared) =
       (message_shape("alarms", alarm.raised, :id), message_shape("alarms", alarm.cleared, :id))
@@ -119,8 +119,17 @@ fn ProfileFile.interruptions(self) -> List<Interruption> {
       reject("alarms", `"raised" and "cleared" must both have an {id}, or neither`)
     }
 
-    all.push(Interruption { shape: raised, meaning: :raised(alarm.name) })
-    all.push(Interruption { shape: cleared, meaning: :cleared(alarm.name) })
+    if alarm.name is none {
+      if unnamed.has(raised.field()) {
+        reject("alarms", `two have no "name", so either one's clearing would clear the other`)
+      }
+
+      unnamed.push(raised.field())
+    }
+
+    name = alarm.name else "Alarm"
+    all.push(Interruption { shape: raised, meaning: :raised(name) })
+    all.push(Interruption { shape: cleared, meaning: :cleared(name) })
   }
 
   for source in @chatter {
