@@ -156,3 +156,8 @@ test "alarms that only follow each other cost no second question, unless there a
   expect verdict_on("level\n!10!21!32!43!54!65!76!87!98!19=42.5\n$ ") == answered("42.5")
   expect verdict_on("level\n{"!17".repeat(1000)}=42.5\n$ ") == :ambiguous
 }
+
+test "a number that the profile lists as a refusal isn't a reading" {
+  plant = sample_with(`"? {text}\n"`, `"=-999.9\n"`)
+  expect verdict_on("level\n=-999.9\n$ ", plant) == :refused("=-999.9".bytes)
+}
