@@ -161,3 +161,21 @@ test "a number that the profile lists as a refusal isn't a reading" {
   plant = sample_with(`"? {text}\n"`, `"=-999.9\n"`)
   expect verdict_on("level\n=-999.9\n$ ", plant) == :refused("=-999.9".bytes)
 }
+
+test "a reply that fits a refusal too is refused just when that singles out its number" {
+  value = each("0", "0.00", "10", "42.5", "-1", "-999.9", "999.9")
+  (refusal, is_refused) = each(
+    (`L10 = -999.9`, value == "-999.9"),
+    (`{word} = 0`, value == "0"),
+    (`L10 = -{number}`, value.starts_with("-")),
+    (`L10 = 999.{digits}`, value == "999.9"),
+    (`L10 = {text}`, false),
+    (`L10 = {word}`, false),
+  )
+  plant = profile.parse(
+    sample_json.replace(`={value}`, `L10 ={spaces}{value}`).replace(`? {text}`, refusal)
+  )
+  reply = "L10 = {value}"
+  expect verdict_on("level\n{reply}\n$ ", plant)
+    == if is_refused { Verdict.refused(reply.bytes) } else { answered(value) }
+}
