@@ -2,6 +2,7 @@
 import ./interruptions
 import ./nesting
 import ./profile { Interruption, Question }
+import ./shapes { Shape }
 import ./untangling { could_be_printing }
 
 pub type Verdict =
@@ -69,7 +70,11 @@ fn judge_remainder(kept: [u8], question: Question) -> Verdict {
   claim if result is :answered(value) { question.answer.fields_in(kept) == [value] }
 
   values = question.answer.fields_in(kept)
-  if values is [value] { return :answered(value) }
+  if values is [value]
+      and not question.refusals.any(refusal => singles_out(refusal.whole, value, kept, question)) {
+    return :answered(value)
+  }
+
   if values.size > 1 { return :ambiguous }
 
   for refusal in question.refusals {
@@ -82,4 +87,18 @@ fn judge_remainder(kept: [u8], question: Question) -> Verdict {
   }
 
   :unfinished
+}
+
+// Whether the refusal fits because of what the value is, as "=-999" does and "={text}" doesn't.
+fn singles_out(refusal: Shape, value: [u8], kept: [u8], question: Question) -> Bool {
+  if refusal.fields_in(kept).is_empty() { return false }
+  for at, byte in kept {
+    var changed = copy kept
+    changed[at] = if byte == '0' { '1' } else { '0' }
+    is_another_value =
+      question.answer.fields_in(changed).any(other => other.size == value.size and other != value)
+    if is_another_value and refusal.fields_in(changed).is_empty() { return true }
+  }
+
+  false
 }
