@@ -179,3 +179,8 @@ test "a reply that fits a refusal too is refused just when that singles out its 
   expect verdict_on("level\n{reply}\n$ ", plant)
     == if is_refused { Verdict.refused(reply.bytes) } else { answered(value) }
 }
+
+test "a refusal's words aren't taken from the echo" {
+  plant = sample_with(`"level"`, `"level? 1"`)
+  expect verdict_on("level? 1\n? SENSOR OPEN\n$ ", plant) == :refused("? SENSOR OPEN".bytes)
+}
