@@ -184,3 +184,17 @@ test "a refusal's words aren't taken from the echo" {
   plant = sample_with(`"level"`, `"level? 1"`)
   expect verdict_on("level? 1\n? SENSOR OPEN\n$ ", plant) == :refused("? SENSOR OPEN".bytes)
 }
+
+test "a refusal's words are its own, whatever the echo and the prompt look like" {
+  (ask, prompt) = (each("level", "? level", "level? 1"), each("$ ", "? next;"))
+  (echo_end, ending) = (each(`\n`, " "), each(`\n`, ";"))
+  plant = profile.parse(
+    sample_json
+      .replace(`"level"`, "\"{ask}\"")
+      .replace(`{ask}\n`, `{ask}` + echo_end)
+      .replace("$ ", prompt)
+      .replace(`? {text}\n`, `? {text}` + ending)
+  )
+  (echo, reply) = ("{ask}{echo_end}".replace(`\n`, "\n"), "? NO; 4? 5{ending}".replace(`\n`, "\n"))
+  expect verdict_on("{echo}{reply}{prompt}", plant) == :refused(reply.trim().bytes)
+}
