@@ -78,12 +78,7 @@ fn judge_remainder(kept: [u8], question: Question) -> Verdict {
   if values.size > 1 { return :ambiguous }
 
   for refusal in question.refusals {
-    if refusal.whole.fields_in(kept).is_empty() { continue }
-    for start in 0..kept.size {
-      if refusal.reply.longest_end(kept, start) is some(end) {
-        return :refused(kept[start..end].trim())
-      }
-    }
+    if refusal.reply_in(kept) is some(reply) { return :refused(reply.trim()) }
   }
 
   :unfinished
@@ -91,13 +86,13 @@ fn judge_remainder(kept: [u8], question: Question) -> Verdict {
 
 // Whether the refusal fits because of what the value is, as "=-999" does and "={text}" doesn't.
 fn singles_out(refusal: Shape, value: [u8], kept: [u8], question: Question) -> Bool {
-  if refusal.fields_in(kept).is_empty() { return false }
+  if not refusal.fits(kept) { return false }
   for at, byte in kept {
     var changed = copy kept
     changed[at] = if byte == '0' { '1' } else { '0' }
     is_another_value =
       question.answer.fields_in(changed).any(other => other.size == value.size and other != value)
-    if is_another_value and refusal.fields_in(changed).is_empty() { return true }
+    if is_another_value and not refusal.fits(changed) { return true }
   }
 
   false

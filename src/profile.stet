@@ -30,8 +30,20 @@ data AlarmEntry { name: Name?, raised: Text, cleared: Text }
 // The answer and the refusals each cover all that the question leads to: echo, reply and prompt.
 pub data Question { typed: Shape, answer: Shape, refusals: List<Refusal> }
 
-// `whole` is as above, and `reply` is the part of it that's worth showing.
-pub data Refusal { whole: Shape, reply: Shape }
+// `whole` is as above, and the others are its parts.
+pub data Refusal { whole: Shape, echo: Shape, reply: Shape, prompt: Shape }
+
+// The part of the text that's worth showing, if the whole of it is this refusal.
+pub fn Refusal.reply_in(self, text: [u8]) -> List<u8>? {
+  if not @whole.fits(text) { return none }
+  for echo in @echo.fit(text, 0).matches {
+    for reply in @reply.fit(text, echo.end).matches {
+      if @prompt.fits(text[reply.end..]) { return copy text[echo.end..reply.end] }
+    }
+  }
+
+  panic("a whole refusal is its echo, its reply and the prompt")
+}
 
 pub fn Question.expected(self) -> List<Shape> {
   [copy @answer] + @refusals.map(refusal => copy refusal.whole)
@@ -166,7 +178,12 @@ fn ProfileFile.question(
   var refusals = List<Refusal>()
   for refusal in @refusals {
     whole = @whole_answer("refusals", ask, refusal, interruptions)
-    refusals.push(Refusal { whole, reply: any_shape("refusals", refusal) })
+    refusals.push(Refusal {
+      whole,
+      echo: @echo_of(ask),
+      reply: any_shape("refusals", refusal),
+      prompt: any_shape("prompt", @prompt),
+    })
   }
 
   Question { typed, answer: @whole_answer(place, ask, reply, interruptions), refusals }

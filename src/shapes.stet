@@ -227,6 +227,8 @@ pub fn Shape.only_text(self) -> List<u8>? {
   text
 }
 
+pub fn Shape.fits(self, text: [u8]) -> Bool { not @fields_in(text).is_empty() }
+
 // What the field holds, in each way that the shape fits the whole text.
 pub fn Shape.fields_in(self, text: [u8]) -> List<List<u8>> {
   @fit(text, 0).matches.filter(way => way.end == text.size).map(way => copy way.field)
