@@ -20,6 +20,7 @@ pub shared type FakeConsole {
   pub moods: List<Mood> = [],
   // Some consoles echo a line as it's typed, and others only when they get to it.
   pub echoes_at_once: Bool = false,
+  pub is_bare: Bool = false,  // It has no echo, and prints a value with no "=".
   pub is_dead: Bool = false,
   pub is_missing: Bool = false,
   pub is_open: Bool = false,
@@ -52,7 +53,7 @@ pub FakeConsole is Wire {
     if @is_dead { return :sent }
 
     var at = max(Clock.now(), @busy_until)
-    @print_at(if @echoes_at_once { Clock.now() } else { at }, line)
+    if not @is_bare { @print_at(if @echoes_at_once { Clock.now() } else { at }, line) }
     if line.strip_prefix("say ") is some(token) {
       @print_at(at, "{token}$ ")
       return :sent
@@ -60,7 +61,7 @@ pub FakeConsole is Wire {
 
     mood = copy (@moods.get(@questions) else Mood.prompt)
     @questions += 1
-    (start, end) = ("={@questions}", ".5\n$ ")
+    (start, end) = (if @is_bare { "{@questions}" } else { "={@questions}" }, ".5\n$ ")
     match mood {
       :prompt => @print_at(at, start + end)
       :after(delay) => {

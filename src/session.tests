@@ -1,7 +1,7 @@
 import io
 import system { FakeDisk, FakeLog }
 import ./fake_console { FakeConsole, Mood, recorded, story }
-import ./samples { sample, sample_with }
+import ./samples { sample, sample_json, sample_with }
 
 with Wire = FakeConsole {}, Fs, Disk, FileInfo, FileControl = FakeDisk.new(), Log = FakeLog.new()
 
@@ -201,6 +201,18 @@ test "the answer to an earlier marker doesn't bring the session into step" {
   earlier = copy Wire.typed[each(0..3)]
   Wire.print_at(Clock.now() + 2s, "{earlier}{earlier.trim_prefix("say ")}$ ")
   expect session.read() == :missing(:out_of_step) and not commands().contains("level")
+}
+
+fn bare_session(moods: [Mood]) -> Session {
+  Wire.is_bare = true
+  bare = sample_json.replace(`"{ask}\n"`, `""`).replace(`={value}`, `{value}`)
+  session_with(moods, profile.parse(bare.replace(`!{id:digits}`, `{id:number} TRIP`)))
+}
+
+test "digits that came before the question aren't part of its answer" {
+  var session = bare_session([:followed_by("23")])
+  expect session.read(0) == :value("1.5") and session.read(1) == :value("3.5")
+  expect story() == `listening | unused_reply 232.5\n`
 }
 
 type Seconds = Int where 0 <= it <= 40
