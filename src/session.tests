@@ -215,6 +215,12 @@ test "digits that came before the question aren't part of its answer" {
   expect story() == `listening | unused_reply 232.5\n`
 }
 
+test "wherever an alarm breaks off before a question, the value is the console's own" {
+  alarm = each("23 TRIP", "-2.3 TRIP", "~17", "<17 LOW>\n23 TRIP")
+  var session = bare_session([:followed_by(alarm[..each(1..=alarm.size)])])
+  for turn in 0..2 { expect session.read(turn) == :value("{Wire.questions}.5") }
+}
+
 type Seconds = Int where 0 <= it <= 40
 
 type Trouble =
