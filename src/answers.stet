@@ -12,8 +12,9 @@ pub type Verdict =
   | garbled     // It can't be read in any way.
   | unfinished  // It's right so far, but it isn't all there.
 
-// Every byte of the text has to be part of the answer or of a known interruption.
-pub fn judge(text: [u8], question: Question, known: [Interruption]) -> Verdict {
+// Every byte of the text has to be part of the answer or of a known interruption. Those before
+// `asked_at` came before the question was typed, so they can't be part of the answer.
+pub fn judge(text: [u8], question: Question, known: [Interruption], asked_at: Size = 0) -> Verdict {
   // Wherever the interruptions really were, the console's answer had this value and no other.
   claim if result is :answered(value) {
     every kept: List<u8> {
@@ -43,8 +44,9 @@ pub fn judge(text: [u8], question: Question, known: [Interruption]) -> Verdict {
     [] => :garbled
     [only] => {
       verdict = judge_remainder(only, question)
-      is_in_doubt = verdict is :answered(_) and not survives_nesting(only, text, question, known)
-      if is_in_doubt { :ambiguous } else { verdict }
+      if verdict is not :answered(_) { return verdict }
+      if tangle.first_uncut(text, candidates) < asked_at { return :garbled }
+      if survives_nesting(only, text, question, known) { verdict } else { :ambiguous }
     }
     else => {
       is_over = tangle.remainders.any(kept => judge_remainder(kept, question) is not :unfinished)

@@ -53,7 +53,10 @@ pub FakeConsole is Wire {
     if @is_dead { return :sent }
 
     var at = max(Clock.now(), @busy_until)
-    if not @is_bare { @print_at(if @echoes_at_once { Clock.now() } else { at }, line) }
+    if not @is_bare {
+      @print_at(if @echoes_at_once { Clock.now() } else { at }, line)
+    }
+
     if line.strip_prefix("say ") is some(token) {
       @print_at(at, "{token}$ ")
       return :sent

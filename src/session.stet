@@ -128,13 +128,15 @@ fn Session.exchange(edit self, asking: Asking) -> Verdict {
   proved require asking is :marker or @link is :in_step
   claim if @link is :in_step and succeeds { result is :answered(_) }
 
-  // Each question has a new token, and only `judge` makes a value, knowing all the alarms.
+  // Each question has a new token, and only `judge` makes a value, knowing all the alarms and how
+  // much of the text came before the question.
   claim before Wire.send(_, _) { new_token returned _ }
   claim Wire.send.calls.size <= 1
   claim if succeeds and result is :answered(_) {
-    last answers.judge(_, _, known) returned judged
+    last answers.judge(_, _, known, earlier_bytes) returned judged
       and judged == result
       and known == @plant.interruptions
+      and earlier_bytes == old @heard.size
   }
 
   token = new_token()
@@ -146,13 +148,13 @@ fn Session.exchange(edit self, asking: Asking) -> Verdict {
   @link = :out_of_step
   typed = question.typed.only_text() else panic("the profile allows an ask no blank but its token")
   var is_open = Wire.send(typed, @plant.timeout) is not :closed, verdict = Verdict.unfinished
-  (deadline, size_limit) = (Clock.monotonic() + @plant.timeout, @heard.size + flood_bytes)
+  (deadline, asked_at) = (Clock.monotonic() + @plant.timeout, @heard.size)
   while is_open
       and Clock.monotonic() < deadline
-      and @heard.size < size_limit
+      and @heard.size < asked_at + flood_bytes
       and not tasks.is_canceled() {
     is_open = @gather(deadline - Clock.monotonic())
-    verdict = answers.judge(@heard, question, @plant.interruptions)
+    verdict = answers.judge(@heard, question, @plant.interruptions, asked_at)
     if verdict is :answered(_) | :refused(_) { break }
   }
 

@@ -165,3 +165,13 @@ pub fn Tangle.cuts(self, text: [u8], candidates: Candidates) -> Set<(Size, Size)
 
   cuts
 }
+
+// The first position that no way of reading the text takes out.
+pub fn Tangle.first_uncut(self, text: [u8], candidates: Candidates) -> Size {
+  var first: Size = 0
+  for (start, end) in @cuts(text, candidates).keys().sorted() {
+    if start <= first { first = max(first, end) }
+  }
+
+  first
+}
