@@ -21,6 +21,8 @@ pub shared type FakeConsole {
   // Some consoles echo a line as it's typed, and others only when they get to it.
   pub echoes_at_once: Bool = false,
   pub is_bare: Bool = false,  // It has no echo, and prints a value with no "=".
+  pub marker_prefix: Text = "",
+  pub pace: Duration = 0s,  // How long it takes over each line.
   pub is_dead: Bool = false,
   pub is_missing: Bool = false,
   pub is_open: Bool = false,
@@ -52,13 +54,14 @@ pub FakeConsole is Wire {
     if not @is_open { return :closed }
     if @is_dead { return :sent }
 
-    var at = max(Clock.now(), @busy_until)
+    var at = max(Clock.now(), @busy_until) + @pace
     if not @is_bare {
       @print_at(if @echoes_at_once { Clock.now() } else { at }, line)
     }
 
     if line.strip_prefix("say ") is some(token) {
-      @print_at(at, "{token}$ ")
+      @print_at(at, "{@marker_prefix}{token}$ ")
+      @busy_until = at
       return :sent
     }
 

@@ -221,6 +221,20 @@ test "wherever an alarm breaks off before a question, the value is the console's
   for turn in 0..2 { expect session.read(turn) == :value("{Wire.questions}.5") }
 }
 
+// Its marker is an error that quotes the command, so an earlier one's answer fits a refusal.
+fn quoting_session(busy_for: Duration, pace: Duration) -> Session {
+  Wire.marker_prefix = "? "
+  Wire.pace = pace
+  Wire.busy_until = Clock.now() + busy_for
+  session_with([], sample_with(`"reply": "{token}`, `"reply": "? {token}`))
+}
+
+test "one late marker doesn't leave each later one an answer behind" {
+  Wire.echoes_at_once = true
+  var session = quoting_session(7s, 300ms)
+  expect session.read(0) == :value("1.5") and session.read(1) == :value("2.5")
+}
+
 type Seconds = Int where 0 <= it <= 40
 
 type Trouble =
