@@ -237,6 +237,18 @@ test "one late marker doesn't leave each later one an answer behind" {
 
 type Seconds = Int where 0 <= it <= 40
 
+test "however long the console was busy, the session catches up with it" (
+  busy_for: Seconds,
+  pace: u8,
+  echoes_at_once: Bool,
+) {
+  Wire.echoes_at_once = echoes_at_once
+  var session = quoting_session(Duration.from_seconds(busy_for), 5ms * Int(pace))
+  recovered = Wire.busy_until + 10s
+  while Clock.now() < recovered and session.read() is :missing(_) {}
+  expect session.read() == :value("{Wire.questions}.5")
+}
+
 type Trouble =
   | fine
   | late(Seconds)
