@@ -121,8 +121,8 @@ fn Session.settle(edit self) {
 
 type Asking = marker | reading(read Question)
 
-// Types one question, and waits for a clean answer. Anything else gets the whole timeout, so that
-// the console has most likely finished before the marker is typed.
+// Types one question, and waits for a clean answer, or a reading's refusal. Anything else gets the
+// whole timeout, so that the console has most likely finished before the marker is typed.
 fn Session.exchange(edit self, asking: Asking) -> Verdict {
   // A reading is asked for only in step, and only a clean answer leaves the session in step.
   proved require asking is :marker or @link is :in_step
@@ -155,7 +155,9 @@ fn Session.exchange(edit self, asking: Asking) -> Verdict {
       and not tasks.is_canceled() {
     is_open = @gather(deadline - Clock.monotonic())
     verdict = answers.judge(@heard, question, @plant.interruptions, asked_at)
-    if verdict is :answered(_) | :refused(_) { break }
+
+    // Out of step, a refusal may be an earlier question's, with this one's answer still to come.
+    if verdict is :answered(_) or (verdict is :refused(_) and asking is :reading(_)) { break }
   }
 
   @record_sorted(sorting.sort_answer(@heard, question, verdict, @plant))
