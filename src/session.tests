@@ -111,7 +111,7 @@ test "a clearing that may have been cut off clears nothing" {
 }
 
 test "a clearing whose id may have begun before the connection clears nothing" {
-  var session = session_with([], sample_with(`"~{id:digits}"`, `"{id:digits} OK\n"`))
+  var session = session_with_leading_ids()
   for _ in 0..2 {
     Wire.print_at(Clock.now(), "7 O")
     Wire.print_at(Clock.now() + 2s, "K\n")
@@ -123,6 +123,17 @@ test "a clearing whose id may have begun before the connection clears nothing" {
 
   once = "unclear 7 OK | listening | -Fault 18 | not listening: stopped"
   expect story() == "{once} | {once}"
+}
+
+fn session_with_leading_ids() -> Session {
+  session_with([], sample_with(`"~{id:digits}"`, `"{id:digits} OK\n"`))
+}
+
+test "a greeting doesn't hide that the connection began inside a clearing" {
+  var session = session_with_leading_ids()
+  Wire.print_at(Clock.now(), "Terminal ready\n7 OK\n")
+  expect session.get_in_step()
+  expect story() == `unknown Terminal ready\n | unclear 7 OK | listening`
 }
 
 test "an endless run of overlapping alarms isn't held back forever" {
