@@ -136,6 +136,40 @@ test "a greeting doesn't hide that the connection began inside a clearing" {
   expect story() == `unknown Terminal ready\n | unclear 7 OK | listening`
 }
 
+test "however the start of an id is lost, the rest clears nothing, and the next clearing counts" {
+  var session = session_with_leading_ids()
+  (is_under_way, before) = each(
+    (false, ""),
+    (false, "Terminal ready\n"),
+    (false, "(pump 1)"),
+    (true, "1"),
+    (true, "<3 LOW>\nPAPER\n1"),
+    (true, "1<3 LOW>\n"),
+    (true, "1(pump 1)"),
+  )
+  if is_under_way { expect session.get_in_step() }
+
+  start = Clock.now()
+  Wire.print_at(start, before)
+  Wire.print_at(start + each(2s, 20s), "7 OK\n")
+  Wire.print_at(start + 30s, "8 OK\n")
+  if not is_under_way { session.connect() }
+  while Clock.now() < start + 40s { session.listen(5s) }
+  expect not story().contains("-Fault 7") and story().ends_with("-Fault 8")
+}
+
+test "whole lines of unknown text put no later clearing in doubt" {
+  var session = session_with_leading_ids()
+  Wire.print_at(Clock.now(), "Terminal ready\n")
+  expect session.get_in_step()
+
+  start = Clock.now()
+  Wire.print_at(start, each("", "PAPER 1\n", "!1"))
+  Wire.print_at(start + 20s, "7 OK\n")
+  while Clock.now() < start + 30s { session.listen(5s) }
+  expect story().ends_with("-Fault 7")
+}
+
 test "an endless run of overlapping alarms isn't held back forever" {
   var session = session_with([], sample_with(`"<{id:digits} {text}>`, `"\n<{id:digits} {text}>`))
   expect session.get_in_step()
