@@ -35,7 +35,8 @@ pub type Session {
   heard: List<u8> = [],
   arrivals: List<Moment> = [],
   last_arrival: MonotonicTime,
-  // That text may begin in the middle of a message, as it does on a new connection.
+  // That text may begin in the middle of a message, as it does on a new connection. An alarm or a
+  // clean answer ends the doubt.
   may_begin_midway: Bool = true,
   // The latest `listening` or `not_listening` event, so that it isn't repeated.
   status: Event? = none,
@@ -161,6 +162,7 @@ fn Session.exchange(edit self, asking: Asking) -> Verdict {
   }
 
   @record_sorted(sorting.sort_answer(@heard, question, verdict, @plant))
+  if verdict is :answered(_) { @may_begin_midway = false }
   if not is_open { @notice_closing() } else if verdict is :answered(_) { @link = :in_step }
 
   verdict
@@ -276,10 +278,7 @@ fn Session.record_sorted(edit self, take sorted: Sorted) {
     last journal.add(_, entries) returned _ and entries.size == old sorted.findings.size
   }
 
-  if sorted.end > 0 and replace(edit @may_begin_midway, false) {
-    sorted.doubt_start(@heard, @plant)
-  }
-
+  @may_begin_midway = sorted.doubt_start(@heard, @may_begin_midway, @plant)
   entries = sorted.findings.map(found => Entry { at: @arrivals[found.start], event: found.event })
   journal.add(@folder, entries)
   @heard.remove_range(0, sorted.end)

@@ -108,15 +108,21 @@ pub fn sort_last(text: [u8], plant: Profile) -> Sorted {
   sorted
 }
 
-// This is for a text that may begin in the middle of a message. An alarm that begins it with an id
-// is unclear, since it may have lost the start of that.
-pub fn Sorted.doubt_start(edit self, text: [u8], plant: Profile) {
+// If the text may begin in the middle of a message, its first alarm may have lost the start of its
+// id, even after other text, such as picocom's greeting. Returns whether the next text may too.
+pub fn Sorted.doubt_start(edit self, text: [u8], may_begin_midway: Bool, plant: Profile) -> Bool {
   exposed =
     plant.interruptions.map(kind => copy kind.shape).filter(shape => shape.begins_with_field())
-  if longest_end(exposed, text, 0) is none { return }
-  for edit finding in @findings {
-    if finding.start == 0 { finding.doubt("the end of a longer message") }
+  if may_begin_midway {
+    edit first = @findings.first_where(finding => finding.event is not :kept(_)) else return true
+    if longest_end(exposed, text, first.start) is not none {
+      first.doubt("the end of a longer message")
+    }
   }
+
+  // What was kept last may be the start of such an alarm, whose rest is still to come.
+  last = @findings.last_where(finding => finding.event is :kept(_)) else return false
+  exposed.any(shape => shape.may_begin_with(text[..last.end].last_items(1)))
 }
 
 fn Finding.doubt(edit self, alternative: Str) {
