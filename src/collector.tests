@@ -2,6 +2,8 @@ import clock { FakeClock }
 import io
 import sim
 import system { FakeDisk, FakeLog }
+import ./day { Day }
+import ./episodes { Episode, Episodes }
 import ./fake_console { FakeConsole, recorded, story }
 import ./samples { sample }
 import ./wire { Wire }
@@ -117,6 +119,31 @@ test "a console that goes away leaves gaps, and is picked up again when it's bac
   expect story().count("it's missing") == 1
   expect recorded().first_where(entry => entry.event is :listening) is some(entry)
     and zone.format("%H:%M", entry.at) == "09:30"
+}
+
+fn alarms_today() -> List<Episode> {
+  today = Day.of(Zone.new_utc().to_local(Clock.now()).date, Zone.new_utc()) else panic("it's 2027")
+  var episodes = Episodes.new()
+  for entry in recorded() { episodes.add(entry, today) }
+  episodes.on(today)
+}
+
+// The connection ends the same way each time, and may bring an alarm first.
+fn visit(edit console: Session, answers: Bool, alarm: Int?) {
+  Wire.exits_at_once = not answers
+  if alarm is some(id) { Wire.print_at(Clock.now(), "<{id} LOW>\n") }
+  if console.get_in_step() {
+    Wire.is_open = false
+    console.listen(1s)
+  }
+}
+
+test "an alarm that's heard in the middle of an outage says that its clearing may be missed" {
+  io.make_folders("data")
+  var console = begin(sample(), "data")
+  visit(edit console, false, none)
+  visit(edit console, false, 17)
+  expect alarms_today() is [alarm] and alarm.has_gap
 }
 
 test "a line that died between rounds is reopened in time for the first reading" {

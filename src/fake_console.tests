@@ -24,6 +24,7 @@ pub shared type FakeConsole {
   pub marker_prefix: Text = "",
   pub pace: Duration = 0s,  // How long it takes over each line.
   pub is_dead: Bool = false,
+  pub exits_at_once: Bool = false,
   pub is_missing: Bool = false,
   pub is_open: Bool = false,
   pub opens: Int = 0,
@@ -42,7 +43,7 @@ pub fn FakeConsole.print_at(edit self, at: Moment, text: Str) {
 pub FakeConsole is Wire {
   fn open(edit self) -> Wire.open {
     if @is_missing { return :ok(:failed("it's missing")) }
-    @is_open = true
+    @is_open = not @exits_at_once
     @opens += 1
     :ok(:opened)
   }
