@@ -146,6 +146,18 @@ test "an alarm that's heard in the middle of an outage says that its clearing ma
   expect alarms_today() is [alarm] and alarm.has_gap
 }
 
+type Visits = List<(Bool, Bool)> where it.size <= 6
+
+test "whenever the line is down, each open alarm has its note" (visits: Visits) {
+  io.make_folders("data")
+  var console = begin(sample(), "data"), heard = 0
+  for (answers, has_alarm) in visits {
+    if has_alarm { heard += 1 }
+    visit(edit console, answers, if has_alarm { heard } else { none })
+    expect not console.is_connected() and alarms_today().count(alarm => alarm.has_gap) == heard
+  }
+}
+
 test "a line that died between rounds is reopened in time for the first reading" {
   _ = tasks.all(
     () => collect_for(90m),
