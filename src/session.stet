@@ -283,6 +283,11 @@ fn Session.record_sorted(edit self, take sorted: Sorted) {
   journal.add(@folder, entries)
   @heard.remove_range(0, sorted.end)
   @arrivals.remove_range(0, sorted.end)
+
+  // If the outage goes on, it's recorded again, to show that this alarm's clearing may be missed.
+  if @status is some(:not_listening(_)) and entries.any(entry => entry.event is :raised(_)) {
+    @status = none
+  }
 }
 
 pub fn Session.record(self, event: Event) {
