@@ -22,3 +22,12 @@ test "the round after the day's last is at midnight" {
   expect next_after(last, 60, central()) == last + 1h
   expect next_after(last - 1ms, 60, central()) == last
 }
+
+// Greenland's clocks go from 23:00 to midnight.
+const nuuk = "<-02>2<-01>,M3.5.0/-1,M10.5.0/0"
+
+test "a skipped time doesn't displace the next day's first round" {
+  here = zone.parse_posix(nuuk) else panic("that's a zone")
+  last = time.parse("2027-03-27T22:30:00-02:00") else panic("that's a time")
+  expect next_after(last, 50, here) == last + 30m
+}
