@@ -6,6 +6,9 @@ import ./profile { Minutes }
 // The day's times, in order. When the clocks go back, a repeated time is due twice. When they go
 // forward, a skipped one is due once they've changed.
 pub fn due_on(date: time.Date, every_minutes: Minutes, here: Zone) -> List<Moment> {
+  // A round is on the sheet of the day when it's taken, so it can't be due on another.
+  claim every at in result { here.to_local(at).date == date }
+
   var due = List<Moment>()
   for minute in 0..24 * 60 by every_minutes {
     wall = LocalTime { date, time: time.TimeOfDay.from_ms_since_midnight(minute * 60_000) }
