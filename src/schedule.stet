@@ -4,7 +4,7 @@ import zone { LocalTime, Zone }
 import ./profile { Minutes }
 
 // The day's times, in order. When the clocks go back, a repeated time is due twice. When they go
-// forward, a skipped one is due once they've changed.
+// forward, a skipped one is due once they've changed, unless that's the next day.
 pub fn due_on(date: time.Date, every_minutes: Minutes, here: Zone) -> List<Moment> {
   // A round is on the sheet of the day when it's taken, so it can't be due on another.
   claim every at in result { here.to_local(at).date == date }
@@ -20,7 +20,7 @@ pub fn due_on(date: time.Date, every_minutes: Minutes, here: Zone) -> List<Momen
 
   due.sort()
   due.dedup()
-  due
+  due.filter(at => here.to_local(at).date == date)
 }
 
 pub fn next_after(now: Moment, every_minutes: Minutes, here: Zone) -> Moment {
