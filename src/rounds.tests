@@ -54,6 +54,14 @@ test "a later start with a wrong clock doesn't change the day" {
     == ["00:00 (no round)"]
 }
 
+test "a profile counts from its first round, though its start was dated by a wrong clock" {
+  expect rows([
+    started("2027-01-06 09:00", 1440, ["A"]),
+    started(each("1970-01-01 00:00", "2031-01-01 00:00"), 480, ["B"]),
+    taken("00:00", "B", :value("1")),
+  ]) == ["00:00 1", "08:00 (no round)", "16:00 (no round)"]
+}
+
 test "a round that's taken again after the clock is set back doesn't fill the first one's gap" {
   expect rows([
     taken("10:00", "A", :value("1")),
