@@ -99,7 +99,8 @@ const due_times: [(Str, Setup)] = [
 // A round that was missed has no outcomes.
 data ModelRound { began: Moment, outcomes: List<(Column, Outcome)> = [] }
 
-data Model { starts: List<(Moment, Setup)> = [], rounds: List<ModelRound> = [] }
+// A profile is known to be in use when it's started, and at each round of that run.
+data Model { uses: List<(Moment, Setup)> = [], rounds: List<ModelRound> = [] }
 
 fn Journal.take_round(edit self, setup: Setup, outcomes: [Outcome]) -> ModelRound {
   var round = ModelRound { began: @clock }
@@ -114,7 +115,7 @@ fn Journal.take_round(edit self, setup: Setup, outcomes: [Outcome]) -> ModelRoun
 }
 
 fn Model.setup_at(self, when: Moment) -> Setup? {
-  earlier = @starts.filter(start => start.0 <= when).sorted_by(start => start.0)
+  earlier = @uses.filter(use => use.0 <= when).sorted_by(use => use.0)
   (try earlier.last()).1
 }
 
@@ -193,7 +194,7 @@ test "each value and gap is printed in its own round and column, on the day when
       :half_round(first) => [first]
       :start(next) => {
         setup = next
-        model.starts.push((written.clock, setup))
+        model.uses.push((written.clock, setup))
         written.write(:started(setup.plan()))
         continue
       }
@@ -204,11 +205,12 @@ test "each value and gap is printed in its own round and column, on the day when
       none => Outcome.value("+0{number}.{index}00000000000000000000000")
     })
 
+    if not model.uses.is_empty() { model.uses.push((written.clock, setup)) }
     model.rounds.push(written.take_round(setup, outcomes))
 
     // Only the collector's death cuts a round short.
     if step is :half_round(_) {
-      model.starts.push((written.clock, setup))
+      model.uses.push((written.clock, setup))
       written.write(:started(setup.plan()))
     }
   }
@@ -217,6 +219,23 @@ test "each value and gap is printed in its own round and column, on the day when
     expect (written.printed(date, "READINGS"), written.printed(date, "GAPS"))
       == model.sections(date)
   }
+}
+
+test "how a run's start was dated makes no difference to the days after one of its rounds" {
+  (before, after, dated) =
+    (each(Setup.all), each(Setup.all), each(Landmark.years_behind, Landmark.years_ahead))
+  sheets = [Landmark.eve, dated].map(start => {
+    var written = Journal {}
+    written.set_clock(:eve)
+    written.write(:started(before.plan()))
+    written.set_clock(start)
+    written.write(:started(after.plan()))
+    written.set_clock(:end_of_eve)
+    _ = written.take_round(after, [:value("1"), :value("2")])
+    dates[1..].map(date => written.printed(date, "READINGS") + written.printed(date, "GAPS"))
+  })
+
+  expect sheets[0] == sheets[1]
 }
 
 test "a round that runs over midnight is whole on the day when it began, and not on the next" {
