@@ -16,7 +16,10 @@ pub data Table { columns: List<Column>, rows: List<Row> }
 data Round { began: Moment, outcomes: Map<Column, Outcome> = Map() }
 
 pub type Rounds {
-  plans: List<(Moment, Plan)> = [],
+  running: Frozen<Plan>? = none,  // The plan of the run whose entries are being read.
+  // The times when a plan is known to have been in use, in order: the day's, and the last before
+  // it.
+  plans: List<(Moment, Frozen<Plan>)> = [],
   // In the journal's order. If the clock was set back, two may have begun at the very same time.
   taken: List<Round> = [],
   has_restarted: Bool = false,  // Since the last of them.
@@ -51,15 +54,26 @@ pub fn Rounds.add(edit self, entry: Entry, day: Day) {
   }
 
   if entry.event is :started(plan) {
-    @plans.insert(@plans.partition_point(((since, _)) => since <= entry.at), (entry.at, plan))
+    @running = Frozen.of(plan)
+    @note_running(entry.at, day)
     @has_restarted = true
   }
+
+  // The clock may have been wrong when the run started.
+  if entry.event is :reading(reading) { @note_running(reading.round, day) }
 
   if entry.event is :reading(reading) and day.has(reading.round) {
     if not @is_in_last_round(reading) { @taken.push(Round { began: reading.round }) }
     @taken[@taken.size - 1].outcomes[reading.column] = reading.outcome
     @has_restarted = false
   }
+}
+
+fn Rounds.note_running(edit self, at: Moment, day: Day) {
+  plan = @running else return
+  if at >= day.end { return }
+  @plans.insert(@plans.partition_point(((since, _)) => since <= at), (at, plan))
+  if @plans.get(1) is some((since, _)) and since <= day.start { _ = @plans.remove(0) }
 }
 
 // A round is the work of one run, and asks for each reading once.
@@ -69,7 +83,7 @@ fn Rounds.is_in_last_round(self, reading: Result) -> Bool {
 }
 
 pub fn Rounds.plan_at(self, at: Moment) -> read Plan? {
-  (try @plans.last_where(((since, _)) => since <= at)).1
+  (try @plans.get(@plans.partition_point(((since, _)) => since <= at) - 1)).1.value
 }
 
 pub fn Rounds.table(self, day: Day, now: Moment) -> Table {
