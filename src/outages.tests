@@ -56,3 +56,9 @@ test "an outage is shown on a day that it covers, and not on one before it" {
   expect periods(covering + [down("2027-01-08 10:00", "stopped")], "2027-01-09 00:00")
     == [Period { start: at("2027-01-06 09:00"), end: at("2027-01-08 09:00"), reasons: ["silent"] }]
 }
+
+test "an outage that began while the clock was ahead is shown once the clock is right" {
+  entries = [down("2031-01-01 00:00", "silent"), taken("01:00", "A", :missing(:no_console))]
+  expect periods(entries, "01:30")
+    == [Period { start: at("2031-01-01 00:00"), reasons: ["silent"] }]
+}
