@@ -1,3 +1,4 @@
+import ./drawn_journal { Journal, Landmark, date_of, dates }
 import ./events { Outage }
 import ./history { at, entry, started, taken, the_day }
 
@@ -61,4 +62,29 @@ test "an outage that began while the clock was ahead is shown once the clock is 
   entries = [down("2031-01-01 00:00", "silent"), taken("01:00", "A", :missing(:no_console))]
   expect periods(entries, "01:30")
     == [Period { start: at("2031-01-01 00:00"), reasons: ["silent"] }]
+}
+
+type Step = outage | listening | reading
+
+test "an outage is on the sheet of each day when something was recorded during it" (
+  steps: List<(Landmark?, Step)>,
+) {
+  var written = Journal {}, reason: Text? = none, expected = List<(Text, Text)>()
+  for index, (landmark, step) in steps {
+    written.set_clock(landmark)
+    if step is :outage { reason = "<{index}>" }
+    if reason is some(known) { expected.push((date_of(written.clock), known)) }
+    written.write(match step {
+      :outage => :not_listening(Outage { reason: "<{index}>" })
+      :listening => :listening
+      :reading => taken("01:00", "A", :missing(:no_console)).event
+    })
+
+    if step is :listening { reason = none }
+  }
+
+  for date in dates {
+    printed = written.printed(date, "NOT LISTENING")
+    for (when, known) in expected { expect when != date or printed.contains(known) }
+  }
 }
