@@ -13,7 +13,13 @@ const died = "the collector ended without warning, at this time or later"
 pub data Period { start: Moment, end: Moment? = none, reasons: List<Text> = [] }
 
 // Of those that have ended, only the day's are kept.
-pub type Outages { current: Period? = none, ended: List<Period> = [], last_entry: Moment? = none }
+pub type Outages {
+  current: Period? = none,
+  // One of the day's entries came during it. If the clock was wrong, its ends don't show that.
+  was_current_that_day: Bool = false,
+  ended: List<Period> = [],
+  last_entry: Moment? = none,
+}
 
 pub fn Outages.new() -> Outages { Outages {} }
 
@@ -23,13 +29,17 @@ pub fn Outages.add(edit self, entry: Entry, day: Day) {
     :started(_) => if @current is none and @last_entry is some(last) { @begin(last, died) }
     :listening => if @current.take() is some(period) {
       // If the clock was set back in between, it's shown on the days of its two ends.
-      if day.overlaps(period.start, entry.at) or day.has(period.start) or day.has(entry.at) {
+      if @was_current_that_day
+          or day.overlaps(period.start, entry.at)
+          or day.has(period.start)
+          or day.has(entry.at) {
         @ended.push(Period { ..period, end: entry.at })
       }
     }
     :reading(_) | :raised(_) | :cleared(_) | :unclear_alarm(_) | :kept(_) => {}
   }
 
+  @was_current_that_day = @current is not none and (@was_current_that_day or day.has(entry.at))
   @last_entry = entry.at
 }
 
@@ -48,6 +58,9 @@ pub fn Outages.on(self, day: Day, now: Moment, every_minutes: Minutes) -> List<P
     current = Period { start: last, reasons: [died] }
   }
 
-  if current is some(period) and day.overlaps(period.start, none) { return @ended + [period] }
+  if current is some(period) and (@was_current_that_day or day.overlaps(period.start, none)) {
+    return @ended + [period]
+  }
+
   @ended
 }
