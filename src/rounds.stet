@@ -17,8 +17,7 @@ data Round { began: Moment, outcomes: Map<Column, Outcome> = Map() }
 
 pub type Rounds {
   running: Frozen<Plan>? = none,  // The plan of the run whose entries are being read.
-  // The times when a plan is known to have been in use, in order: the day's, and the last before
-  // it.
+  // When a plan is known to have been in use, in order: each time in the day, and the last before.
   plans: List<(Moment, Frozen<Plan>)> = [],
   // In the journal's order. If the clock was set back, two may have begun at the very same time.
   taken: List<Round> = [],
