@@ -198,3 +198,8 @@ test "a refusal's words are its own, whatever the echo and the prompt look like"
   (echo, reply) = ("{ask}{echo_end}".replace(`\n`, "\n"), "? NO; 4? 5{ending}".replace(`\n`, "\n"))
   expect verdict_on("{echo}{reply}{prompt}", plant) == :refused(reply.trim().bytes)
 }
+
+test "what looks like the end of a reply may be the middle of an alarm that was broken into" {
+  plant = profile.parse(sample_json.replace(`~{id:digits}`, `!{id:digits}\nOK`).replace("$ ", ""))
+  expect verdict_on("level\n=4!1<17 LOW>\n7\n{each("", "<18 HI")}", plant) == :ambiguous
+}
