@@ -5,8 +5,11 @@ The spec names no console, so a profile describes one, and these are assumed of 
 
 1. **Does the console answer in the order that it was asked?** It's assumed to, however late, and to answer each question once at most. If it can answer out of order, rule 2 holds only for readings whose question and reply carry a `{token}`.
 2. **Does it have a command that repeats a word?** It's assumed to: an `ECHO`, or an error that quotes an unknown command. Without one, nothing tells a late reply from a prompt one, so a profile has to name it.
-3. **Is each alarm printed in one piece?** It may land anywhere and hesitate, but nothing else is expected inside it, nor a pause of the whole timeout. If either comes, the alarm is kept as unknown or unclear text, and the question is asked again. But an alarm that begins or ends with its id has no edge to check there: `!R17`, broken after the 1, clears fault 1. Give such an id its width, as in `{id:digits:2}`, if the console keeps to one.
+3. **Can an alarm that begins or ends with digits be printed in pieces?** Any alarm may land anywhere and hesitate, and one inside another never changes a reading. But where such digits have no fixed width, two cases look just like good text, and rules 1 and 4 assume that they don't happen. Give the digits their width, as in `{id:digits:2}`, if the console keeps to one. The alternative is to trust no such alarm, and no reply that has one.
+   - If the echo or the reply goes on inside the alarm, its last digits can join the reading: `!F1`, the echo, `7` and `4.5` read as 74.5.
+   - `!R17` clears fault 1 if it stops after the 1 for the whole timeout. An id can also be misread if another alarm breaks into it, and either a pause follows or that one has digits at its edge too.
 4. **Are all of its alarms in the profile?** One that isn't spoils the reply that it lands in, which is asked for again. But bare digits with nothing around them, or a digit lost on the line, can't be told from a real reading, unless they change a width that the shape fixes.
+5. **Should an unclear alarm stay on later days' sheets?** It's listed only on the day when it came, though it may have raised an alarm that's still on. The alternative is to carry it forward until one of its meanings is cleared.
 
 ## Rules that must always hold
 1. Digits from an alarm never become part of a reading. If a reply can be read in more than one way, none of them is used.
@@ -17,16 +20,16 @@ The spec names no console, so a profile describes one, and these are assumed of 
 6. What has been recorded survives a crash or a power cut.
 
 ## Other rules
-- A question is also asked again after a timeout, a refusal or unknown text. If the tries run out, the gap gives the last one's reason.
+- A question is also asked again after a timeout, a refusal or unknown text, a reply that began before the question, or one with too many alarms in a row to untangle: some hundreds, or about a dozen that end in digits. If the tries run out, the gap gives the last one's reason.
 - A late reply is kept as text, and isn't used even for its own question. A refusal is kept too, even if a later try succeeds, since unknown text may have landed in it.
-- A value is shown just as the console wrote it. None is refused for being unlikely.
+- A value is shown just as the console wrote it. None is refused for being unlikely, but a refusal that spells out all or part of a number, as `= -999.9` does, wins over the reading. One that fits any number, as `= {text}` does, doesn't.
 - A row has the time when its round began, and is on that day's sheet even if the round ran past midnight. If the machine's clock is set back, a round that's taken again has its own row. A round that begins a minute or more late has its own row, and the one that was due is blank.
-- When the clocks go back, a repeated time has two rounds. When they go forward, a skipped one is taken once they've changed.
-- Each sheet goes by the profile that was in use that day.
-- If two shapes fit the same alarm, the one with more fixed text wins. Any other alarm message with several meanings, or one that a hang-up may have cut short, or whose id may have begun before the connection did, is listed as unclear, and neither raises nor clears anything.
+- When the clocks go back, a repeated time has two rounds. When they go forward, a skipped one is taken once they've changed, unless that's the next day.
+- Each sheet goes by the profile that was in use that day, as the collector's starts and rounds show. The time before its very first start isn't listed as missed or as not listening.
+- If two shapes fit the same alarm, the one with more fixed text wins. Any other alarm message with several meanings, or one that a hang-up may have cut short, or that another seems to have broken into, or whose id may have begun before the connection did or in text that was kept, is listed as unclear, and neither raises nor clears anything.
 - An alarm that overlaps what may be the start of another isn't recorded until that's settled, or until 64 KB are waiting.
 - A repeated alarm is one line with a count, until it clears. One that cleared while nothing was listening stays open, with a note, until a clearing is heard.
-- An alarm that's dated by a wrong clock is still shown on each day when it was raised again, or was open at a reading.
+- An alarm that's dated by a wrong clock is still shown on each day when it was raised again, or was open at a reading. So is an outage, on each day when something was recorded during it.
 - A blank fits at most 256 bytes. An alarm with a longer one, or one that pauses for the whole timeout, may be kept as unknown text.
 - Kept text shows line endings, control characters and bytes that aren't UTF-8 as `\r`, `\n` and `\xNN`. The same text is listed once a day, with a count.
 - A console whose program ends, or that's silent through all the marker's tries, is restarted for the next reading, and between rounds after ten seconds. One that prints but doesn't answer is left connected.
