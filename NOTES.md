@@ -1,23 +1,25 @@
 # Notes
 
 ## Open questions about the spec
-The spec names no console, so a profile describes one, and these are assumed of it. Please check them against the real one.
-
-1. **Does the console answer in the order that it was asked?** It's assumed to, however late, and to answer each question once at most. If it can answer out of order, rule 2 holds only for readings whose question and reply carry a `{token}`.
-2. **Does it have a command that repeats a word?** It's assumed to: an `ECHO`, or an error that quotes an unknown command. Without one, nothing tells a late reply from a prompt one, so a profile has to name it.
-3. **Can an alarm that begins or ends with digits be printed in pieces?** Any alarm may land anywhere and hesitate, and one inside another never changes a reading. But where such digits have no fixed width, two cases look just like good text, and rules 1 and 4 assume that they don't happen. Give the digits their width, as in `{id:digits:2}`, if the console keeps to one. The alternative is to trust no such alarm, and no reply that has one.
-   - If the echo or the reply goes on inside the alarm, its last digits can join the reading: `!F1`, the echo, `7` and `4.5` read as 74.5.
-   - `!R17` clears fault 1 if it stops after the 1 for the whole timeout. An id can also be misread if another alarm breaks into it, and either a pause follows or that one has digits at its edge too.
-4. **Are all of its alarms in the profile?** One that isn't spoils the reply that it lands in, which is asked for again. But bare digits with nothing around them, or a digit lost on the line, can't be told from a real reading, unless they change a width that the shape fixes.
-5. **Should an unclear alarm stay on later days' sheets?** It's listed only on the day when it came, though it may have raised an alarm that's still on. The alternative is to carry it forward until one of its meanings is cleared.
+1. **Should an unclear alarm stay on later days' sheets?** It's listed only on the day when it came, though it may have raised an alarm that's still on. The alternative is to carry it forward until one of its meanings is cleared.
 
 ## Rules that must always hold
-1. Digits from an alarm never become part of a reading. If a reply can be read in more than one way, none of them is used.
+1. Digits from an alarm never become part of a reading, whatever bytes the shapes name. If a reply can be read in more than one way, none of them is used.
 2. A late reply is never credited to a later question.
 3. A missing reading stays blank, with a reason. It's never filled from another time.
 4. Each alarm is shown from its first appearance to its clearing, and is never cleared by a guess.
 5. Text that fits no known shape is kept for the operator.
 6. What has been recorded survives a crash or a power cut.
+
+### Their limits
+The spec names no console, so a profile describes one. The owner accepts that the rules assume these of it.
+
+1. **It answers in the order that it was asked,** however late, and answers each question once at most. If it can answer out of order, rule 2 holds only for readings whose question and reply carry a `{token}`.
+2. **It has a command that repeats a word:** an `ECHO`, or an error that quotes an unknown command. Without one, nothing tells a late reply from a prompt one, so a profile has to name it.
+3. **An alarm that begins or ends with digits of no fixed width isn't printed in these two ways,** which look just like good text and would break rules 1 and 4. Otherwise any alarm may land anywhere and hesitate, and one inside another never changes a reading.
+   - If the echo or the reply goes on inside the alarm, its last digits can join the reading: `!F1`, the echo, `7` and `4.5` read as 74.5.
+   - `!R17` clears fault 1 if it stops after the 1 for the whole timeout. An id can also be misread if another alarm breaks into it, and either a pause follows or that one has digits at its edge too.
+4. **All of its alarms are in the profile.** One that isn't spoils the reply that it lands in, which is asked for again. But bare digits with nothing around them, or a digit lost on the line, can't be told from a real reading, unless they change a width that the shape fixes.
 
 ## Other rules
 - A question is also asked again after a timeout, a refusal or unknown text, a reply that began before the question, or one with too many alarms in a row to untangle: some hundreds, or about a dozen that end in digits. If the tries run out, the gap gives the last one's reason.
