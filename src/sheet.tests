@@ -92,6 +92,16 @@ test "a day on which the collector died doesn't pass for a quiet one" {
     .contains("09:00:00 onward  the collector ended without warning")
 }
 
+fn unclear_fault(when: Str, text: Str, verb: Str) -> Entry {
+  could_be = ["2", "23", "232"].map(id => "Fault {id} {verb}")
+  entry(when, :unclear_alarm(UnclearAlarm { could_be, text }))
+}
+
+test "an unclear alarm that nothing has cleared is still listed the next morning" {
+  expect sheet_of([:entry(unclear_fault("2027-01-06 23:50", "!F232", "raised"))])
+    .contains("2027-01-06 23:50:00  Fault 2 raised, or Fault 23 raised, or Fault 232 raised:")
+}
+
 // Few enough to repeat, and so alike that any shortening or tidying would make two into one.
 type Wording = plain | lower_case | spaced | other_digit | long | long_other_end | long_other_start
 
