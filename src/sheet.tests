@@ -1,5 +1,5 @@
 import ./drawn_journal { Journal, Landmark, date_of, dates, shown_on, table_of }
-import ./events { AlarmMessage, KeptText, Outage, UnclearAlarm, WhyKept }
+import ./events { AlarmMessage, Event, KeptText, Outage, UnclearAlarm, WhyKept }
 import ./history { at, entry, started, taken, the_day }
 
 fn sheet_of(lines: [Line]) -> Text {
@@ -120,8 +120,11 @@ fn Wording.written(self) -> Text {
 
 data Noted { at: Moment, description: Text, text: Text }
 
-fn model_of_texts(all: [Noted], date: Str) -> Text {
-  that_day = all.filter(noted => date_of(noted.at) == date)
+fn of_date(all: [Noted], date: Str) -> List<Noted> {
+  all.filter(noted => date_of(noted.at) == date)
+}
+
+fn model_of_texts(that_day: [Noted], date: Str) -> Text {
   var rows = List<List<Text>>()
   for index, noted in that_day {
     if that_day[..index].any(other => other.repeats(noted)) { continue }
@@ -139,7 +142,7 @@ fn Noted.repeats(self, other: Noted) -> Bool {
   @description == other.description and @text == other.text
 }
 
-test "each kept text and unclear alarm is printed whole, on its own day and in its own section" (
+test "each kept text and unclear clearing is printed whole, on its own day and in its own section" (
   steps: List<(Landmark?, WhyKept, Wording, Bool)>,
 ) {
   var written = Journal {}, kept = List<Noted>(), unclear = List<Noted>()
@@ -147,8 +150,8 @@ test "each kept text and unclear alarm is printed whole, on its own day and in i
     written.set_clock(landmark)
     text = wording.written()
     if is_alarm {
-      unclear.push(Noted { at: written.clock, description: "F 1 raised, or {why.name}", text })
-      written.write(:unclear_alarm(UnclearAlarm { could_be: ["F 1 raised", why.name], text }))
+      unclear.push(Noted { at: written.clock, description: "F 1 cleared, or {why.name}", text })
+      written.write(:unclear_alarm(UnclearAlarm { could_be: ["F 1 cleared", why.name], text }))
     } else {
       kept.push(Noted { at: written.clock, description: why.label, text })
       written.write(:kept(KeptText { why, text }))
@@ -156,8 +159,96 @@ test "each kept text and unclear alarm is printed whole, on its own day and in i
   }
 
   for date in dates {
-    expect written.printed(date, "TEXT KEPT") == model_of_texts(kept, date)
-    expect written.printed(date, "UNCLEAR") == model_of_texts(unclear, date)
+    expect written.printed(date, "TEXT KEPT") == model_of_texts(of_date(kept, date), date)
+    expect written.printed(date, "UNCLEAR") == model_of_texts(of_date(unclear, date), date)
+  }
+}
+
+// Each name begins as the first does, and two end as a meaning does.
+table Alarm | title: Str {
+  one       | "Gate 1"
+  seventeen | "Gate 17"
+  up        | "Gate 1 raised"
+  free      | "Gate 1 cleared"
+}
+
+type Guess = raised(Alarm) | cleared(Alarm) | cut_short
+
+fn Guess.written(self) -> Text {
+  match self {
+    :raised(alarm) => "{alarm.title} raised"
+    :cleared(alarm) => "{alarm.title} cleared"
+    :cut_short => "the start of a longer message"
+  }
+}
+
+data Doubt { guesses: [Guess; 3], wording: Wording }
+
+fn Doubt.recorded(self) -> UnclearAlarm {
+  UnclearAlarm { could_be: @guesses.map(guess => guess.written()), text: @wording.written() }
+}
+
+// A journal has only three kinds of unclear message, so that they repeat.
+type Kind = Int where 0 <= it < 3
+
+type Step = unclear(Kind) | raise(Alarm) | clear(Alarm) | reading | outage | listening | start
+
+fn Step.event(self, doubts: [Doubt]) -> Event {
+  match self {
+    :unclear(kind) => :unclear_alarm(doubts[kind].recorded())
+    :raise(alarm) => :raised(AlarmMessage { alarm: alarm.title, text: "ON" })
+    :clear(alarm) => :cleared(AlarmMessage { alarm: alarm.title, text: "OFF" })
+    :reading => taken("01:00", "Level", :value("1")).event
+    :outage => :not_listening(Outage { reason: "silent" })
+    :listening => :listening
+    :start => started("01:00", 1440, ["Level"]).event
+  }
+}
+
+// Each step wrote the entry with the same index.
+fn model_of_unclear(doubts: [Doubt], steps: [Step], times: [Moment], date: Str) -> Text {
+  var listed = List<Noted>()
+  for first, step in steps {
+    :unclear(kind) = step else continue
+    guesses = doubts[kind].guesses
+    var is_listed = date_of(times[first]) == date
+    if guesses.any(guess => guess is :raised(_)) {
+      var last_date = "9999"
+      for at in first..steps.size {
+        if steps[at] is :reading and date_of(times[at]) == date { is_listed = true }
+        if steps[at] is :clear(alarm) and guesses.has(:raised(alarm)) {
+          last_date = date_of(times[at])
+          break
+        }
+      }
+
+      first_date = date_of(times[first])
+      if first_date <= date <= last_date or last_date <= date <= first_date { is_listed = true }
+    }
+
+    if not is_listed { continue }
+    UnclearAlarm { could_be, text } = doubts[kind].recorded()
+    listed.push(Noted { at: times[first], description: could_be.join(", or "), text })
+  }
+
+  model_of_texts(listed, date)
+}
+
+test "an alarm that may have been raised is printed each day until one of its meanings clears" (
+  doubts: [Doubt; 3],
+  drawn: List<(Landmark?, Step)>,
+) {
+  var written = Journal {}
+  for (landmark, step) in drawn {
+    written.set_clock(landmark)
+    written.write(step.event(doubts))
+  }
+
+  (steps, times) = (drawn.map(pair => pair.1), written.entries.map(each => each.at))
+  certain = Journal { entries: written.entries.filter(each => each.event is not :unclear_alarm(_)) }
+  for date in dates {
+    expect written.printed(date, "UNCLEAR") == model_of_unclear(doubts, steps, times, date)
+    expect written.printed(date, "ALARMS") == certain.printed(date, "ALARMS")
   }
 }
 
