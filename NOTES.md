@@ -1,13 +1,13 @@
 # Notes
 
 ## Open questions about the spec
-1. **Should an unclear alarm stay on later days' sheets?** It's listed only on the day when it came, though it may have raised an alarm that's still on. The alternative is to carry it forward until one of its meanings is cleared.
+1. **Should the operator be able to dismiss an unclear alarm?** There's no way to. If a hang-up cuts `!F87` to `!F8`, only a clearing of fault 8 ends the message, so on a console with no fault 8 it's listed for good.
 
 ## Rules that must always hold
 1. Digits from an alarm never become part of a reading, whatever bytes the shapes name. If a reply can be read in more than one way, none of them is used.
 2. A late reply is never credited to a later question.
 3. A missing reading stays blank, with a reason. It's never filled from another time.
-4. Each alarm is shown from its first appearance to its clearing, and is never cleared by a guess.
+4. Each alarm is shown from its first appearance to its clearing, and is never cleared by a guess. One that may have been raised stays on every day's sheet until one of its meanings is heard to clear.
 5. Text that fits no known shape is kept for the operator.
 6. What has been recorded survives a crash or a power cut.
 
@@ -29,9 +29,11 @@ The spec names no console, so a profile describes one. The owner accepts that th
 - When the clocks go back, a repeated time has two rounds. When they go forward, a skipped one is taken once they've changed, unless that's the next day.
 - Each sheet goes by the profile that was in use that day, as the collector's starts and rounds show. The time before its very first start isn't listed as missed or as not listening.
 - If two shapes fit the same alarm, the one with more fixed text wins. Any other alarm message with several meanings, or one that a hang-up may have cut short, or that another seems to have broken into, or whose id may have begun before the connection did or in text that was kept, is listed as unclear, and neither raises nor clears anything.
+- An unclear message could have raised an alarm if one of its listed meanings says "raised". Its last day is then that of the first certain clearing, later in the journal, of any such alarm. An unclear clearing doesn't end it, nor does a raising, an outage or a restart. Any other unclear message is listed on its own day alone.
+- Unclear messages with the same text and meanings are one entry, whose times and count cover just those that are listed that day. Entries are in the journal's order of their first listed message.
 - An alarm that overlaps what may be the start of another isn't recorded until that's settled, or until 64 KB are waiting.
 - A repeated alarm is one line with a count, until it clears. One that cleared while nothing was listening stays open, with a note, until a clearing is heard.
-- An alarm that's dated by a wrong clock is still shown on each day when it was raised again, or was open at a reading. So is an outage, on each day when something was recorded during it.
+- An alarm that's dated by a wrong clock is still shown on each day when it was raised again, or was open at a reading. So is an outage, on each day when something was recorded during it. Each unclear message that could have raised an alarm is on the same days as an alarm with its two ends would be.
 - A blank fits at most 256 bytes. An alarm with a longer one, or one that pauses for the whole timeout, may be kept as unknown text.
 - Kept text shows line endings, control characters and bytes that aren't UTF-8 as `\r`, `\n` and `\xNN`. The same text is listed once a day, with a count.
 - A console whose program ends, or that's silent through all the marker's tries, is restarted for the next reading, and between rounds after ten seconds. One that prints but doesn't answer is left connected.

@@ -16,6 +16,12 @@ pub fn Day.overlaps(self, start: Moment, end: Moment?) -> Bool {
   start < @end and (end else @end) >= @start
 }
 
+// The same, for a period during which the clock may have been set back.
+pub fn Day.is_between(self, start: Moment, end: Moment?) -> Bool {
+  other = end else return @overlaps(start, none)
+  @overlaps(min(start, other), max(start, other))
+}
+
 // Adds the date to a time on another day, and the zone on a day when the clocks change.
 pub fn Day.format(self, pattern: Str, at: Moment) -> Text {
   date = if @has(at) { "" } else { "%Y-%m-%d " }

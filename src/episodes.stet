@@ -20,11 +20,7 @@ fn Episode.began(self) -> Moment {
 }
 
 fn Episode.touches(self, day: Day) -> Bool {
-  if @was_open_that_day { return true }
-  cleared = @cleared else return day.overlaps(@began(), none)
-
-  // The clock may have been set back in between.
-  day.overlaps(min(@began(), cleared), max(@began(), cleared))
+  @was_open_that_day or day.is_between(@began(), @cleared)
 }
 
 // Of those that have ended, only the day's are kept.

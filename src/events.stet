@@ -51,6 +51,11 @@ pub data AlarmMessage { alarm: Text, text: Text }
 // An alarm message that can be read in more than one way. It neither raises nor clears anything.
 pub data UnclearAlarm { could_be: List<Text>, text: Text }
 
+// In every journal, a raising is worded as "Fault 2 raised", and no other meaning ends so.
+pub fn UnclearAlarm.could_have_raised(self) -> List<Text> {
+  @could_be.filter_map(meaning => copy try meaning.strip_suffix(" raised"))
+}
+
 pub data KeptText { why: WhyKept, text: Text }
 
 pub table WhyKept | label: Str {

@@ -11,8 +11,8 @@ pub fn at(when: Str) -> Moment {
   time.parse("{full}:00Z") else panic("that's a time")
 }
 
-pub fn the_day() -> Day {
-  Day.of(time.date(at("00:00")), Zone.new_utc()) else panic("that's a day")
+pub fn the_day(when: Str = "00:00") -> Day {
+  Day.of(time.date(at(when)), Zone.new_utc()) else panic("that's a day")
 }
 
 pub fn entry(when: Str, event: Event) -> Entry { Entry { at: at(when), event } }

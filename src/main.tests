@@ -94,6 +94,18 @@ fn todays_sheet() -> Text {
   result.stdout
 }
 
+test "a fault that a hang-up cut short stays on the sheets until it's heard to clear"
+    with scenarios {
+  with_tool(() => {
+    for (printed, is_listed) in [("!8", true), ("~8", true), ("~8\n", true), ("\n", false)] {
+      Exec.register("console", console_that_exits_after(printed))
+      _ = run_command("{collect} --once")
+      expect todays_sheet().contains("Fault 8 raised, or the start") == is_listed
+      wait(24h)
+    }
+  })
+}
+
 test "an alarm is on the sheet while the collector runs, and still is after a power cut"
     with scenarios {
   with_tool(() => {

@@ -8,6 +8,7 @@ import ./journal { Line }
 import ./outages { Outages, Period }
 import ./printable { printable }
 import ./rounds { Rounds, Table }
+import ./unclear { Message, UnclearMessages }
 
 const minutes = "%H:%M"
 const seconds = "%H:%M:%S"
@@ -25,7 +26,7 @@ pub type Sheet {
   rounds: Rounds = Rounds.new(),
   episodes: Episodes = Episodes.new(),
   outages: Outages = Outages.new(),
-  unclear: Texts = Map(),
+  unclear: UnclearMessages = UnclearMessages.new(),
   kept: Texts = Map(),
   // A damaged line has no time, so it's shown on every day between its neighbors.
   damaged: List<Int> = [],
@@ -64,10 +65,9 @@ fn Sheet.add_entry(edit self, entry: Entry) {
   @rounds.add(entry, @day)
   @episodes.add(entry, @day)
   @outages.add(entry, @day)
-  if not @day.has(entry.at) { return }
-  if entry.event is :kept(kept) { note(edit @kept, kept.why.label, kept.text, entry.at) }
-  if entry.event is :unclear_alarm(unclear) {
-    note(edit @unclear, unclear.could_be.join(", or "), unclear.text, entry.at)
+  @unclear.add(entry, @day)
+  if entry.event is :kept(kept) and @day.has(entry.at) {
+    note(edit @kept, kept.why.label, kept.text, entry.at)
   }
 }
 
@@ -95,7 +95,10 @@ pub fn Sheet.text(self, now: Moment) -> Text {
     readings_section(table, @day),
     section("GAPS", gap_rows(table, @day)),
     section("ALARMS", alarm_rows(@episodes.on(@day), @day)),
-    section("UNCLEAR ALARM MESSAGES (check these at the console)", text_rows(@unclear, @day)),
+    section(
+      "UNCLEAR ALARM MESSAGES (check these at the console)",
+      unclear_rows(@unclear.on(@day), @day),
+    ),
     section(
       "NOT LISTENING (alarms may have been missed)",
       outages.map(each => outage_row(each, @day)),
@@ -169,6 +172,15 @@ fn alarm_rows(episodes: [Episode], day: Day) -> List<List<Text>> {
   }
 
   rows
+}
+
+fn unclear_rows(messages: [Message], day: Day) -> List<List<Text>> {
+  var texts = Texts()
+  for message in messages {
+    note(edit texts, message.heard.could_be.join(", or "), message.heard.text, message.at)
+  }
+
+  text_rows(texts, day)
 }
 
 fn outage_row(period: Period, day: Day) -> List<Text> {

@@ -102,6 +102,75 @@ test "an unclear alarm that nothing has cleared is still listed the next morning
     .contains("2027-01-06 23:50:00  Fault 2 raised, or Fault 23 raised, or Fault 232 raised:")
 }
 
+fn fault_cleared(when: Str, id: Str) -> Entry {
+  entry(when, :cleared(AlarmMessage { alarm: "Fault {id}", text: "!R{id}" }))
+}
+
+// The collector starts on 4 May 2026, and reads the tank at each midnight.
+fn sheet_in_may(alarms: [Entry], date: Str) -> Text {
+  var entries: List<Entry> = [
+    started("2026-05-04 00:00", 1440, ["Tank"]),
+    entry("2026-05-04 00:00", :listening),
+  ]
+  for day in 4..=8 {
+    entries.push(taken("2026-05-0{day} 00:00", "Tank", :value("72.4")))
+  }
+
+  entries.extend(alarms)
+
+  var sheet = Sheet.new(the_day("{date} 00:00"))
+  for each in entries.sorted_by(other => other.at) { sheet.add(:entry(each)) }
+  sheet.text(at("00:00"))
+}
+
+fn quiet_sheet_with(date: Str, alarms: Str, unclear: Str) -> Text {
+  "Test plant\nDaily sheet for {date} (UTC)\n\nREADINGS\nTime   Tank\n          %\n00:00  72.4\n\n"
+    + "GAPS\nnone\n\nALARMS\n{alarms}\n\n"
+    + "UNCLEAR ALARM MESSAGES (check these at the console)\n{unclear}\n\n"
+    + "NOT LISTENING (alarms may have been missed)\nnone\n\nTEXT KEPT FOR THE OPERATOR\nnone\n"
+}
+
+test "an unclear alarm's last day is that of the clearing" {
+  alarms = [
+    unclear_fault("2026-05-04 23:50", "!F232", "raised"),
+    fault_cleared("2026-05-06 09:00", "23"),
+  ]
+  carried = """
+    2026-05-04 23:50:00  Fault 2 raised, or Fault 23 raised, or Fault 232 raised:
+                         !F232
+    """
+  clearing = """
+    Alarm     First seen  Cleared   Message
+    Fault 23  not heard   09:00:00  !R23
+    """
+  expect sheet_in_may(alarms, "2026-05-05") == quiet_sheet_with("2026-05-05", "none", carried)
+  expect sheet_in_may(alarms, "2026-05-06") == quiet_sheet_with("2026-05-06", clearing, carried)
+  expect sheet_in_may(alarms, "2026-05-07") == quiet_sheet_with("2026-05-07", "none", "none")
+}
+
+test "an unclear alarm's times and count cover just the messages that are listed that day" {
+  alarms = [
+    unclear_fault("2026-05-04 08:00", "!F232", "raised"),
+    fault_cleared("2026-05-04 09:00", "23"),
+    unclear_fault("2026-05-04 12:00", "!F232", "raised"),
+    unclear_fault("2026-05-05 08:00", "!R232", "cleared"),
+    fault_cleared("2026-05-05 09:00", "3"),
+    entry("2026-05-05 10:00", :unclear_alarm(UnclearAlarm {
+      could_be: ["Fault 8 raised", "the start of a longer message"],
+      text: "!F8",
+    })),
+    unclear_fault("2026-05-06 07:00", "!F232", "raised"),
+    unclear_fault("2026-05-07 07:00", "!F232", "raised"),
+  ]
+  listed = """
+    2026-05-04 12:00:00  Fault 2 raised, or Fault 23 raised, or Fault 232 raised (2 times, the last at 07:00:00):
+                         !F232
+    2026-05-05 10:00:00  Fault 8 raised, or the start of a longer message:
+                         !F8
+    """
+  expect sheet_in_may(alarms, "2026-05-06") == quiet_sheet_with("2026-05-06", "none", listed)
+}
+
 // Few enough to repeat, and so alike that any shortening or tidying would make two into one.
 type Wording = plain | lower_case | spaced | other_digit | long | long_other_end | long_other_start
 

@@ -79,6 +79,10 @@ def five_years_of_journal_give_one_day():
             at = f"{start + datetime.timedelta(hours=hour):%Y-%m-%dT%H:%M:%SZ}"
             events = [{"type": "reading", "round": at, "column": c, "outcome": {"value": "7.5"}} for c in columns]
             events.append({"type": "raised", "alarm": "Alarm 1", "text": "STUCK"})
+            could_be = [f"Fault {hour} raised", f"Pump {hour} raised"]
+            events.append({"type": "unclear_alarm", "could_be": could_be, "text": f"!F{hour}"})
+            if hour % 2:
+                events.append({"type": "cleared", "alarm": f"Fault {hour}", "text": f"!R{hour}"})
             if hour == 0:
                 events.insert(0, {"type": "started", "plant": "Old", "every_minutes": 60, "columns": columns})
             journal.writelines(json.dumps({"at": at, "event": event}) + "\n" for event in events)
@@ -86,6 +90,10 @@ def five_years_of_journal_give_one_day():
     text = sheet("years", "--date", "2024-11-03")  # The clocks went back.
     assert text.count("7.5") == 25 * 10 and "01:00 CDT" in text and "01:00 CST" in text
     assert "GAPS\nnone" in text and "2019-12-31 18:00:00 CST" in text
+
+    midnight = (datetime.datetime(2024, 11, 3, 5) - start) // datetime.timedelta(hours=1)
+    unclear = [int(word[2:]) for word in text.split() if word.startswith("!F")]
+    assert unclear == [hour for hour in range(midnight + 25) if hour % 2 == 0 or hour >= midnight]
 
 
 a_storm_spoils_no_reading_and_loses_no_alarm()
