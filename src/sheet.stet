@@ -37,9 +37,11 @@ pub type Sheet {
 pub fn Sheet.new(take day: Day) -> Sheet { Sheet { day } }
 
 pub fn Sheet.add(edit self, line: Line) {
-  // Each entry reaches the rounds and the alarms, whatever its date, so their claims apply to it.
+  // Each entry reaches these three, whatever its date, so their claims apply to it.
   claim if line is :entry(given) {
-    Rounds.add(entry: given) called and Episodes.add(entry: given) called
+    Rounds.add(entry: given) called
+      and Episodes.add(entry: given) called
+      and UnclearMessages.add(entry: given) called
   }
 
   match line {

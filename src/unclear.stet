@@ -17,10 +17,38 @@ pub type UnclearMessages {
   // the clock was wrong at its ends.
   count_at_reading: Int = 0,
 }
+  claim every number, _ in @open { number < @count }
+  claim every _, numbers in @numbers_by_alarm { numbers.all(number => number < @count) }
+  claim every number, message in @open {
+    every alarm: Text {
+      is_filed(@numbers_by_alarm, alarm, number) == message.heard.could_have_raised().has(alarm)
+    }
+  }
+
+spec fn is_filed(numbers_by_alarm: Map<Text, List<Int>>, alarm: Str, number: Int) -> Bool {
+  numbers_by_alarm.get(alarm) is some(numbers) and numbers.has(number)
+}
 
 pub fn UnclearMessages.new() -> UnclearMessages { UnclearMessages {} }
 
 pub fn UnclearMessages.add(edit self, entry: Entry, day: Day) {
+  claim if entry.event is :unclear_alarm(heard) and not heard.could_have_raised().is_empty() {
+    @open.get(old @count) is some(message) and message.at == entry.at and message.heard == heard
+  }
+
+  // A message stays open until an alarm that it could have raised clears, and no longer. Then it's
+  // kept for each day from the one to the other.
+  claim every number, message in old @open {
+    if entry.event is :cleared(clearing) and message.heard.could_have_raised().has(clearing.alarm) {
+      not @open.has(number)
+        and if message.at < day.end and entry.at >= day.start { @ended.has(message) }
+    } else {
+      @open.get(number) == message
+    }
+  }
+
+  claim every message in old @ended { @ended.has(message) }
+
   match entry.event {
     :unclear_alarm(heard) => @begin(heard, entry.at, day)
     :cleared(clearing) => @clear(clearing.alarm, entry.at, day)
@@ -34,7 +62,13 @@ fn UnclearMessages.begin(edit self, heard: UnclearAlarm, at: Moment, day: Day) {
   @count += 1
 
   alarms = heard.could_have_raised()
-  for alarm in alarms {
+  for index, alarm in alarms {
+    invariant every other: Text, number: Int {
+      is_filed(@numbers_by_alarm, other, number)
+        == (is_filed(old @numbers_by_alarm, other, number)
+          or (number == message.number and alarms[..index].has(other)))
+    }
+
     @numbers_by_alarm.get_or_insert(alarm, []).push(message.number)
   }
 
@@ -47,7 +81,15 @@ fn UnclearMessages.begin(edit self, heard: UnclearAlarm, at: Moment, day: Day) {
 
 fn UnclearMessages.clear(edit self, alarm: Str, at: Moment, day: Day) {
   numbers = @numbers_by_alarm.swap_remove(alarm) else return
-  for number in numbers {
+  for index, number in numbers {
+    invariant every other, before in old @open {
+      if numbers[..index].has(other) {
+        not @open.has(other) and if before.at < day.end and at >= day.start { @ended.has(before) }
+      } else {
+        @open.get(other) == before
+      }
+    }
+
     message = @open.swap_remove(number) else continue
     if number < @count_at_reading or day.is_between(message.at, at) { @ended.push(message) }
   }
@@ -55,6 +97,12 @@ fn UnclearMessages.clear(edit self, alarm: Str, at: Moment, day: Day) {
 
 // The messages that touch the day, in the journal's order.
 pub fn UnclearMessages.on(self, day: Day) -> List<Message> {
+  // None that was kept for the day is left out, nor any that came by then and is still open.
+  claim every message in @ended { result.has(message) }
+  claim every _, message in @open {
+    if message.at < day.end { result.has(message) }
+  }
+
   still_open = @open.values()
     .filter(message => message.number < @count_at_reading or day.is_between(message.at, none))
   (@ended + still_open).sorted_by(message => message.number)
