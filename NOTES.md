@@ -2,6 +2,7 @@
 
 ## Open questions about the spec
 1. **Should the operator be able to dismiss an unclear alarm?** There's no way to. If a hang-up cuts `!F87` to `!F8`, only a clearing of fault 8 ends the message, so on a console with no fault 8 it's listed for good.
+2. **Can the console print a reading's digits inside an alarm's id?** Rule 1 assumes not, even where the id has a fixed width. With the demo's profile, `LT101 = `, `!F1`, `4`, `7` and `.5 %` are the very same text as fault 14 and a level of 7.5. It would show if the id had fixed text on both sides as well.
 
 ## Rules that must always hold
 1. Digits from an alarm never become part of a reading, whatever bytes the shapes name. If a reply can be read in more than one way, none of them is used.

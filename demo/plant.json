@@ -13,7 +13,7 @@
   "refusals": ["ERROR: {text}\r\n"],
   "alarms": [
     { "raised": "\r\n*** ALARM {id:digits} {text} ***\r\n", "cleared": "\r\n*** ALARM {id:digits} CLEARED ***\r\n" },
-    { "name": "Fault", "raised": "!F{id:digits}", "cleared": "!R{id:digits}" }
+    { "name": "Fault", "raised": "!F{id:digits:2}", "cleared": "!R{id:digits:2}" }
   ],
   "chatter": ["PLANT CONSOLE V{number}\r\n"]
 }

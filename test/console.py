@@ -11,8 +11,8 @@ PROGRAM = os.environ["PROGRAM"]
 DEMO = Path(__file__).resolve().parent.parent / "demo"
 
 
-def collect(data, *options):
-    return [PROGRAM, "collect", "--profile", DEMO / "plant.json", "--data", data, *options]
+def collect(data, *options, profile=DEMO / "plant.json"):
+    return [PROGRAM, "collect", "--profile", profile, "--data", data, *options]
 
 
 def events(data, kind):
@@ -35,23 +35,34 @@ def is_running(pid):
         return False
 
 
-def the_demo_gives_the_true_readings():
-    assert subprocess.run(collect("demo", "--once", "--console", DEMO / "console.py")).returncode == 3
-    assert [event["outcome"] for event in events("demo", "reading")] == [
+def check_demo_round(data, profile, raised, ambiguous):
+    command = collect(data, "--once", "--console", DEMO / "console.py", profile=profile)
+    assert subprocess.run(command).returncode == 3
+    assert [event["outcome"] for event in events(data, "reading")] == [
         {"value": "72.4"},
         {"value": "12.85"},
         {"value": "0.62"},
         {"missing": {"refused": "ERROR: AT302 IN CALIBRATION"}},
     ]
-    assert [event["alarm"] for event in events("demo", "raised")] == ["Alarm 17"]
-    assert [event["alarm"] for event in events("demo", "cleared")] == ["Alarm 17"]
-    assert [(event["why"], event["text"]) for event in events("demo", "kept")] == [
-        ("ambiguous", r"READ LT201\r\nLT201 = 1!F232.85 M\r\nWTP> "),
+    assert [event["alarm"] for event in events(data, "raised")] == raised
+    assert [event["alarm"] for event in events(data, "cleared")] == ["Alarm 17"]
+    assert [(event["why"], event["text"]) for event in events(data, "kept")] == [
+        *[("ambiguous", text) for text in ambiguous],
         ("unused_reply", r"AT301 = 0.19 MG/L\r\n"),
         ("unknown", r"PRINTER 2 OUT OF PAPER\r\n"),
         ("unused_reply", r"ERROR: AT302 IN CALIBRATION\r\n"),
         ("unused_reply", r"ERROR: AT302 IN CALIBRATION\r\n"),
     ]
+
+
+def the_demo_gives_the_true_readings():
+    check_demo_round("demo", DEMO / "plant.json", raised=["Alarm 17", "Fault 23"], ambiguous=[])
+
+
+def a_fault_of_no_fixed_width_costs_a_second_question():
+    Path("loose.json").write_text((DEMO / "plant.json").read_text().replace("{id:digits:2}", "{id:digits}"))
+    reply = r"READ LT201\r\nLT201 = 1!F232.85 M\r\nWTP> "
+    check_demo_round("loose", "loose.json", raised=["Alarm 17"], ambiguous=[reply])
 
 
 def a_console_that_exits_leaves_its_last_words():
@@ -75,6 +86,7 @@ def nothing_outlives_the_collector(stop):
 
 
 the_demo_gives_the_true_readings()
+a_fault_of_no_fixed_width_costs_a_second_question()
 a_console_that_exits_leaves_its_last_words()
 nothing_outlives_the_collector(signal.SIGTERM)
 nothing_outlives_the_collector(signal.SIGKILL)

@@ -63,11 +63,12 @@ def a_storm_spoils_no_reading_and_loses_no_alarm():
     assert not [e for e in events if e["type"] in ("kept", "unclear_alarm")]
 
 
-def noise_gives_no_reading_and_is_safe_to_print():
-    code, events = collect("noise", NOISE, readings=PROFILE["readings"][:1])
+def noise_gives_no_reading_and_is_safe_to_print(data, fault_id):
+    alarms = json.loads(json.dumps(PROFILE["alarms"]).replace("{id:digits:2}", fault_id))
+    code, events = collect(data, NOISE, readings=PROFILE["readings"][:1], alarms=alarms)
     assert code == 3 and all("missing" in e["outcome"] for e in events if e["type"] == "reading")
     assert any(r"\x1b[2J" in e["text"] for e in events if e["type"] == "kept")
-    assert "\x1b" not in sheet("noise")
+    assert "\x1b" not in sheet(data)
 
 
 def five_years_of_journal_give_one_day():
@@ -97,5 +98,6 @@ def five_years_of_journal_give_one_day():
 
 
 a_storm_spoils_no_reading_and_loses_no_alarm()
-noise_gives_no_reading_and_is_safe_to_print()
+noise_gives_no_reading_and_is_safe_to_print("noise", "{id:digits:2}")
+noise_gives_no_reading_and_is_safe_to_print("loose-noise", "{id:digits}")
 five_years_of_journal_give_one_day()
