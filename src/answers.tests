@@ -203,3 +203,32 @@ test "what looks like the end of a reply may be the middle of an alarm that was 
   plant = profile.parse(sample_json.replace(`~{id:digits}`, `!{id:digits}\nOK`).replace("$ ", ""))
   expect verdict_on("level\n=4!1<17 LOW>\n7\n{each("", "<18 HI")}", plant) == :ambiguous
 }
+
+test "a refusal may spell out its number in bytes" {
+  plant = sample_with(`"? {text}\n"`, `"={byte:2d}{byte:39}{digits}\n"`)
+  expect verdict_on("level\n=-99\n$ ", plant) == :refused("=-99".bytes)
+  expect verdict_on("level\n=-89\n$ ", plant) == answered("-89")
+}
+
+// Among them are both halves of UTF-8's degree sign, and all that a number can be made of.
+const odd_bytes: [u8] = [0x00, 0xb0, 0xc2, 0xff, '7', '.', '-', '{', '\n']
+
+test "whatever bytes the shapes name, and wherever the alarm lands, a value is the true one" {
+  (unit, edge, is_leading) = (each(odd_bytes), each(odd_bytes), each(true, false))
+  (named, id) = ("\{byte:{Int(edge).hex(2)}}", each(`{id:digits}`, `{id:digits:2}`))
+  source = sample_json
+    .replace(`={value}`, "=\{value}\{byte:{Int(unit).hex(2)}}C")
+    .replace(`!{id:digits}`, if is_leading { "{named}{id}" } else { "{id}{named}" })
+  plant = profile.parse(source)
+
+  answer = concat(["level\n=42.5", [unit], "C\n$ "])
+  alarm = if is_leading { concat([[edge], "18"]) } else { concat(["18", [edge]]) }
+  for at in 0..=answer.size {
+    text = concat([answer[..at], alarm, answer[at..]])
+    verdict = judge(text, plant.readings[0].question, plant.interruptions)
+
+    // If a point is the alarm's only fixed text, the reading's own ".5" or "42." may be that alarm.
+    may_be_unclear = at > "level".size or edge == '.'
+    if not (may_be_unclear and verdict is :ambiguous) { expect verdict == answered("42.5") }
+  }
+}

@@ -164,7 +164,7 @@ fn ProfileFile.question(
   reply: Str,
   interruptions: [Interruption],
 ) -> Question {
-  typed = any_shape(place, "{ask}{@enter}")
+  typed = any_shape(place, "{ask}{@enter}", is_typed: true)
   if typed.with_token("").only_text() is none {
     reject(place, `the only blank in an ask is {token}`)
   }
@@ -242,8 +242,8 @@ fn message_shape(place: Str, source: Str, allowed: Field? = none) -> Shape {
   shape
 }
 
-fn any_shape(place: Str, source: Str) -> Shape {
-  shapes.parse(source) catch e { reject(place, "in {json.quote(source)}, {e.message()}") }
+fn any_shape(place: Str, source: Str, is_typed: Bool = false) -> Shape {
+  shapes.parse(source, is_typed) catch e { reject(place, "in {json.quote(source)}, {e.message()}") }
 }
 
 fn reject(place: Str, problem: Str) -> never { fail Invalid { message: "{place}: {problem}" } }

@@ -75,3 +75,39 @@ test "two kinds of alarm share an identity only if the profile gives one of them
   problem = problem_with(`{ "raised"`, "{entries} \{ \"name\": \"Other\", \"raised\"")
   expect (problem != "accepted") == is_an_accident
 }
+
+test "a byte can't be typed, whether or not the console echoes it" {
+  source = sample_json.replace(`"{ask}\n"`, each(`"{ask}\n"`, `""`))
+  (before, after) = each(
+    (`"cl2"`, `"cl{byte:32}"`),
+    (`say {token}`, `say{byte:0d}{token}`),
+    (`"enter": "\n"`, `"enter": "{byte:0a}"`),
+  )
+  expect parse(source.replace(before, after)) fails Invalid { .. }
+  expect problem_with(before, after).ends_with(`a {byte} can't be used in an "ask" or in "enter"`)
+}
+
+test "an ask may have a real brace before the word byte" {
+  expect sample_with(`"cl2"`, `"{{byte:32}"`).readings[1].question.typed.only_text()
+    == "\{byte:32}\n"
+}
+
+// The rest of the program sees only the profile, so this covers each of its rules.
+test "a profile is the very same if any of its fixed text is written as bytes" {
+  (before, after) = each(
+    (`{ask}\n`, `{ask}{byte:0a}`),
+    (`"$ "`, `"{byte:24}{byte:20}"`),
+    (`"{token}\n"`, `"{token}{byte:0A}"`),
+    (`={value}\n`, `{byte:3d}{value}{byte:0a}`),
+    (`? {text}\n`, `{byte:3f}{byte:20}{text}{byte:0a}`),
+    (` OK>`, ` {byte:4f}{byte:4B}>`),
+    (`!{id`, `{byte:21}{id`),
+    (`(pump`, `(p{byte:75}mp`),
+  )
+  expect sample_with(before, after) == sample()
+}
+
+test "an answer can't end in bytes that an alarm begins with" {
+  expect problem_with(`"$ "`, each(`"{byte:3c}"`, `"<{byte:31} "`))
+    .contains("would never be known to be over")
+}

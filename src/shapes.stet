@@ -1,5 +1,6 @@
 // A shape describes one kind of console message, as fixed text with blanks in it, such as
 // "LT101 = {value:1} %\r\n". README.md lists the blanks.
+import codec
 
 // No blank is longer than this, so a message that has begun is soon either whole or ruled out.
 pub const max_blank_bytes = 256
@@ -19,19 +20,23 @@ type Part = fixed(List<u8>) | blank(Blank) | field(Field, Blank)
 
 pub type Shape { parts: List<Part> }
 
-pub type BadShape = unclosed_brace | unknown_blank(Text) | two_fields
+pub type BadShape = unclosed_brace | unknown_blank(Text) | two_fields | bad_byte(Text) | typed_byte
 
 pub fn BadShape.message(self) -> Text {
   match self {
     :unclosed_brace => `a { has no }. Write {{ for a real brace`
     :unknown_blank(name) => "\{{name}} isn't a blank"
     :two_fields => `it has more than one {value} or {id}`
+    :bad_byte(name) => "\{{name}} needs exactly two hex digits, as in \{byte:b0}"
+    :typed_byte => `a {byte} can't be used in an "ask" or in "enter"`
   }
 }
 
 pub fn Shape.empty() -> Shape { Shape { parts: [] } }
 
-pub fn parse(source: Str) -> Shape {
+// A {byte:b0} becomes part of the fixed text around it, so no rule can tell the two apart. A shape
+// that `is_typed` at the console can't have one.
+pub fn parse(source: Str, is_typed: Bool = false) -> Shape {
   var parts = List<Part>(), fixed = List<u8>(), rest = source
   loop {
     (before, after) = rest.cut('{')
@@ -44,14 +49,25 @@ pub fn parse(source: Str) -> Shape {
     }
 
     (name, some(more)) = inside.cut('}') else fail BadShape.unclosed_brace
-    if not fixed.is_empty() { parts.push(:fixed(replace(edit fixed, []))) }
-    parts.push(parse_part(name) else fail BadShape.unknown_blank(name))
+    if name.starts_with("byte") {
+      if is_typed { fail BadShape.typed_byte }
+      fixed.push(parse_byte(name) else fail BadShape.bad_byte(name))
+    } else {
+      if not fixed.is_empty() { parts.push(:fixed(replace(edit fixed, []))) }
+      parts.push(parse_part(name) else fail BadShape.unknown_blank(name))
+    }
+
     rest = more
   }
 
   if not fixed.is_empty() { parts.push(:fixed(fixed)) }
   if parts.count(part => part is :field(_, _)) > 1 { fail BadShape.two_fields }
   Shape { parts }
+}
+
+fn parse_byte(name: Str) -> u8? {
+  [byte] = try codec.from_hex(try name.strip_prefix("byte:")) else return none
+  byte
 }
 
 fn parse_part(name: Str) -> Part? {

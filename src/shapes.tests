@@ -64,6 +64,43 @@ test "a shape that makes no sense is refused" {
   ) fails BadShape.unknown_blank(_)
 }
 
+test "a named byte fits just that byte, in either case" {
+  for byte in 0..256 {
+    hex = byte.hex(2)
+    for digits in [hex.lower_ascii(), hex.upper_ascii()] {
+      shape = parse("\{byte:{digits}}")
+      for other in 0..256 { expect shape.fits([u8(other)]) == (other == byte) }
+    }
+  }
+}
+
+test "a named brace begins no blank, and a doubled one names no byte" {
+  expect parse(`{byte:7b}value}`).only_text() == `{value}`
+  expect parse(`{{byte:b0}`).only_text() == `{byte:b0}`
+}
+
+test "a byte needs exactly two hex digits" {
+  rest = each(
+    "",
+    ":",
+    ":b",
+    ":b00",
+    ":00b0",
+    ":g0",
+    ":+b",
+    ":-1",
+    ": b0",
+    ":b0 ",
+    ":b0:1",
+    ":0xb0",
+    ":°",
+    "b0",
+    "s:b0",
+  )
+  expect parse("\{byte{rest}}") fails BadShape.bad_byte(_)
+  expect parse(each(`{id:byte:b0}`, `{value:byte:30}`)) fails BadShape.unknown_blank(_)
+}
+
 // A model of the blanks, from README.md's table. It judges a whole string at once.
 table Sample | source: Str {
   digits     | `{digits}`

@@ -4,11 +4,25 @@ import json
 import os
 import signal
 import subprocess
+import sys
 import time
 from pathlib import Path
 
 PROGRAM = os.environ["PROGRAM"]
 DEMO = Path(__file__).resolve().parent.parent / "demo"
+
+# Its degree sign is the byte that's given in hex.
+OLDER_CONSOLE = r"""
+import os, sys
+while True:
+    line = b""
+    while (byte := os.read(0, 1)) != b"\r":
+        if not byte:
+            sys.exit()
+        line += byte
+    reply = line[5:] if line.startswith(b"ECHO ") else b"TT1 = 4.5 " + bytes.fromhex(sys.argv[1]) + b"C"
+    os.write(1, line + b"\r\n" + reply + b"\r\nWTP> ")
+"""
 
 
 def collect(data, *options, profile=DEMO / "plant.json"):
@@ -65,6 +79,22 @@ def a_fault_of_no_fixed_width_costs_a_second_question():
     check_demo_round("loose", "loose.json", raised=["Alarm 17"], ambiguous=[reply])
 
 
+def a_shape_may_name_a_byte_that_is_not_utf8():
+    def read_water(named, printed):
+        readings = [{"name": "Water", "unit": "°C", "ask": "READ TT1", "reply": f"TT1 = {{value:1}} {named}C\r\n"}]
+        profile = json.loads((DEMO / "plant.json").read_text()) | {"readings": readings, "alarms": [], "tries": 1}
+        Path("older.json").write_text(json.dumps(profile))
+        options = ["--once", "--console", sys.executable, "--", "-c", OLDER_CONSOLE, printed]
+        return subprocess.run(collect("older", *options, profile="older.json"), capture_output=True, text=True)
+
+    assert read_water("{byte:b0}", "b0").returncode == 0
+    assert read_water("{byte:b0}", "b1").returncode == 3
+    assert [event["outcome"] for event in events("older", "reading")] == [{"value": "4.5"}, {"missing": "garbled"}]
+    assert [event["text"] for event in events("older", "kept")] == [r"TT1 = 4.5 \xb1C\r\n"]
+    refused = read_water("{byte:b}", "b0")
+    assert refused.returncode == 2 and "{byte:b} needs exactly two hex digits" in refused.stderr
+
+
 def a_console_that_exits_leaves_its_last_words():
     command = collect("exits", "--once", "--console", "sh", "--", "-c", "test -t 0 && echo refused; exit 7")
     assert subprocess.run(command).returncode == 3
@@ -87,6 +117,7 @@ def nothing_outlives_the_collector(stop):
 
 the_demo_gives_the_true_readings()
 a_fault_of_no_fixed_width_costs_a_second_question()
+a_shape_may_name_a_byte_that_is_not_utf8()
 a_console_that_exits_leaves_its_last_words()
 nothing_outlives_the_collector(signal.SIGTERM)
 nothing_outlives_the_collector(signal.SIGKILL)
