@@ -1,16 +1,19 @@
 # Notes
 
 ## Open questions about the spec
-1. **Should the operator be able to dismiss an unclear alarm?** There's no way to. If a hang-up cuts `!F87` to `!F8`, only a clearing of fault 8 ends the message, so on a console with no fault 8 it's listed for good.
-2. **Can the console print a reading's digits inside an alarm's id?** Rule 1 assumes not, even where the id has a fixed width. With the demo's profile, `LT101 = `, `!F1`, `4`, `7` and `.5 %` are the very same text as fault 14 and a level of 7.5. It would show if the id had fixed text on both sides as well.
+1. **Should closing an alarm that only may have been raised give it a line under ALARMS?** It does, as a heard clearing would: first seen `not heard`, cleared `09:00 by hand`, and no message. So closing all three meanings of an unclear message adds three lines to that day.
+2. **Should an alarm that a wrong clock dated in the future be closable?** It isn't until that date, since a closing can be neither before the latest raising nor in the future. A heard clearing still ends it.
 
 ## Rules that must always hold
 1. Digits from an alarm never become part of a reading, whatever bytes the shapes name. If a reply can be read in more than one way, none of them is used.
 2. A late reply is never credited to a later question.
 3. A missing reading stays blank, with a reason. It's never filled from another time.
-4. Each alarm is shown from its first appearance to its clearing, and is never cleared by a guess. One that may have been raised stays on every day's sheet until one of its meanings is heard to clear.
+4. Each alarm is shown from its first appearance to its clearing, heard or by hand, and is never cleared by a guess. One that may have been raised stays on every day's sheet until one of its meanings is heard to clear, or the operator has closed them all.
 5. Text that fits no known shape is kept for the operator.
 6. What has been recorded survives a crash or a power cut.
+7. A closing never hides an alarm that was heard after the operator looked, even one that comes while the command runs.
+8. A value entered by hand never passes for the console's, and never fills or changes a round.
+9. An entry whose number was printed is never lost, even if it's struck or the power fails.
 
 ### Their limits
 The spec names no console, so a profile describes one. The owner accepts that the rules assume these of it.
@@ -21,6 +24,7 @@ The spec names no console, so a profile describes one. The owner accepts that th
    - If the echo or the reply goes on inside the alarm, its last digits can join the reading: `!F1`, the echo, `7` and `4.5` read as 74.5.
    - `!R17` clears fault 1 if it stops after the 1 for the whole timeout. An id can also be misread if another alarm breaks into it, and either a pause follows or that one has digits at its edge too.
 4. **All of its alarms are in the profile.** One that isn't spoils the reply that it lands in, which is asked for again. But bare digits with nothing around them, or a digit lost on the line, can't be told from a real reading, unless they change a width that the shape fixes.
+5. **It doesn't print a reading's digits inside an alarm's id,** even one of a fixed width. With the demo's profile, `LT101 = `, `!F1`, `4`, `7` and `.5 %` are the very same text as fault 14 and a level of 7.5. It would show if the id had fixed text on both sides as well.
 
 ## Other rules
 - A question is also asked again after a timeout, a refusal or unknown text, a reply that began before the question, or one with too many alarms in a row to untangle: some hundreds, or about a dozen that end in digits. If the tries run out, the gap gives the last one's reason.
@@ -30,12 +34,23 @@ The spec names no console, so a profile describes one. The owner accepts that th
 - When the clocks go back, a repeated time has two rounds. When they go forward, a skipped one is taken once they've changed, unless that's the next day.
 - Each sheet goes by the profile that was in use that day, as the collector's starts and rounds show. The time before its very first start isn't listed as missed or as not listening.
 - If two shapes fit the same alarm, the one with more fixed text wins. Any other alarm message with several meanings, or one that a hang-up may have cut short, or that another seems to have broken into, or whose id may have begun before the connection did or in text that was kept, is listed as unclear, and neither raises nor clears anything.
-- An unclear message could have raised an alarm if one of its listed meanings says "raised". Its last day is then that of the first certain clearing, later in the journal, of any such alarm. An unclear clearing doesn't end it, nor does a raising, an outage or a restart. Any other unclear message is listed on its own day alone.
+- An unclear message could have raised an alarm if one of its listed meanings says "raised". Its last day is then that of the first certain clearing, later in the journal, of any such alarm, unless it has ended by hand before that. An unclear clearing doesn't end it, nor does a raising, an outage or a restart. Any other unclear message is listed on its own day alone.
 - Unclear messages with the same text and meanings are one entry, whose times and count cover just those that are listed that day. Entries are in the journal's order of their first listed message.
 - An alarm that overlaps what may be the start of another isn't recorded until that's settled, or until 64 KB are waiting.
-- A repeated alarm is one line with a count, until it clears. One that cleared while nothing was listening stays open, with a note, until a clearing is heard.
+- A repeated alarm is one line with a count, until it clears. One that cleared while nothing was listening stays open, with a note, until a clearing is heard or the operator closes it.
 - An alarm that's dated by a wrong clock is still shown on each day when it was raised again, or was open at a reading. So is an outage, on each day when something was recorded during it. Each unclear message that could have raised an alarm is on the same days as an alarm with its two ends would be.
 - A blank fits at most 256 bytes. An alarm with a longer one, or one that pauses for the whole timeout, may be kept as unknown text.
 - Kept text shows line endings, control characters and bytes that aren't UTF-8 as `\r`, `\n` and `\xNN`. The same text is listed once a day, with a count.
 - A console whose program ends, or that's silent through all the marker's tries, is restarted for the next reading, and between rounds after ten seconds. One that prints but doesn't answer is left connected.
 - Only one collector may use a data folder. It stops if it can't write the journal, and never trims it. A damaged line is skipped, and its number is on the sheet.
+
+### The operator's log
+- Entries are numbered from 1 through the whole journal, and a strike takes no number. One that a crash cut short is a damaged line, and its number, which was never printed, goes to the next.
+- `--at` has to be written just as `2026-05-05T08:15` is. Without it, the time is the very moment when the command began. The collector's first start is the earliest that its starts and rounds show.
+- Rows and entries are put in order to the second, so a round that began a few milliseconds after 08:00 ties with an entry at 08:00, and comes first.
+- A reading by hand has the unit that its profile gave it. If none of the day's rounds has that column, it's added at the right, and makes no gaps.
+- An alarm can be closed if it's open, or if an open unclear message could have raised it and it hasn't been closed since. The closing can't be earlier than any raising, certain or possible, since the alarm was last heard to clear.
+- A closing counts as a clearing at its own time, so an outage or a reading after that time doesn't touch the alarm. But it ends only what was in the journal before it: a raising that's recorded later starts a new line, however it's dated.
+- An unclear message ends by hand once each alarm that it could have raised has been closed since it came. The first such closing of each counts, and the message's last day is that of the latest of them.
+- A struck entry stays in the log of its own day. Everywhere else it's as if it had never been made.
+- An entry is no sign that the collector was running or listening, and doesn't date a damaged line.
