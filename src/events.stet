@@ -1,4 +1,5 @@
-// What the collector records. Console text in an event is in `printable`'s form.
+// What the collector and the operator record. Console text in an event is in `printable`'s form,
+// and so are the operator's own names and texts.
 import json { Json }
 import ./profile { Minutes }
 
@@ -15,8 +16,11 @@ pub type Event =
   | cleared(AlarmMessage)
   | unclear_alarm(UnclearAlarm)
   | kept(KeptText)
+  | logged(Logged)  // Its time is the one that the operator gave.
 
 pub Event is Json { tag = :member("type") }
+
+pub fn Event.is_by_hand(self) -> Bool { self is :logged(_) }
 
 // The part of the profile that a sheet needs. It's recorded so that editing the profile doesn't
 // change the sheets of earlier days.
@@ -63,3 +67,8 @@ pub table WhyKept | label: Str {
   ambiguous       | "can be read in more than one way"
   unused_reply    | "a refusal, or a late or disturbed reply, not used"
 }
+
+// An entry in the operator's log.
+pub data Logged { number: Int, by: Text, act: Act }
+
+pub type Act = note(Text)

@@ -27,3 +27,42 @@ pub fn each_line(folder: Path, handle: fn(Line)) {
 }
 
 fn decode(line: [u8]) -> Entry? { json.try_decode<Entry>(try line.utf8()) }
+
+// The right to add one entry that depends on all those before it. The collector can't write while
+// it's held, so it mustn't be held for long.
+pub type Turn { appender: io.Appender }
+
+// Has `known` learn every entry up to the turn. Nearly all of that is done before the turn begins.
+pub fn take_turn<T: Copy>(folder: Path, edit known: T, learn: fn(edit T, Entry)) -> Turn {
+  _ = io.open(file_in(folder))  // An appender would create a journal that's missing.
+  nothing_known = copy known
+  first = io.open_appender(file_in(folder))
+  size = first.size
+  bookmark = first.into_bookmark()
+  each_entry(io.open(file_in(folder)).into_reader(0, size), entry => learn(edit known, entry))
+
+  appender = io.open_appender(file_in(folder), bookmark)
+  unread = match appender.change {
+    :same => appender.size
+    :grown(from) => from
+    :other => {
+      known = nothing_known
+      0
+    }
+  }
+
+  each_entry(appender.file.reader(unread), entry => learn(edit known, entry))
+  Turn { appender }
+}
+
+fn each_entry(take reader: io.Reader, handle: fn(Entry)) {
+  reader.each_line(line => if decode(line) is some(entry) { handle(entry) })
+}
+
+// The entry is on the disk when this returns.
+pub fn Turn.add(take self, entry: Entry) {
+  var appender = take @appender
+  is_torn = appender.file.read_exact(max(appender.size - 1, 0), 1) is some([last]) and last != '\n'
+  appender.add("{if is_torn { "\n" } else { "" }}{json.encode(entry)}\n")
+  appender.sync()
+}

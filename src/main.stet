@@ -1,5 +1,6 @@
 // readings collect --profile FILE --data FOLDER [--once] --console PROGRAM [-- ARGUMENT...]
 // readings sheet --data FOLDER [--date DATE]
+// readings note --data FOLDER --by NAME [--at TIME] --text TEXT
 import cli
 import exec
 import io
@@ -10,18 +11,30 @@ import zone { Zone }
 import ./collector
 import ./day { Day }
 import ./journal
+import ./operator { Refusal, Request }
 import ./profile
 import ./sheet { Sheet }
 import ./wire { Terminal, Wire }
 
 // The program never replaces, cuts or removes a file. It only adds lines. What the console's own
 // program does is beyond this claim.
-claim never uses files except [files.read, io.make_folders, io.lock, io.append_lines, exec.start]
+claim never uses files except [
+  files.read,
+  io.make_folders,
+  io.lock,
+  io.append_lines,
+  exec.start,
+  io.open_appender,
+  io.Appender.add,
+  io.Appender.sync,
+  io.Appender.into_bookmark,
+]
 
 // Takes a water plant's routine readings from its console.
 type Readings =
   | collect(Collect)     // ask for readings on schedule, and listen for alarms
   | sheet(SheetOptions)  // print the daily sheet
+  | note(Note)           // record a remark
 
 data Collect {
   profile: cli.File,      // what to ask, and the shapes of the console's messages
@@ -36,8 +49,19 @@ data SheetOptions {
   date: time.Date?,  // the day to print, as 2027-01-07, if it isn't today
 }
 
+data Note {
+  data: cli.File,     // where the journal is
+  by: Text,           // who is writing
+  at: Text?,          // the local time, as 2027-01-07T08:15, if it isn't now
+  text: cli.AnyText,  // the remark
+}
+
 Readings is cli.Cli
 SheetOptions is cli.Cli { data as "--data FOLDER", date as "--date DATE" }
+
+Note is cli.Cli {
+  data as "--data FOLDER", by as "--by NAME", at as "--at TIME"
+}
 
 Collect is cli.Cli {
   profile as "--profile FILE"
@@ -90,15 +114,38 @@ fn run_sheet(options: SheetOptions, here: Zone) -> u8 {
   0
 }
 
+fn run_note(options: Note, here: Zone) -> u8 {
+  text = operator.words("--text", options.text.text())
+  write_entry(options.data.path(), options.by, options.at, here, :note(text))
+}
+
+fn write_entry(folder: Path, by: Str, typed_time: Str?, here: Zone, request: Request) -> u8 {
+  // The clock is read first, so that a wait for the journal doesn't move the entry past an alarm.
+  at = operator.time_of(typed_time, here, Clock.now())
+  number = operator.write(folder, operator.words("--by", by), at, here, request)
+  io.write_stdout("entry {number}\n")
+  0
+}
+
 fn report(exit_code: u8, message: Str) -> u8 {
   io.report(exit_code, "readings: {system.unquoted_line(message)}")
+}
+
+fn run(command: Readings, here: Zone) -> u8 {
+  match command {
+    :collect(options) => run_collect(options, here)
+    :sheet(options) => run_sheet(options, here)
+    :note(options) => run_note(options, here)
+  }
 }
 
 fn main() -> u8 {
   command = cli.read<Readings>("readings") catch e { return cli.report(e) }
   here = zone.local(system.time_zone()) catch e { return report(2, "{e}") }
-  match command {
-    :collect(options) => run_collect(options, here) catch e { report(1, "{e}") }
-    :sheet(options) => run_sheet(options, here) catch e { report(1, "{e}") }
+  run(command, here) catch e {
+    match e {
+      Refusal(refusal) => report(2, refusal.message)
+      else => report(1, "{e}")
+    }
   }
 }

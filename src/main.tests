@@ -2,7 +2,9 @@
 import exec { Script }
 import server/scenarios {
   CommandResult, power_loss, read_file, read_file_bytes, run_command, start_command, wait,
+  write_file,
 }
+import ./plant_in_may { expect_entry, expect_refusal, journal_file, may_journal, sheet_on }
 import ./samples { sample_json }
 
 fn with_tool(settings: [Str] = [], scene: fn()) {
@@ -134,5 +136,70 @@ test "a crash, a power cut or a bad disk spoils nothing recorded before it or af
     power_loss()
     expect read_file_bytes("data/journal.jsonl") == whole and whole.starts_with(before)
     expect todays_sheet().contains("<1 BEFORE>") and todays_sheet().contains("<3 AFTER>")
+  })
+}
+
+fn in_may(scene: fn()) {
+  with_tool(() => {
+    write_file(journal_file, may_journal())
+    scene()
+  })
+}
+
+test "notes are listed on their own day, by time and then number, and change nothing else"
+    with scenarios {
+  in_may(() => {
+    (fifth, sixth) = (sheet_on("2026-05-05"), sheet_on("2026-05-06"))
+    expect_entry(1, "note --by Op1 --at 2026-05-06T14:00 --text 'Power out.\nGenerator on.'")
+    expect_entry(2, "note --by 'Op\t2' --at 2026-05-06T00:00 --text -ve")
+    expect_entry(3, "note --by Op1 --at 2026-05-06T14:00 --text 'Power on.'")
+    log = """
+      OPERATOR'S LOG
+      No.  Time   By       Entry
+      2    00:00  Op\\x092  note: -ve
+      1    14:00  Op1      note: Power out.\\nGenerator on.
+      3    14:00  Op1      note: Power on.
+      """
+    expect sheet_on("2026-05-06") == sixth.replace("TEXT KEPT", "{log}\n\nTEXT KEPT")
+    expect sheet_on("2026-05-05") == fifth
+
+    expect_entry(4, "note --by Op1 --text today")
+    expect sheet_on("2027-03-01").contains("Op1  note: today\n")
+  })
+}
+
+test "a note is refused for a blank, or for a time that can't be right" with scenarios {
+  in_may(() => {
+    expect_refusal("note --by ' ' --text a", "--by can't be blank")
+    expect_refusal("note --by Op1 --text ''", "--text can't be blank")
+    note = "note --by Op1 --text a --at"
+    expect_refusal("{note} 2027-03-02T00:00", "--at 2027-03-02T00:00 hasn't come yet")
+    expect_refusal(
+      "{note} 2026-05-03T23:59",
+      "2026-05-03T23:59 is before the collector's first start",
+    )
+    expect_entry(1, "{note} 2026-05-04T00:00")
+  })
+}
+
+test "an entry doesn't make a journal that's missing" with scenarios {
+  with_tool(() => {
+    write_file("d/other", "")
+    expect run_command("note --data d --by Op1 --text a") == CommandResult {
+      exit_code: 1,
+      stderr: "readings: \"d/journal.jsonl\": no such file or folder\n",
+    }
+
+    expect read_file(journal_file) is none
+  })
+}
+
+test "an entry after a torn line is whole, and doesn't date that line" with scenarios {
+  in_may(() => {
+    write_file(journal_file, may_journal() + `{"at":"2026-05-06T0`)
+    expect_entry(1, "note --by Op1 --at 2026-05-04T08:00 --text early")
+    expect sheet_on("2026-05-04").contains("note: early")
+    expect not sheet_on("2026-05-04").contains("DAMAGED")
+    expect sheet_on("2026-05-07").ends_with("DAMAGED LINES IN THE JOURNAL\n17\n")
   })
 }

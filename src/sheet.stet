@@ -3,8 +3,9 @@
 import unicode
 import ./day { Day }
 import ./episodes { Episode, Episodes }
-import ./events { Entry }
+import ./events { Act, Entry }
 import ./journal { Line }
+import ./logbook { Logbook, Written }
 import ./outages { Outages, Period }
 import ./printable { printable }
 import ./rounds { Rounds, Table }
@@ -27,6 +28,7 @@ pub type Sheet {
   episodes: Episodes = Episodes.new(),
   outages: Outages = Outages.new(),
   unclear: UnclearMessages = UnclearMessages.new(),
+  logbook: Logbook = Logbook.new(),
   kept: Texts = Map(),
   // A damaged line has no time, so it's shown on every day between its neighbors.
   damaged: List<Int> = [],
@@ -45,7 +47,10 @@ pub fn Sheet.add(edit self, line: Line) {
   }
 
   match line {
-    :entry(entry) => @add_entry(entry)
+    :entry(entry) => {
+      @logbook.add(entry, @day)
+      @add_entry(entry)
+    }
     :damaged(number) => if (@last_entry else @day.start) < @day.end {
       @damaged_since_last_entry.push(number)
     }
@@ -60,9 +65,12 @@ fn Sheet.add_entry(edit self, entry: Entry) {
       == if is_its_entry and @day.start <= entry.at < @day.end { 1 } else { 0 }
   }
 
-  damaged = replace(edit @damaged_since_last_entry, [])
-  if entry.at >= @day.start { @damaged.append(damaged) }
-  @last_entry = entry.at
+  // The operator's times say nothing of when the lines around them were written.
+  if not entry.event.is_by_hand() {
+    damaged = replace(edit @damaged_since_last_entry, [])
+    if entry.at >= @day.start { @damaged.append(damaged) }
+    @last_entry = entry.at
+  }
 
   @rounds.add(entry, @day)
   @episodes.add(entry, @day)
@@ -91,6 +99,7 @@ pub fn Sheet.text(self, now: Moment) -> Text {
   }
 
   table = @rounds.table(@day, now)
+  log = @logbook.in_order()
   outages = @outages.on(@day, now, plan?.every_minutes else 1440)
   damaged = @damaged + @damaged_since_last_entry
   sections.append([
@@ -105,8 +114,12 @@ pub fn Sheet.text(self, now: Moment) -> Text {
       "NOT LISTENING (alarms may have been missed)",
       outages.map(each => outage_row(each, @day)),
     ),
-    section("TEXT KEPT FOR THE OPERATOR", text_rows(@kept, @day)),
   ])
+  if not log.is_empty() {
+    sections.push(section("OPERATOR'S LOG", log_rows(log, @day)))
+  }
+
+  sections.push(section("TEXT KEPT FOR THE OPERATOR", text_rows(@kept, @day)))
   if not damaged.is_empty() {
     sections.push("DAMAGED LINES IN THE JOURNAL\n{damaged.map(number => "{number}").join(", ")}\n")
   }
@@ -188,6 +201,22 @@ fn unclear_rows(messages: [Message], day: Day) -> List<List<Text>> {
 fn outage_row(period: Period, day: Day) -> List<Text> {
   end = period.end.map(at => "to {day.format(seconds, at)}") else "onward"
   ["{day.format(seconds, period.start)} {end}", period.reasons.join("; ")]
+}
+
+fn log_rows(log: [Written], day: Day) -> List<List<Text>> {
+  var rows: List<List<Text>> = [["No.", "Time", "By", "Entry"]]
+  for written in log {
+    logged = written.logged
+    rows.push(["{logged.number}", day.format(minutes, written.at), logged.by, describe(logged.act)])
+  }
+
+  rows
+}
+
+fn describe(act: Act) -> Text {
+  match act {
+    :note(text) => "note: {text}"
+  }
 }
 
 // The console's text has a line to itself, since it may be long.

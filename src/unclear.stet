@@ -53,7 +53,7 @@ pub fn UnclearMessages.add(edit self, entry: Entry, day: Day) {
     :unclear_alarm(heard) => @begin(heard, entry.at, day)
     :cleared(clearing) => @clear(clearing.alarm, entry.at, day)
     :reading(_) => if day.has(entry.at) { @count_at_reading = @count }
-    :started(_) | :listening | :not_listening(_) | :raised(_) | :kept(_) => {}
+    :started(_) | :listening | :not_listening(_) | :raised(_) | :kept(_) | :logged(_) => {}
   }
 }
 

@@ -1,0 +1,19 @@
+// The operator's entries whose time is in the day.
+import ./day { Day }
+import ./events { Entry, Logged }
+
+pub data Written { at: Moment, logged: Logged }
+
+pub type Logbook { written: List<Written> = [] }
+
+pub fn Logbook.new() -> Logbook { Logbook {} }
+
+pub fn Logbook.add(edit self, entry: Entry, day: Day) {
+  if entry.event is :logged(logged) and day.has(entry.at) {
+    @written.push(Written { at: entry.at, logged })
+  }
+}
+
+pub fn Logbook.in_order(self) -> List<Written> {
+  @written.sorted_by(each => (each.at.seconds(), each.logged.number))
+}

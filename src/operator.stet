@@ -1,0 +1,77 @@
+// Checks what the operator wants to write against the journal, and adds it.
+import system
+import unicode
+import zone { LocalTime, Zone }
+import ./day { Day }
+import ./events { Act, Entry, Logged }
+import ./journal
+import ./printable { printable }
+import ./rounds { Rounds }
+
+const typed_form = "%Y-%m-%dT%H:%M"
+
+pub data Refusal { message: Text }
+
+fn refuse(message: Str) -> never { fail Refusal { message } }
+
+// A name or a text from the command line, in the form that's recorded.
+pub fn words(option: Str, typed: Str) -> Text {
+  if unicode.trim(typed).is_empty() { refuse("{option} can't be blank") }
+  printable(system.raw_name_bytes(typed))
+}
+
+// The time that --at stands for.
+pub fn time_of(typed: Str?, here: Zone, now: Moment) -> Moment {
+  text = typed else return now
+  wall = local_time(text) else refuse("--at {text} isn't a time such as 2026-05-05T08:15")
+  match here.to_moment(wall) {
+    :skipped(_, _) => refuse("--at {text} doesn't exist, since the clocks went forward")
+    :unique(at) | :ambiguous(at, _) => if at <= now {
+      at
+    } else {
+      refuse("--at {text} hasn't come yet")
+    }
+  }
+}
+
+// The library reads other forms too, and would take a date alone for its midnight.
+fn local_time(text: Str) -> LocalTime? {
+  wall = try LocalTime.read(text)
+  if text.size == 16 and "{wall}".starts_with(text) { wall } else { none }
+}
+
+pub type Request = note(Text)
+
+// A request, with what the journal says about it so far.
+type Draft {
+  request: Request,
+  at: Moment,
+  day: Day,
+  rounds: Rounds = Rounds.new(),
+  last_number: Int = 0,
+}
+
+fn Draft.learn(edit self, entry: Entry) {
+  @rounds.add(entry, @day)
+  if entry.event is :logged(logged) { @last_number = max(@last_number, logged.number) }
+}
+
+fn Draft.act(self) -> Act {
+  if @rounds.plan_at(@at) is none {
+    refuse("{@day.here.format(typed_form, @at)} is before the collector's first start")
+  }
+
+  match @request {
+    :note(text) => :note(text)
+  }
+}
+
+// Returns the entry's number, once it's on the disk.
+pub fn write(folder: Path, by: Str, at: Moment, here: Zone, take request: Request) -> Int {
+  day = Day.of(here.to_local(at).date, here) else panic("the clock is before the year 10000")
+  var draft = Draft { request, at, day }
+  turn = journal.take_turn(folder, edit draft, (edit known, entry) => known.learn(entry))
+  number = draft.last_number + 1
+  turn.add(Entry { at, event: :logged(Logged { number, by, act: draft.act() }) })
+  number
+}
