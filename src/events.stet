@@ -71,4 +71,7 @@ pub table WhyKept | label: Str {
 // An entry in the operator's log.
 pub data Logged { number: Int, by: Text, act: Act }
 
-pub type Act = note(Text)
+pub type Act = reading(HandReading) | note(Text)
+
+// The value is kept as it was typed.
+pub data HandReading { column: Column, value: Text }

@@ -3,7 +3,7 @@
 import time
 import zone { Zone }
 import ./day { Day }
-import ./events { Column, Entry, Event, Outcome, Plan, Result }
+import ./events { Act, Column, Entry, Event, Logged, Outcome, Plan, Result }
 import ./profile { Minutes }
 
 pub fn at(when: Str) -> Moment {
@@ -25,3 +25,5 @@ pub fn started(when: Str, every_minutes: Minutes, names: [Str]) -> Entry {
 pub fn taken(when: Str, name: Str, outcome: Outcome) -> Entry {
   entry(when, :reading(Result { round: at(when), column: Column { name, unit: "%" }, outcome }))
 }
+
+pub fn logged(number: Int, take act: Act) -> Event { :logged(Logged { number, by: "Op", act }) }

@@ -1,6 +1,6 @@
 // The operator's entries whose time is in the day.
 import ./day { Day }
-import ./events { Entry, Logged }
+import ./events { Entry, HandReading, Logged }
 
 pub data Written { at: Moment, logged: Logged }
 
@@ -16,4 +16,11 @@ pub fn Logbook.add(edit self, entry: Entry, day: Day) {
 
 pub fn Logbook.in_order(self) -> List<Written> {
   @written.sorted_by(each => (each.at.seconds(), each.logged.number))
+}
+
+pub fn Logbook.readings(self) -> List<(Moment, HandReading)> {
+  @in_order().filter_map(each => {
+    :reading(reading) = each.logged.act else return none
+    (each.at, reading)
+  })
 }

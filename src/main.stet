@@ -1,5 +1,6 @@
 // readings collect --profile FILE --data FOLDER [--once] --console PROGRAM [-- ARGUMENT...]
 // readings sheet --data FOLDER [--date DATE]
+// readings enter --data FOLDER --by NAME [--at TIME] --reading NAME --value V
 // readings note --data FOLDER --by NAME [--at TIME] --text TEXT
 import cli
 import exec
@@ -34,6 +35,7 @@ claim never uses files except [
 type Readings =
   | collect(Collect)     // ask for readings on schedule, and listen for alarms
   | sheet(SheetOptions)  // print the daily sheet
+  | enter(Enter)         // record a reading that was taken by hand
   | note(Note)           // record a remark
 
 data Collect {
@@ -49,6 +51,14 @@ data SheetOptions {
   date: time.Date?,  // the day to print, as 2027-01-07, if it isn't today
 }
 
+data Enter {
+  data: cli.File,  // where the journal is
+  by: Text,        // who is writing
+  at: Text?,       // the local time, as 2027-01-07T08:15, if it isn't now
+  reading: Text,   // its name in the profile
+  value: Text,     // a decimal number
+}
+
 data Note {
   data: cli.File,     // where the journal is
   by: Text,           // who is writing
@@ -61,6 +71,13 @@ SheetOptions is cli.Cli { data as "--data FOLDER", date as "--date DATE" }
 
 Note is cli.Cli {
   data as "--data FOLDER", by as "--by NAME", at as "--at TIME"
+}
+
+Enter is cli.Cli {
+  data as "--data FOLDER"
+  by as "--by NAME"
+  at as "--at TIME"
+  reading as "--reading NAME"
 }
 
 Collect is cli.Cli {
@@ -114,6 +131,11 @@ fn run_sheet(options: SheetOptions, here: Zone) -> u8 {
   0
 }
 
+fn run_enter(options: Enter, here: Zone) -> u8 {
+  request = Request.reading(options.reading, options.value)
+  write_entry(options.data.path(), options.by, options.at, here, request)
+}
+
 fn run_note(options: Note, here: Zone) -> u8 {
   text = operator.words("--text", options.text.text())
   write_entry(options.data.path(), options.by, options.at, here, :note(text))
@@ -135,6 +157,7 @@ fn run(command: Readings, here: Zone) -> u8 {
   match command {
     :collect(options) => run_collect(options, here)
     :sheet(options) => run_sheet(options, here)
+    :enter(options) => run_enter(options, here)
     :note(options) => run_note(options, here)
   }
 }

@@ -4,7 +4,10 @@ import server/scenarios {
   CommandResult, power_loss, read_file, read_file_bytes, run_command, start_command, wait,
   write_file,
 }
-import ./plant_in_may { expect_entry, expect_refusal, journal_file, may_journal, sheet_on }
+import ./history { started }
+import ./plant_in_may {
+  lines_of, expect_entry, expect_refusal, journal_file, may_journal, sheet_on,
+}
 import ./samples { sample_json }
 
 fn with_tool(settings: [Str] = [], scene: fn()) {
@@ -201,5 +204,69 @@ test "an entry after a torn line is whole, and doesn't date that line" with scen
     expect sheet_on("2026-05-04").contains("note: early")
     expect not sheet_on("2026-05-04").contains("DAMAGED")
     expect sheet_on("2026-05-07").ends_with("DAMAGED LINES IN THE JOURNAL\n17\n")
+  })
+}
+
+test "a reading by hand has its own row, after a round of the same time, and leaves its gap"
+    with scenarios {
+  in_may(() => {
+    enter = "enter --by Op1 --at 2026-05-05T"
+    expect_entry(1, "{enter}08:15 --reading Tank --value -0.50")
+    expect_entry(2, "{enter}00:00 --reading 'Free chlorine' --value 0.58")
+    expect_entry(3, "{enter}08:15 --reading Tank --value +007")
+    expect sheet_on("2026-05-05").contains("""
+      READINGS
+      Time            Tank  Free chlorine
+                         %           mg/L
+      00:00           68.0
+      00:00 by hand                  0.58
+      08:15 by hand  -0.50
+      08:15 by hand   +007
+      12:00           71.5           0.61
+
+      GAPS
+      00:00  Free chlorine  the console said: ERROR: IN CALIBRATION
+
+      ALARMS
+      """)
+    expect sheet_on("2026-05-05").contains("\n2    00:00  Op1  Free chlorine 0.58 mg/L\n")
+  })
+}
+
+test "a reading by hand needs a decimal number" with scenarios {
+  in_may(() => {
+    for value in ["", "5,8", ".5", "5.", "1e3", " 5", "5 %", "+-5", "1.2.3"] {
+      expect_refusal(
+        "enter --by Op1 --reading Tank --value '{value}'",
+        "--value {value} isn't a decimal number",
+      )
+    }
+  })
+}
+
+test "a reading by hand has to be in the profile that was in use at its time" with scenarios {
+  in_may(() => {
+    write_file(journal_file, may_journal() + lines_of([started("2026-05-06 13:00", 1440, ["pH"])]))
+    enter = "enter --by Op1 --value 7 --at 2026-05-06T"
+    not_in_use = "isn't in the profile that was in use at 2026-05-06T"
+    expect_refusal("{enter}12:59 --reading pH", "pH {not_in_use}12:59")
+    expect_refusal("{enter}13:00 --reading Tank", "Tank {not_in_use}13:00")
+    expect_entry(1, "{enter}12:59 --reading Tank")
+    expect_entry(2, "{enter}13:00 --reading pH")
+
+    // No round has the new column, so it's no gap of theirs.
+    expect sheet_on("2026-05-06").contains("""
+      Time           Tank  Free chlorine  pH
+                        %           mg/L   %
+      00:00          73.2           0.64
+      12:00
+      12:59 by hand     7
+      13:00 by hand                        7
+
+      GAPS
+      12:00  every reading  no round was taken: the collector was off or held up
+
+      ALARMS
+      """)
   })
 }

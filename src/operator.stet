@@ -3,12 +3,11 @@ import system
 import unicode
 import zone { LocalTime, Zone }
 import ./day { Day }
-import ./events { Act, Entry, Logged }
+import ./events { Act, Entry, HandReading, Logged }
 import ./journal
 import ./printable { printable }
 import ./rounds { Rounds }
-
-const typed_form = "%Y-%m-%dT%H:%M"
+import ./shapes
 
 pub data Refusal { message: Text }
 
@@ -40,7 +39,7 @@ fn local_time(text: Str) -> LocalTime? {
   if text.size == 16 and "{wall}".starts_with(text) { wall } else { none }
 }
 
-pub type Request = note(Text)
+pub type Request = reading(name: Text, value: Text) | note(Text)
 
 // A request, with what the journal says about it so far.
 type Draft {
@@ -57,11 +56,15 @@ fn Draft.learn(edit self, entry: Entry) {
 }
 
 fn Draft.act(self) -> Act {
-  if @rounds.plan_at(@at) is none {
-    refuse("{@day.here.format(typed_form, @at)} is before the collector's first start")
-  }
-
+  time = @day.here.format("%Y-%m-%dT%H:%M", @at)
+  plan = @rounds.plan_at(@at) else refuse("{time} is before the collector's first start")
   match @request {
+    :reading(name, value) => {
+      column = plan.columns.first_where(each => each.name == name)
+        else refuse("{name} isn't in the profile that was in use at {time}")
+      if not shapes.is_value(value) { refuse("--value {value} isn't a decimal number") }
+      :reading(HandReading { column, value })
+    }
     :note(text) => :note(text)
   }
 }

@@ -3,7 +3,7 @@
 import unicode
 import ./day { Day }
 import ./episodes { Episode, Episodes }
-import ./events { Act, Entry }
+import ./events { Act, Column, Entry, HandReading }
 import ./journal { Line }
 import ./logbook { Logbook, Written }
 import ./outages { Outages, Period }
@@ -103,7 +103,7 @@ pub fn Sheet.text(self, now: Moment) -> Text {
   outages = @outages.on(@day, now, plan?.every_minutes else 1440)
   damaged = @damaged + @damaged_since_last_entry
   sections.append([
-    readings_section(table, @day),
+    readings_section(table, @logbook.readings(), @day),
     section("GAPS", gap_rows(table, @day)),
     section("ALARMS", alarm_rows(@episodes.on(@day), @day)),
     section(
@@ -132,23 +132,39 @@ fn section(title: Str, rows: [List<Text>], alignments: [unicode.Align] = []) -> 
   "{title}\n{unicode.format_table(rows, alignments)}"
 }
 
-fn readings_section(table: Table, day: Day) -> Text {
-  if table.rows.is_empty() { return section("READINGS", []) }
+// Readings by hand join the rounds only here, so they can't fill a round or make a gap.
+fn readings_section(table: Table, by_hand: [(Moment, HandReading)], day: Day) -> Text {
+  var columns = copy table.columns, lines = List<(Moment, List<Text>)>()
+  for row in table.rows {
+    values = row.cells.map(cell => if cell is :value(value) { copy value } else { "" })
+    lines.push((row.at, [day.format(minutes, row.at)] + values))
+  }
+
+  for (at, reading) in by_hand {
+    columns.push_unique(reading.column)
+    lines.push((at, hand_row(at, reading, columns, day)))
+  }
+
+  if lines.is_empty() { return section("READINGS", []) }
 
   var rows: List<List<Text>> = [["Time"], [""]], alignments: List<unicode.Align> = [:left]
-  for column in table.columns {
+  for column in columns {
     rows[0].push(column.name)
     rows[1].push(column.unit)
     alignments.push(:right)
   }
 
-  for row in table.rows {
-    values = row.cells.map(cell => if cell is :value(value) { copy value } else { "" })
-    rows.push([day.format(minutes, row.at)] + values)
-  }
-
-  section("READINGS", rows, alignments)
+  // A round begins a moment after it's due, and should still tie with an entry for that time.
+  lines.sort_by(line => line.0.seconds())
+  section("READINGS", rows + lines.map(line => copy line.1), alignments)
 }
+
+fn hand_row(at: Moment, reading: HandReading, columns: [Column], day: Day) -> List<Text> {
+  values = columns.map(column => if column == reading.column { copy reading.value } else { "" })
+  [time_by_hand(at, day)] + values
+}
+
+fn time_by_hand(at: Moment, day: Day) -> Text { "{day.format(minutes, at)} by hand" }
 
 // A line for each reason in each round, with the readings that it left blank.
 fn gap_rows(table: Table, day: Day) -> List<List<Text>> {
@@ -215,6 +231,13 @@ fn log_rows(log: [Written], day: Day) -> List<List<Text>> {
 
 fn describe(act: Act) -> Text {
   match act {
+    :reading(HandReading { column, value }) => printable(
+      if column.unit == "" {
+        "{column.name} {value}"
+      } else {
+        "{column.name} {value} {column.unit}"
+      }
+    )
     :note(text) => "note: {text}"
   }
 }

@@ -1,6 +1,6 @@
 import ./drawn_journal { Journal, Landmark, date_of, dates, shown_on, table_of }
 import ./events { AlarmMessage, Event, KeptText, Outage, UnclearAlarm, WhyKept }
-import ./history { at, entry, started, taken, the_day }
+import ./history { at, entry, logged, started, taken, the_day }
 
 fn sheet_of(lines: [Line]) -> Text {
   var sheet = Sheet.new(the_day())
@@ -328,4 +328,26 @@ test "however many texts a day has, they're all printed" {
   for text in texts { written.write(:kept(KeptText { why: :unknown, text })) }
   printed = written.printed("2027-11-07", "TEXT KEPT")
   expect printed.lines().chunks(2).map(pair => copy pair[1].trim()) == texts
+}
+
+fn ph_by_hand(when: Str) -> Entry {
+  entry(when, logged(1, :reading(HandReading {
+    column: Column { name: "pH", unit: "" },
+    value: "7",
+  })))
+}
+
+test "a round that began within the second ties with a reading by hand, and a later one doesn't" {
+  (lateness, first_row) = each((3ms, "08:00  "), (1s, "08:00 by hand"))
+  round = at("08:00") + lateness
+  result = events.Result { round, column: Column { name: "A", unit: "%" }, outcome: :value("1") }
+  text = sheet_of([:entry(ph_by_hand("08:00")), :entry(entry("08:01", :reading(result)))])
+  expect text.lines().first_where(line => line.starts_with("08:00")) is some(row)
+    and row.starts_with(first_row)
+}
+
+test "a reading by hand is shown on a day with no round, and may have no unit" {
+  text = sheet_of([:entry(ph_by_hand("08:00"))])
+  expect text.contains("READINGS\nTime           pH\n\n08:00 by hand   7\n\nGAPS\nnone\n")
+  expect text.contains("Op  pH 7\n")
 }
