@@ -143,7 +143,7 @@ test "an alarm that's heard in the middle of an outage says that its clearing ma
   var console = begin(sample(), "data")
   visit(edit console, false, none)
   visit(edit console, false, 17)
-  expect alarms_today() is [alarm] and alarm.has_gap
+  expect alarms_today() is [alarm] and alarm.has_gap()
 }
 
 type Visits = List<(Bool, Bool)> where it.size <= 6
@@ -154,7 +154,7 @@ test "whenever the line is down, each open alarm has its note" (visits: Visits) 
   for (answers, has_alarm) in visits {
     if has_alarm { heard += 1 }
     visit(edit console, answers, if has_alarm { heard } else { none })
-    expect not console.is_connected() and alarms_today().count(alarm => alarm.has_gap) == heard
+    expect not console.is_connected() and alarms_today().count(alarm => alarm.has_gap()) == heard
   }
 }
 

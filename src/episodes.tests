@@ -1,6 +1,6 @@
 import ./drawn_journal { Journal, Landmark, date_of, dates, shown_on, table_of }
-import ./events { Event, Outage, UnclearAlarm }
-import ./history { entry, started, taken, the_day }
+import ./events { AlarmMessage, Closing, Event, Outage, UnclearAlarm }
+import ./history { entry, logged, started, taken, the_day }
 
 fn raised(when: Str, alarm: Str) -> Entry {
   entry(when, :raised(AlarmMessage { alarm, text: "raised {when}" }))
@@ -65,13 +65,43 @@ test "neither an unclear message nor an outage clears an alarm" {
     entry("04:00", :listening),
     raised("05:00", "B"),
   ])
-  expect episodes.map(episode => (episode.cleared is none, episode.has_gap))
+  expect episodes.map(episode => (episode.cleared is none, episode.has_gap()))
     == [(true, true), (true, false)]
 }
 
 test "an alarm that began while the clock was years ahead is shown once the clock is right" {
   later = each(raised("01:00", "A"), taken("01:00", "Level", :value("1")))
   expect spans([raised("2031-01-01 00:00", "A"), later]) == ["A 2031-01-01 00:00 to ?"]
+}
+
+fn closed(when: Str, alarm: Str) -> Entry {
+  entry(when, logged(1, :closing(Closing { alarm, why: "off" })))
+}
+
+test "a closing ends its own alarm, and a raising that's recorded after it is a new episode" {
+  again = each("02:59", "03:00", "04:00")
+  expect spans([
+    raised("01:00", "A"),
+    raised("02:00", "B"),
+    closed("03:00", "A"),
+    raised(again, "A"),
+  ]) == ["A 01:00 to 03:00", "B 02:00 to ?", "A {again} to ?"]
+}
+
+test "an alarm isn't shown after its closing's day, though the closing was written later" {
+  expect spans([
+    raised("2027-01-06 01:00", "A"),
+    taken("01:00", "Level", :value("1")),
+    closed("2027-01-06 23:59", "A"),
+  ]).is_empty()
+}
+
+test "an outage that began after a closing's time is no part of the alarm" {
+  (when, has_gap) = each(("01:59", false), ("02:01", true))
+  outage = entry("02:00", :not_listening(Outage { reason: "" }))
+  episodes =
+    episodes_of([raised("01:00", "A"), outage, started("03:00", 60, []), closed(when, "A")])
+  expect episodes.map(episode => episode.has_gap()) == [has_gap]
 }
 
 table Alarm | title: Str {

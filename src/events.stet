@@ -22,6 +22,10 @@ pub Event is Json { tag = :member("type") }
 
 pub fn Event.is_by_hand(self) -> Bool { self is :logged(_) }
 
+pub fn Event.closed_alarm(self) -> Str? {
+  if self is :logged(logged) and logged.act is :closing(closing) { closing.alarm } else { none }
+}
+
 // The part of the profile that a sheet needs. It's recorded so that editing the profile doesn't
 // change the sheets of earlier days.
 pub data Plan { plant: Text, every_minutes: Minutes, columns: List<Column> }
@@ -71,7 +75,10 @@ pub table WhyKept | label: Str {
 // An entry in the operator's log.
 pub data Logged { number: Int, by: Text, act: Act }
 
-pub type Act = reading(HandReading) | note(Text)
+pub type Act = reading(HandReading) | note(Text) | closing(Closing)
 
 // The value is kept as it was typed.
 pub data HandReading { column: Column, value: Text }
+
+// The operator looked at the console, and the alarm was off.
+pub data Closing { alarm: Text, why: Text }

@@ -2,6 +2,7 @@
 // readings sheet --data FOLDER [--date DATE]
 // readings enter --data FOLDER --by NAME [--at TIME] --reading NAME --value V
 // readings note --data FOLDER --by NAME [--at TIME] --text TEXT
+// readings close --data FOLDER --by NAME [--at TIME] --alarm NAME --text WHY
 import cli
 import exec
 import io
@@ -15,6 +16,7 @@ import ./journal
 import ./operator { Refusal, Request }
 import ./profile
 import ./sheet { Sheet }
+import ./watch { Watch }
 import ./wire { Terminal, Wire }
 
 // The program never replaces, cuts or removes a file. It only adds lines. What the console's own
@@ -37,6 +39,7 @@ type Readings =
   | sheet(SheetOptions)  // print the daily sheet
   | enter(Enter)         // record a reading that was taken by hand
   | note(Note)           // record a remark
+  | close(Close)         // record that an alarm was seen to be off at the console
 
 data Collect {
   profile: cli.File,      // what to ask, and the shapes of the console's messages
@@ -66,6 +69,14 @@ data Note {
   text: cli.AnyText,  // the remark
 }
 
+data Close {
+  data: cli.File,     // where the journal is
+  by: Text,           // who is writing
+  at: Text?,          // when you looked, in local time as 2027-01-07T08:15, if it isn't now
+  alarm: Text,        // its name on the sheet
+  text: cli.AnyText,  // why it's being closed
+}
+
 Readings is cli.Cli
 SheetOptions is cli.Cli { data as "--data FOLDER", date as "--date DATE" }
 
@@ -78,6 +89,14 @@ Enter is cli.Cli {
   by as "--by NAME"
   at as "--at TIME"
   reading as "--reading NAME"
+}
+
+Close is cli.Cli {
+  data as "--data FOLDER"
+  by as "--by NAME"
+  at as "--at TIME"
+  alarm as "--alarm NAME"
+  text as "--text WHY"
 }
 
 Collect is cli.Cli {
@@ -141,6 +160,11 @@ fn run_note(options: Note, here: Zone) -> u8 {
   write_entry(options.data.path(), options.by, options.at, here, :note(text))
 }
 
+fn run_close(options: Close, here: Zone) -> u8 {
+  request = Request.closing(Watch.new(options.alarm), operator.words("--text", options.text.text()))
+  write_entry(options.data.path(), options.by, options.at, here, request)
+}
+
 fn write_entry(folder: Path, by: Str, typed_time: Str?, here: Zone, request: Request) -> u8 {
   // The clock is read first, so that a wait for the journal doesn't move the entry past an alarm.
   at = operator.time_of(typed_time, here, Clock.now())
@@ -159,6 +183,7 @@ fn run(command: Readings, here: Zone) -> u8 {
     :sheet(options) => run_sheet(options, here)
     :enter(options) => run_enter(options, here)
     :note(options) => run_note(options, here)
+    :close(options) => run_close(options, here)
   }
 }
 

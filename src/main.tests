@@ -270,3 +270,29 @@ test "a reading by hand has to be in the profile that was in use at its time" wi
       """)
   })
 }
+
+const close_23 = "close --by Op1 --alarm 'Fault 23' --text off"
+
+test "a closed alarm shows the closing's time on each of its days, and is gone after them"
+    with scenarios {
+  in_may(() => {
+    expect_entry(1, "{close_23} --at 2026-05-05T09:00")
+    expect sheet_on("2026-05-04").contains("Fault 23  08:00:00    2026-05-05 09:00 by hand  !F23")
+    expect sheet_on("2026-05-05").contains("08:00:00  09:00 by hand  !F23 (2 times)\n")
+    expect sheet_on("2026-05-05").contains("1    09:00  Op1  closed Fault 23: off\n")
+    expect sheet_on("2026-05-06").contains("ALARMS\nnone\n")
+  })
+}
+
+test "an alarm is closed only while it's open, and not before its latest raising" with scenarios {
+  in_may(() => {
+    expect_refusal("close --by Op1 --alarm 'Fault 9' --text off", "Fault 9 isn't open")
+    expect_refusal("close --by Op1 --alarm 'Fault 23' --text ' '", "--text can't be blank")
+    expect_refusal(
+      "{close_23} --at 2026-05-05T06:59",
+      "Fault 23 can't be closed before its latest raising, at 2026-05-05T07:00:00",
+    )
+    expect_entry(1, "{close_23} --at 2026-05-05T07:00")
+    expect_refusal(close_23, "Fault 23 isn't open")
+  })
+}

@@ -3,11 +3,12 @@ import system
 import unicode
 import zone { LocalTime, Zone }
 import ./day { Day }
-import ./events { Act, Entry, HandReading, Logged }
+import ./events { Act, Closing, Entry, HandReading, Logged }
 import ./journal
 import ./printable { printable }
 import ./rounds { Rounds }
 import ./shapes
+import ./watch { Watch }
 
 pub data Refusal { message: Text }
 
@@ -39,7 +40,7 @@ fn local_time(text: Str) -> LocalTime? {
   if text.size == 16 and "{wall}".starts_with(text) { wall } else { none }
 }
 
-pub type Request = reading(name: Text, value: Text) | note(Text)
+pub type Request = reading(name: Text, value: Text) | note(Text) | closing(Watch, why: Text)
 
 // A request, with what the journal says about it so far.
 type Draft {
@@ -52,6 +53,7 @@ type Draft {
 
 fn Draft.learn(edit self, entry: Entry) {
   @rounds.add(entry, @day)
+  if edit @request is :closing(watch, _) { watch.add(entry) }
   if entry.event is :logged(logged) { @last_number = max(@last_number, logged.number) }
 }
 
@@ -66,6 +68,15 @@ fn Draft.act(self) -> Act {
       :reading(HandReading { column, value })
     }
     :note(text) => :note(text)
+    :closing(watch, why) => {
+      if not watch.may_be_on() { refuse("{watch.alarm} isn't open") }
+      if watch.latest_raising is some(raised) and @at < raised {
+        when = @day.here.format("%Y-%m-%dT%H:%M:%S", raised)
+        refuse("{watch.alarm} can't be closed before its latest raising, at {when}")
+      }
+
+      :closing(Closing { alarm: watch.alarm, why })
+    }
   }
 }
 

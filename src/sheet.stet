@@ -193,11 +193,15 @@ fn alarm_rows(episodes: [Episode], day: Day) -> List<List<Text>> {
   for episode in episodes {
     var message = copy episode.text
     if episode.times_raised > 1 { message.add(" ({episode.times_raised} times)") }
-    if episode.has_gap { message.add(" (not listening for part of this)") }
+    if episode.has_gap() { message.add(" (not listening for part of this)") }
     rows.push([
       episode.alarm,
       episode.first.map(at => day.format(seconds, at)) else "not heard",
-      episode.cleared.map(at => day.format(seconds, at)) else "NOT YET",
+      match episode.cleared {
+        some(at) if episode.is_closed_by_hand => time_by_hand(at, day)
+        some(at) => day.format(seconds, at)
+        none => "NOT YET"
+      },
       message,
     ])
   }
@@ -239,6 +243,7 @@ fn describe(act: Act) -> Text {
       }
     )
     :note(text) => "note: {text}"
+    :closing(closing) => "closed {printable(closing.alarm)}: {closing.why}"
   }
 }
 
