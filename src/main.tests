@@ -296,3 +296,27 @@ test "an alarm is closed only while it's open, and not before its latest raising
     expect_refusal(close_23, "Fault 23 isn't open")
   })
 }
+
+fn close_fault(id: Int, when: Str) -> Text {
+  "close --by Op1 --text off --alarm 'Fault {id}' --at 2026-05-{when}"
+}
+
+test "an unclear message ends with the latest closing, once all of its alarms are closed"
+    with scenarios {
+  in_may(() => {
+    expect_refusal(
+      close_fault(2, "04T08:59"),
+      "Fault 2 can't be closed before its latest raising, at 2026-05-04T09:00:00",
+    )
+    expect_entry(1, close_fault(2, "06T10:00"))
+    expect_refusal(close_fault(2, "06T11:00"), "Fault 2 isn't open")
+    expect_entry(2, close_fault(23, "05T09:00"))
+    expect sheet_on("2026-05-07").contains("!F232")
+    expect not sheet_on("2026-05-06").contains("the start of a longer message")
+
+    expect_entry(3, close_fault(232, "04T09:00"))
+    expect sheet_on("2026-05-06").contains("!F232")
+    expect sheet_on("2026-05-06").contains("\nFault 2  not heard   10:00 by hand\n")
+    expect not sheet_on("2026-05-07").contains("!F232")
+  })
+}

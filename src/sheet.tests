@@ -1,5 +1,5 @@
 import ./drawn_journal { Journal, Landmark, date_of, dates, shown_on, table_of }
-import ./events { AlarmMessage, Event, KeptText, Outage, UnclearAlarm, WhyKept }
+import ./events { AlarmMessage, Closing, Event, KeptText, Outage, UnclearAlarm, WhyKept }
 import ./history { at, entry, logged, started, taken, the_day }
 
 fn sheet_of(lines: [Line]) -> Text {
@@ -169,6 +169,33 @@ test "an unclear alarm's times and count cover just the messages that are listed
                          !F8
     """
   expect sheet_in_may(alarms, "2026-05-06") == quiet_sheet_with("2026-05-06", "none", listed)
+}
+
+fn fault_closed(when: Str, id: Str) -> Entry {
+  entry(when, logged(1, :closing(Closing { alarm: "Fault {id}", why: "off" })))
+}
+
+fn lists_unclear_alarm(entries: [Entry]) -> Bool {
+  sheet_of(entries.map(each => Line.entry(each))).contains("!F232")
+}
+
+test "closings end only the unclear messages that were recorded before them" {
+  heard = [unclear_fault("2027-01-05 08:00", "!F232", "raised")]
+  closings = ["2", "23", "232"].map(id => fault_closed("2027-01-06 08:00", id))
+  expect not lists_unclear_alarm(heard + closings)
+  expect lists_unclear_alarm(heard + closings[..1] + heard + closings[1..])
+}
+
+test "a closing that's written after a heard clearing can still end an unclear message first" {
+  entries = [
+    unclear_fault("2027-01-05 08:00", "!F232", "raised"),
+    fault_closed("2027-01-05 09:00", "2"),
+    fault_closed("2027-01-05 09:00", "232"),
+    entry("2027-01-05 10:00", :raised(AlarmMessage { alarm: "Fault 23", text: "!F23" })),
+    fault_cleared("09:00", "2"),
+  ]
+  expect lists_unclear_alarm(entries)
+  expect not lists_unclear_alarm(entries + [fault_closed("2027-01-06 08:00", "23")])
 }
 
 // Few enough to repeat, and so alike that any shortening or tidying would make two into one.

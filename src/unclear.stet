@@ -1,10 +1,16 @@
 // Follows each unclear alarm message. One that could have raised an alarm is *open* until any alarm
 // that it could have raised is heard to clear. The others end at once.
+//
+// Closing all of those alarms by hand ends it too. A closing may be written days after its time,
+// and even after such a clearing, so that's worked out last, when the day's messages are chosen.
 import ./day { Day }
 import ./events { Entry, UnclearAlarm }
 
 // They're numbered in the journal's order, which a wrong clock can't change.
 pub data Message { number: Int, at: Moment, heard: UnclearAlarm }
+
+// A closing by hand, with the two counts below as they were when it was read.
+data Closed { at: Moment, count: Int, count_at_reading: Int }
 
 // Of those that have ended, only the day's are kept.
 pub type UnclearMessages {
@@ -16,6 +22,7 @@ pub type UnclearMessages {
   // How many came before the day's latest reading. Any that's still open was open that day, even if
   // the clock was wrong at its ends.
   count_at_reading: Int = 0,
+  closings_by_alarm: Map<Text, List<Closed>> = Map(),
 }
   claim every number, _ in @open { number < @count }
   claim every _, numbers in @numbers_by_alarm { numbers.all(number => number < @count) }
@@ -53,7 +60,11 @@ pub fn UnclearMessages.add(edit self, entry: Entry, day: Day) {
     :unclear_alarm(heard) => @begin(heard, entry.at, day)
     :cleared(clearing) => @clear(clearing.alarm, entry.at, day)
     :reading(_) => if day.has(entry.at) { @count_at_reading = @count }
-    :started(_) | :listening | :not_listening(_) | :raised(_) | :kept(_) | :logged(_) => {}
+    :logged(_) => if entry.event.closed_alarm() is some(alarm) {
+      closed = Closed { at: entry.at, count: @count, count_at_reading: @count_at_reading }
+      @closings_by_alarm.get_or_insert(alarm, []).push(closed)
+    }
+    :started(_) | :listening | :not_listening(_) | :raised(_) | :kept(_) => {}
   }
 }
 
@@ -95,15 +106,33 @@ fn UnclearMessages.clear(edit self, alarm: Str, at: Moment, day: Day) {
   }
 }
 
+// Whether each alarm that it could have raised has been closed since, and it missed this day.
+fn UnclearMessages.is_closed_for(self, day: Day, message: Message) -> Bool {
+  alarms = message.heard.could_have_raised()
+  var is_before_day = true, is_after_day = message.at >= day.end
+  for alarm in alarms {
+    closings = @closings_by_alarm.get(alarm) else return false
+    first = closings.first_where(closed => closed.count > message.number) else return false
+    if first.at >= day.start { is_before_day = false }
+    if first.count_at_reading > message.number { is_after_day = false }
+  }
+
+  not alarms.is_empty() and (is_before_day or is_after_day)
+}
+
 // The messages that touch the day, in the journal's order.
 pub fn UnclearMessages.on(self, day: Day) -> List<Message> {
-  // None that was kept for the day is left out, nor any that came by then and is still open.
-  claim every message in @ended { result.has(message) }
+  // None that was kept for the day is left out, nor any that came by then and is still open,
+  // unless it was closed by hand.
+  claim every message in @ended { result.has(message) or @is_closed_for(day, message) }
   claim every _, message in @open {
-    if message.at < day.end { result.has(message) }
+    if message.at < day.end { result.has(message) or @is_closed_for(day, message) }
   }
 
   still_open = @open.values()
     .filter(message => message.number < @count_at_reading or day.is_between(message.at, none))
-  (@ended + still_open).sorted_by(message => message.number)
+  var listed = @ended + still_open
+  listed.retain(message => not @is_closed_for(day, message))
+  listed.sort_by(message => message.number)
+  listed
 }

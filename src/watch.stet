@@ -19,6 +19,7 @@ pub fn Watch.add(edit self, entry: Entry) {
   @position += 1
   match entry.event {
     :raised(message) => @note_raising([message.alarm], entry.at)
+    :unclear_alarm(heard) => @note_raising(heard.could_have_raised(), entry.at)
     :cleared(message) => {
       @last_clearings[message.alarm] = @position
       if message.alarm == @alarm { @latest_raising = none }
@@ -26,7 +27,7 @@ pub fn Watch.add(edit self, entry: Entry) {
     :logged(logged) => if entry.event.closed_alarm() == @alarm {
       @closings_by_number[logged.number] = @position
     }
-    :started(_) | :listening | :not_listening(_) | :reading(_) | :unclear_alarm(_) | :kept(_) => {}
+    :started(_) | :listening | :not_listening(_) | :reading(_) | :kept(_) => {}
   }
 }
 
