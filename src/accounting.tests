@@ -86,7 +86,8 @@ fn console_text(event: Event) -> Text? {
     :kept(kept) => kept.text
     :raised(message) | :cleared(message) => message.text
     :unclear_alarm(unclear) => unclear.text
-    :started(_) | :listening | :not_listening(_) | :reading(_) | :logged(_) => return none
+    :started(_) | :listening | :not_listening(_) | :reading(_) | :logged(_) | :struck(_) =>
+      return none
   }
 
   text = escaped.replace(`\n`, "\n")

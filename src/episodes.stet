@@ -94,7 +94,7 @@ pub fn Episodes.add(edit self, entry: Entry, day: Day) {
     :reading(_) if day.has(entry.at) => for _, edit episode in @open {
       episode.was_open_that_day = true
     }
-    :listening | :reading(_) | :unclear_alarm(_) | :kept(_) => {}
+    :listening | :reading(_) | :unclear_alarm(_) | :kept(_) | :struck(_) => {}
   }
 }
 

@@ -17,10 +17,11 @@ pub type Event =
   | unclear_alarm(UnclearAlarm)
   | kept(KeptText)
   | logged(Logged)  // Its time is the one that the operator gave.
+  | struck(Strike)
 
 pub Event is Json { tag = :member("type") }
 
-pub fn Event.is_by_hand(self) -> Bool { self is :logged(_) }
+pub fn Event.is_by_hand(self) -> Bool { self is :logged(_) | :struck(_) }
 
 pub fn Event.closed_alarm(self) -> Str? {
   if self is :logged(logged) and logged.act is :closing(closing) { closing.alarm } else { none }
@@ -82,3 +83,6 @@ pub data HandReading { column: Column, value: Text }
 
 // The operator looked at the console, and the alarm was off.
 pub data Closing { alarm: Text, why: Text }
+
+// Takes back the entry with that number.
+pub data Strike { number: Int, by: Text, why: Text }

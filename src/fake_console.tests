@@ -130,7 +130,7 @@ pub fn story() -> Text {
       :cleared(message) => "-{message.alarm}"
       :unclear_alarm(unclear) => "unclear {unclear.text}"
       :kept(kept) => "{kept.why.name} {kept.text}"
-      :logged(_) => panic("only the operator writes that")
+      :logged(_) | :struck(_) => panic("only the operator writes that")
     })
     .join(" | ")
 }

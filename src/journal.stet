@@ -2,7 +2,7 @@
 import io
 import json
 import tasks
-import ./events { Entry }
+import ./events { Entry, Strike }
 
 fn file_in(folder: Path) -> Path { "{folder}/journal.jsonl" }
 
@@ -15,15 +15,40 @@ pub fn add(folder: Path, entries: [Entry]) {
   tasks.uncanceled(forever, () => io.append_lines(file_in(folder), lines))
 }
 
-// A power cut may leave part of a line, which is no reason to give up on the others.
-pub type Line = entry(Entry) | damaged(number: Int)
+pub type Line =
+  | entry(Entry)
+  | struck(Entry, Strike)  // An operator's entry that a later line takes back.
+  | damaged(number: Int)   // A power cut may leave part of one, which is no reason to give up.
 
 pub fn each_line(folder: Path, handle: fn(Line)) {
+  file = io.open(file_in(folder))
+  size = file.size()  // Both passes read the same lines, whatever is added meanwhile.
+  strikes = strikes_in(file.reader(0, size))
   var number = 0
-  io.reader(file_in(folder)).each_line(line => {
+  file.reader(0, size).each_line(line => {
     number += 1
-    handle(if decode(line) is some(entry) { :entry(entry) } else { :damaged(number) })
+    handle(if decode(line) is some(entry) { line_of(entry, strikes) } else { :damaged(number) })
   })
+}
+
+fn strikes_in(take reader: io.Reader) -> Map<Int, Strike> {
+  var strikes = Map<Int, Strike>()
+  reader.each_line(line => {
+    // Decoding every line would double the time that a sheet takes.
+    if line.contains(`"struck"`) and decode(line)?.event is some(:struck(strike)) {
+      strikes[strike.number] = strike
+    }
+  })
+
+  strikes
+}
+
+fn line_of(take entry: Entry, strikes: Map<Int, Strike>) -> Line {
+  if entry.event is :logged(logged) and strikes.get(logged.number) is some(strike) {
+    return :struck(entry, strike)
+  }
+
+  :entry(entry)
 }
 
 fn decode(line: [u8]) -> Entry? { json.try_decode<Entry>(try line.utf8()) }

@@ -22,7 +22,11 @@ test "every kind of entry reads back, even after a power cut" (
   io.make_folders("data")
   add("data", entries)
   Disk.restart(Int(lost))
-  expect lines() == entries.map(entry => Line.entry(entry))
+  expect lines() == entries.map(entry => {
+    :logged(logged) = entry.event else return Line.entry(entry)
+    last = recorded.last_where(event => event is :struck(strike) and strike.number == logged.number)
+    if last is some(:struck(strike)) { Line.struck(entry, strike) } else { Line.entry(entry) }
+  })
 }
 
 test "a line that was cut short is never read as a shorter number, and spoils no other" {

@@ -1,16 +1,16 @@
 // The operator's entries whose time is in the day.
 import ./day { Day }
-import ./events { Entry, HandReading, Logged }
+import ./events { Entry, HandReading, Logged, Strike }
 
-pub data Written { at: Moment, logged: Logged }
+pub data Written { at: Moment, logged: Logged, strike: Strike? }
 
 pub type Logbook { written: List<Written> = [] }
 
 pub fn Logbook.new() -> Logbook { Logbook {} }
 
-pub fn Logbook.add(edit self, entry: Entry, day: Day) {
+pub fn Logbook.add(edit self, entry: Entry, strike: Strike?, day: Day) {
   if entry.event is :logged(logged) and day.has(entry.at) {
-    @written.push(Written { at: entry.at, logged })
+    @written.push(Written { at: entry.at, logged, strike })
   }
 }
 
@@ -20,6 +20,7 @@ pub fn Logbook.in_order(self) -> List<Written> {
 
 pub fn Logbook.readings(self) -> List<(Moment, HandReading)> {
   @in_order().filter_map(each => {
+    if each.strike is not none { return none }
     :reading(reading) = each.logged.act else return none
     (each.at, reading)
   })

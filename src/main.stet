@@ -3,6 +3,7 @@
 // readings enter --data FOLDER --by NAME [--at TIME] --reading NAME --value V
 // readings note --data FOLDER --by NAME [--at TIME] --text TEXT
 // readings close --data FOLDER --by NAME [--at TIME] --alarm NAME --text WHY
+// readings strike --data FOLDER --by NAME --entry N --text WHY
 import cli
 import exec
 import io
@@ -12,6 +13,7 @@ import time
 import zone { Zone }
 import ./collector
 import ./day { Day }
+import ./events { Strike }
 import ./journal
 import ./operator { Refusal, Request }
 import ./profile
@@ -35,11 +37,12 @@ claim never uses files except [
 
 // Takes a water plant's routine readings from its console.
 type Readings =
-  | collect(Collect)     // ask for readings on schedule, and listen for alarms
-  | sheet(SheetOptions)  // print the daily sheet
-  | enter(Enter)         // record a reading that was taken by hand
-  | note(Note)           // record a remark
-  | close(Close)         // record that an alarm was seen to be off at the console
+  | collect(Collect)       // ask for readings on schedule, and listen for alarms
+  | sheet(SheetOptions)    // print the daily sheet
+  | enter(Enter)           // record a reading that was taken by hand
+  | note(Note)             // record a remark
+  | close(Close)           // record that an alarm was seen to be off at the console
+  | strike(StrikeOptions)  // take an entry back
 
 data Collect {
   profile: cli.File,      // what to ask, and the shapes of the console's messages
@@ -77,11 +80,22 @@ data Close {
   text: cli.AnyText,  // why it's being closed
 }
 
+data StrikeOptions {
+  data: cli.File,     // where the journal is
+  by: Text,           // who is writing
+  entry: Int,         // its number in the log
+  text: cli.AnyText,  // why it's being struck
+}
+
 Readings is cli.Cli
 SheetOptions is cli.Cli { data as "--data FOLDER", date as "--date DATE" }
 
 Note is cli.Cli {
   data as "--data FOLDER", by as "--by NAME", at as "--at TIME"
+}
+
+StrikeOptions is cli.Cli {
+  data as "--data FOLDER", by as "--by NAME", text as "--text WHY"
 }
 
 Enter is cli.Cli {
@@ -173,6 +187,12 @@ fn write_entry(folder: Path, by: Str, typed_time: Str?, here: Zone, request: Req
   0
 }
 
+fn run_strike(options: StrikeOptions) -> u8 {
+  (by, why) = (operator.words("--by", options.by), operator.words("--text", options.text.text()))
+  operator.strike(options.data.path(), Strike { number: options.entry, by, why }, Clock.now())
+  0
+}
+
 fn report(exit_code: u8, message: Str) -> u8 {
   io.report(exit_code, "readings: {system.unquoted_line(message)}")
 }
@@ -184,6 +204,7 @@ fn run(command: Readings, here: Zone) -> u8 {
     :enter(options) => run_enter(options, here)
     :note(options) => run_note(options, here)
     :close(options) => run_close(options, here)
+    :strike(options) => run_strike(options)
   }
 }
 

@@ -320,3 +320,132 @@ test "an unclear message ends with the latest closing, once all of its alarms ar
     expect not sheet_on("2026-05-07").contains("!F232")
   })
 }
+
+fn expect_strike(number: Int, why: Str) {
+  expect run_command("strike --data d --by Op2 --entry {number} --text '{why}'") == CommandResult {}
+}
+
+test "a morning's entries, with a mistake, give these sheets" with scenarios {
+  in_may(() => {
+    enter = "enter --by Op1 --at 2026-05-05T08:15 --reading 'Free chlorine' --value"
+    expect_entry(1, "{enter} 5.8")
+    expect_strike(1, "point misplaced")
+    expect_entry(2, "{enter} 0.58")
+    close = "close --by Op1 --alarm 'Fault 23' --text 'off at the console' --at"
+    expect_refusal(
+      "{close} 2026-05-05T06:30",
+      "Fault 23 can't be closed before its latest raising, at 2026-05-05T07:00:00",
+    )
+    expect_entry(3, "{close} 2026-05-05T09:00")
+    expect_entry(4, "note --by Op2 --at 2026-05-06T14:00 --text 'Power out.\nGenerator on.'")
+    expect sheet_on("2026-05-05") == """
+      Plant
+      Daily sheet for 2026-05-05 (UTC)
+
+      READINGS
+      Time           Tank  Free chlorine
+                        %           mg/L
+      00:00          68.0
+      08:15 by hand                 0.58
+      12:00          71.5           0.61
+
+      GAPS
+      00:00  Free chlorine  the console said: ERROR: IN CALIBRATION
+
+      ALARMS
+      Alarm     First seen           Cleared        Message
+      Fault 23  2026-05-04 08:00:00  09:00 by hand  !F23 (2 times)
+
+      UNCLEAR ALARM MESSAGES (check these at the console)
+      2026-05-04 09:00:00  Fault 2 raised, or Fault 23 raised, or Fault 232 raised:
+                           !F232
+      2026-05-04 10:00:00  Fault 23 raised, or the start of a longer message:
+                           !F23
+
+      NOT LISTENING (alarms may have been missed)
+      none
+
+      OPERATOR'S LOG
+      No.  Time   By   Entry
+      1    08:15  Op1  Free chlorine 5.8 mg/L (STRUCK by Op2: point misplaced)
+      2    08:15  Op1  Free chlorine 0.58 mg/L
+      3    09:00  Op1  closed Fault 23: off at the console
+
+      TEXT KEPT FOR THE OPERATOR
+      none
+
+      """
+
+    expect sheet_on("2026-05-06") == """
+      Plant
+      Daily sheet for 2026-05-06 (UTC)
+
+      READINGS
+      Time   Tank  Free chlorine
+                %           mg/L
+      00:00  73.2           0.64
+      12:00
+
+      GAPS
+      12:00  every reading  no round was taken: the collector was off or held up
+
+      ALARMS
+      none
+
+      UNCLEAR ALARM MESSAGES (check these at the console)
+      2026-05-04 09:00:00  Fault 2 raised, or Fault 23 raised, or Fault 232 raised:
+                           !F232
+
+      NOT LISTENING (alarms may have been missed)
+      00:00:02 onward  the collector ended without warning, at this time or later
+
+      OPERATOR'S LOG
+      No.  Time   By   Entry
+      4    14:00  Op2  note: Power out.\\nGenerator on.
+
+      TEXT KEPT FOR THE OPERATOR
+      none
+
+      """
+  })
+}
+
+test "a struck closing leaves only its line in the log, and the alarm can be closed again"
+    with scenarios {
+  in_may(() => {
+    (fifth, sixth) = (sheet_on("2026-05-05"), sheet_on("2026-05-06"))
+    expect_entry(1, "{close_23} --at 2026-05-05T09:00")
+    expect_strike(1, "wrong\nalarm")
+    log = """
+      OPERATOR'S LOG
+      No.  Time   By   Entry
+      1    09:00  Op1  closed Fault 23: off (STRUCK by Op2: wrong\\nalarm)
+      """
+    expect sheet_on("2026-05-05") == fifth.replace("TEXT KEPT", "{log}\n\nTEXT KEPT")
+    expect sheet_on("2026-05-06") == sixth
+    expect_entry(2, "{close_23} --at 2026-05-05T08:00")
+  })
+}
+
+test "a strike needs a name, a reason and an entry that stands" with scenarios {
+  in_may(() => {
+    expect_entry(1, "note --by Op1 --text a")
+    expect_refusal("strike --by '' --entry 1 --text a", "--by can't be blank")
+    expect_refusal("strike --by Op1 --entry 1 --text ''", "--text can't be blank")
+    for number in [-1, 0, 2] {
+      expect_refusal("strike --by Op1 --entry {number} --text a", "there's no entry {number}")
+    }
+
+    expect_strike(1, "a")
+    expect_refusal("strike --by Op1 --entry 1 --text a", "entry 1 is already struck")
+  })
+}
+
+test "a struck entry's number isn't given again, even if its line is damaged" with scenarios {
+  in_may(() => {
+    expect_entry(1, "note --by Op1 --text a")
+    expect_strike(1, "a")
+    write_file(journal_file, (read_file(journal_file) else "").replace("logged", "lo#ged"))
+    expect_entry(2, "note --by Op1 --text a")
+  })
+}

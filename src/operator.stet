@@ -3,7 +3,7 @@ import system
 import unicode
 import zone { LocalTime, Zone }
 import ./day { Day }
-import ./events { Act, Closing, Entry, HandReading, Logged }
+import ./events { Act, Closing, Entry, HandReading, Logged, Strike }
 import ./journal
 import ./printable { printable }
 import ./rounds { Rounds }
@@ -40,6 +40,16 @@ fn local_time(text: Str) -> LocalTime? {
   if text.size == 16 and "{wall}".starts_with(text) { wall } else { none }
 }
 
+type Numbers { logged: Set<Int> = Set(), struck: Set<Int> = Set() }
+
+fn Numbers.learn(edit self, entry: Entry) {
+  if entry.event is :logged(logged) { @logged.add(logged.number) }
+  if entry.event is :struck(strike) { @struck.add(strike.number) }
+}
+
+// If a struck entry's line has been damaged, a new one with its number would be struck too.
+fn Numbers.next(self) -> Int { ((@logged.keys() + @struck.keys()).max() else 0) + 1 }
+
 pub type Request = reading(name: Text, value: Text) | note(Text) | closing(Watch, why: Text)
 
 // A request, with what the journal says about it so far.
@@ -48,13 +58,13 @@ type Draft {
   at: Moment,
   day: Day,
   rounds: Rounds = Rounds.new(),
-  last_number: Int = 0,
+  numbers: Numbers = Numbers {},
 }
 
 fn Draft.learn(edit self, entry: Entry) {
   @rounds.add(entry, @day)
   if edit @request is :closing(watch, _) { watch.add(entry) }
-  if entry.event is :logged(logged) { @last_number = max(@last_number, logged.number) }
+  @numbers.learn(entry)
 }
 
 fn Draft.act(self) -> Act {
@@ -85,7 +95,15 @@ pub fn write(folder: Path, by: Str, at: Moment, here: Zone, take request: Reques
   day = Day.of(here.to_local(at).date, here) else panic("the clock is before the year 10000")
   var draft = Draft { request, at, day }
   turn = journal.take_turn(folder, edit draft, (edit known, entry) => known.learn(entry))
-  number = draft.last_number + 1
+  number = draft.numbers.next()
   turn.add(Entry { at, event: :logged(Logged { number, by, act: draft.act() }) })
   number
+}
+
+pub fn strike(folder: Path, take wanted: Strike, now: Moment) {
+  var numbers = Numbers {}
+  turn = journal.take_turn(folder, edit numbers, (edit known, entry) => known.learn(entry))
+  if not numbers.logged.has(wanted.number) { refuse("there's no entry {wanted.number}") }
+  if numbers.struck.has(wanted.number) { refuse("entry {wanted.number} is already struck") }
+  turn.add(Entry { at: now, event: :struck(wanted) })
 }

@@ -37,7 +37,7 @@ pub fn Outages.add(edit self, entry: Entry, day: Day) {
       }
     }
     :reading(_) | :raised(_) | :cleared(_) | :unclear_alarm(_) | :kept(_) => {}
-    :logged(_) => return  // It's no sign of the collector.
+    :logged(_) | :struck(_) => return  // They're no sign of the collector.
   }
 
   @was_current_that_day = @current is not none and (@was_current_that_day or day.has(entry.at))

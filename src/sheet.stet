@@ -48,9 +48,10 @@ pub fn Sheet.add(edit self, line: Line) {
 
   match line {
     :entry(entry) => {
-      @logbook.add(entry, @day)
+      @logbook.add(entry, none, @day)
       @add_entry(entry)
     }
+    :struck(entry, strike) => @logbook.add(entry, strike, @day)
     :damaged(number) => if (@last_entry else @day.start) < @day.end {
       @damaged_since_last_entry.push(number)
     }
@@ -227,7 +228,9 @@ fn log_rows(log: [Written], day: Day) -> List<List<Text>> {
   var rows: List<List<Text>> = [["No.", "Time", "By", "Entry"]]
   for written in log {
     logged = written.logged
-    rows.push(["{logged.number}", day.format(minutes, written.at), logged.by, describe(logged.act)])
+    var what = describe(logged.act)
+    if written.strike is some(strike) { what.add(" (STRUCK by {strike.by}: {strike.why})") }
+    rows.push(["{logged.number}", day.format(minutes, written.at), logged.by, what])
   }
 
   rows

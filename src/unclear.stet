@@ -64,7 +64,7 @@ pub fn UnclearMessages.add(edit self, entry: Entry, day: Day) {
       closed = Closed { at: entry.at, count: @count, count_at_reading: @count_at_reading }
       @closings_by_alarm.get_or_insert(alarm, []).push(closed)
     }
-    :started(_) | :listening | :not_listening(_) | :raised(_) | :kept(_) => {}
+    :started(_) | :listening | :not_listening(_) | :raised(_) | :kept(_) | :struck(_) => {}
   }
 }
 

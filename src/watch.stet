@@ -27,6 +27,7 @@ pub fn Watch.add(edit self, entry: Entry) {
     :logged(logged) => if entry.event.closed_alarm() == @alarm {
       @closings_by_number[logged.number] = @position
     }
+    :struck(strike) => _ = @closings_by_number.swap_remove(strike.number)
     :started(_) | :listening | :not_listening(_) | :reading(_) | :kept(_) => {}
   }
 }
