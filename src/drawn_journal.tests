@@ -5,6 +5,7 @@ import unicode
 import zone { Zone }
 import ./day { Day }
 import ./events { Entry, Event }
+import ./journal { Line }
 import ./sheet { Sheet }
 
 pub const dates: [Str] = ["2027-11-06", "2027-11-07", "2027-11-08"]
@@ -39,11 +40,15 @@ pub fn Journal.write(edit self, take event: Event) {
   @clock += 10s
 }
 
-// What the real sheet has under a title, when it's printed after all three days.
 pub fn Journal.printed(self, date: Str, title: Str) -> Text {
+  section_of(@entries.map(entry => Line.entry(entry)), date, title)
+}
+
+// What the real sheet has under a title, when it's printed after all three days.
+pub fn section_of(lines: [Line], date: Str, title: Str) -> Text {
   day = Day.of(time.Date.read(date) else panic("that's a date"), central())
   var daily = Sheet.new(day else panic("that's a day"))
-  for entry in @entries { daily.add(:entry(entry)) }
+  for line in lines { daily.add(line) }
 
   text = daily.text(moment("2027-11-10T00:00:00Z"))
   (_, some(from_title)) = text.cut_text("\n\n{title}") else panic("the sheet has that section")

@@ -198,6 +198,14 @@ test "a closing that's written after a heard clearing can still end an unclear m
   expect not lists_unclear_alarm(entries + [fault_closed("2027-01-06 08:00", "23")])
 }
 
+test "a message that was closed while the clock was ahead is listed only if it was open that day" {
+  heard = [unclear_fault("2031-01-01 08:00", "!F232", "raised")]
+  closings = ["2", "23", "232"].map(id => fault_closed("2031-01-01 09:00", id))
+  reading = [taken("01:00", "Level", :value("1"))]
+  expect lists_unclear_alarm(heard[..] + reading + closings)
+  expect not lists_unclear_alarm(heard + closings + reading)
+}
+
 // Few enough to repeat, and so alike that any shortening or tidying would make two into one.
 type Wording = plain | lower_case | spaced | other_digit | long | long_other_end | long_other_start
 
