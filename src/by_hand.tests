@@ -180,9 +180,14 @@ fn Plant.model_of_unclear(self, date: Str) -> List<Text> {
 
 test "a closing counts as a clearing at its own time, and entries change nothing else" (
   steps: List<(Bool, Step)>,
+  more_steps: [(Bool, Step); 8],
 ) {
   var plant = Plant.start(), now = moment(Landmark.eve.text)
-  for (is_much_later, step) in steps {
+
+  // Most drawn closings would otherwise find nothing open, or come too soon to follow anything.
+  plant.take_step(now - 1h, :raise(:a))
+  plant.take_step(now, :raise(:b))
+  for (is_much_later, step) in steps + more_steps {
     now += if is_much_later { 9h } else { 1h }
     plant.take_step(now, step)
   }
