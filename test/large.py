@@ -1,10 +1,12 @@
 #!/usr/bin/env python3
 """Runs the built program on an alarm storm, on line noise and on years of journal."""
 import datetime
+import fcntl
 import json
 import os
 import subprocess
 import sys
+import time
 from pathlib import Path
 
 PROGRAM = os.environ["PROGRAM"]
@@ -97,7 +99,35 @@ def five_years_of_journal_give_one_day():
     assert unclear == [hour for hour in range(midnight + 25) if hour % 2 == 0 or hour >= midnight]
 
 
+def is_unlocked(path):
+    with open(path) as file:
+        try:
+            fcntl.flock(file, fcntl.LOCK_EX | fcntl.LOCK_NB)
+            return True
+        except BlockingIOError:
+            return False
+
+
+def a_closing_in_those_years_leaves_the_journal_free_while_it_reads():
+    options = ["--data", "years", "--by", "Op", "--at", "2025-01-01T08:00", "--alarm", "Alarm 1", "--text", "off"]
+    with open("years/journal.jsonl") as journal:
+        os.fsync(journal)  # As the collector would have.
+
+    was_free = []
+    with subprocess.Popen([PROGRAM, "close", *options], stdout=subprocess.PIPE, text=True) as closing:
+        while closing.poll() is None:
+            # A wait for the disk's sync doesn't count.
+            if Path(f"/proc/{closing.pid}/stat").read_text().split()[2] == "R":
+                was_free.append(is_unlocked("years/journal.jsonl"))
+            time.sleep(0.002)
+        assert closing.stdout.read() == "entry 1\n"
+
+    assert was_free.count(True) > was_free.count(False)
+    assert "by hand  STUCK (43800 times)" in sheet("years", "--date", "2024-11-03")
+
+
 a_storm_spoils_no_reading_and_loses_no_alarm()
 noise_gives_no_reading_and_is_safe_to_print("noise", "{id:digits:2}")
 noise_gives_no_reading_and_is_safe_to_print("loose-noise", "{id:digits}")
 five_years_of_journal_give_one_day()
+a_closing_in_those_years_leaves_the_journal_free_while_it_reads()
