@@ -65,6 +65,20 @@ pub fn Episodes.add(edit self, entry: Entry, day: Day) {
     @ended == old @ended + [Episode { ..before, cleared: entry.at }]
   }
 
+  // So is one that's closed, which is marked as closed by hand.
+  claim if entry.event is :logged(logged)
+      and logged.act is :closing(closing)
+      and (old @open).get(closing.alarm) is some(before)
+      and before.first is some(first)
+      and first < day.end
+      and entry.at >= day.start {
+    @ended.last() is some(after)
+      and after.alarm == before.alarm
+      and after.first == first
+      and after.cleared == entry.at
+      and after.is_closed_by_hand
+  }
+
   claim every episode in old @ended { @ended.has(episode) }
 
   match entry.event {

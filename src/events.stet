@@ -24,6 +24,10 @@ pub Event is Json { tag = :member("type") }
 pub fn Event.is_by_hand(self) -> Bool { self is :logged(_) | :struck(_) }
 
 pub fn Event.closed_alarm(self) -> Str? {
+  claim if result is some(alarm) {
+    self is :logged(logged) and logged.act is :closing(closing) and closing.alarm == alarm
+  }
+
   if self is :logged(logged) and logged.act is :closing(closing) { closing.alarm } else { none }
 }
 

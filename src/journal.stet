@@ -86,6 +86,9 @@ fn each_entry(take reader: io.Reader, handle: fn(Entry)) {
 
 // The entry is on the disk when this returns.
 pub fn Turn.add(take self, entry: Entry) {
+  claim if succeeds { io.Appender.sync returned _ }
+  claim before io.Appender.sync(_) { io.Appender.add returned _ }
+
   var appender = take @appender
   is_torn = appender.file.read_exact(max(appender.size - 1, 0), 1) is some([last]) and last != '\n'
   appender.add("{if is_torn { "\n" } else { "" }}{json.encode(entry)}\n")

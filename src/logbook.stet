@@ -9,12 +9,21 @@ pub type Logbook { written: List<Written> = [] }
 pub fn Logbook.new() -> Logbook { Logbook {} }
 
 pub fn Logbook.add(edit self, entry: Entry, strike: Strike?, day: Day) {
+  // Each of the day's entries is kept, whether or not it's struck.
+  claim if entry.event is :logged(logged) and day.start <= entry.at < day.end {
+    @written == old @written + [Written { at: entry.at, logged, strike }]
+  } else {
+    @written == old @written
+  }
+
   if entry.event is :logged(logged) and day.has(entry.at) {
     @written.push(Written { at: entry.at, logged, strike })
   }
 }
 
 pub fn Logbook.in_order(self) -> List<Written> {
+  claim every each in @written { result.has(each) }
+
   @written.sorted_by(each => (each.at.seconds(), each.logged.number))
 }
 

@@ -180,6 +180,8 @@ fn run_close(options: Close, here: Zone) -> u8 {
 }
 
 fn write_entry(folder: Path, by: Str, typed_time: Str?, here: Zone, request: Request) -> u8 {
+  claim before io.write_stdout(_) { operator.write returned _ }
+
   // The clock is read first, so that a wait for the journal doesn't move the entry past an alarm.
   at = operator.time_of(typed_time, here, Clock.now())
   number = operator.write(folder, operator.words("--by", by), at, here, request)

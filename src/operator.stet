@@ -48,7 +48,11 @@ fn Numbers.learn(edit self, entry: Entry) {
 }
 
 // If a struck entry's line has been damaged, a new one with its number would be struck too.
-fn Numbers.next(self) -> Int { ((@logged.keys() + @struck.keys()).max() else 0) + 1 }
+fn Numbers.next(self) -> Int {
+  claim not @logged.has(result) and not @struck.has(result)
+
+  max(@logged.keys().max() else 0, @struck.keys().max() else 0) + 1
+}
 
 pub type Request = reading(name: Text, value: Text) | note(Text) | closing(Watch, why: Text)
 
@@ -62,12 +66,21 @@ type Draft {
 }
 
 fn Draft.learn(edit self, entry: Entry) {
+  claim if old @request is :closing(_, _) { Watch.add(entry: entry) called }
+
   @rounds.add(entry, @day)
   if edit @request is :closing(watch, _) { watch.add(entry) }
   @numbers.learn(entry)
 }
 
 fn Draft.act(self) -> Act {
+  // No closing is dated before a raising.
+  claim if succeeds and result is :closing(closing) {
+    @request is :closing(watch, _)
+      and watch.alarm == closing.alarm
+      and (watch.latest_raising else @at) <= @at
+  }
+
   time = @day.here.format("%Y-%m-%dT%H:%M", @at)
   plan = @rounds.plan_at(@at) else refuse("{time} is before the collector's first start")
   match @request {
@@ -92,6 +105,17 @@ fn Draft.act(self) -> Act {
 
 // Returns the entry's number, once it's on the disk.
 pub fn write(folder: Path, by: Str, at: Moment, here: Zone, take request: Request) -> Int {
+  claim if succeeds {
+    last journal.Turn.add(_, added) returned _
+      and added.at == at
+      and added.event is :logged(logged)
+      and logged.number == result
+      and last Draft.act returned act
+      and logged.act == act
+  }
+
+  claim if fails Refusal(_) { journal.Turn.add never called }
+
   day = Day.of(here.to_local(at).date, here) else panic("the clock is before the year 10000")
   var draft = Draft { request, at, day }
   turn = journal.take_turn(folder, edit draft, (edit known, entry) => known.learn(entry))
@@ -101,6 +125,9 @@ pub fn write(folder: Path, by: Str, at: Moment, here: Zone, take request: Reques
 }
 
 pub fn strike(folder: Path, take wanted: Strike, now: Moment) {
+  claim if succeeds { journal.Turn.add returned _ }
+  claim if fails Refusal(_) { journal.Turn.add never called }
+
   var numbers = Numbers {}
   turn = journal.take_turn(folder, edit numbers, (edit known, entry) => known.learn(entry))
   if not numbers.logged.has(wanted.number) { refuse("there's no entry {wanted.number}") }

@@ -24,6 +24,8 @@ pub type Outages {
 pub fn Outages.new() -> Outages { Outages {} }
 
 pub fn Outages.add(edit self, entry: Entry, day: Day) {
+  claim if entry.event is :logged(_) | :struck(_) { identical(self, old self) }
+
   match entry.event {
     :not_listening(outage) => @begin(entry.at, outage.reason)
     :started(_) => if @current is none and @last_entry is some(last) { @begin(last, died) }

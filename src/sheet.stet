@@ -46,6 +46,10 @@ pub fn Sheet.add(edit self, line: Line) {
       and UnclearMessages.add(entry: given) called
   }
 
+  // A struck entry reaches the log, and nothing else.
+  claim if line is :entry(given) | :struck(given, _) { Logbook.add(entry: given) called }
+  claim if line is :struck(_, _) { identical(self, Sheet { ..old self, logbook: @logbook }) }
+
   match line {
     :entry(entry) => {
       @logbook.add(entry, none, @day)
@@ -161,6 +165,12 @@ fn readings_section(table: Table, by_hand: [(Moment, HandReading)], day: Day) ->
 }
 
 fn hand_row(at: Moment, reading: HandReading, columns: [Column], day: Day) -> List<Text> {
+  // It's marked, and has its value in its own column alone.
+  claim result.size == columns.size + 1 and result[0].ends_with(" by hand")
+  claim every index, column in columns {
+    result.get(index + 1) == if column == reading.column { reading.value } else { "" }
+  }
+
   values = columns.map(column => if column == reading.column { copy reading.value } else { "" })
   [time_by_hand(at, day)] + values
 }

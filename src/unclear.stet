@@ -31,9 +31,23 @@ pub type UnclearMessages {
       is_filed(@numbers_by_alarm, alarm, number) == message.heard.could_have_raised().has(alarm)
     }
   }
+  // No closing counts for a message that's still to come.
+  claim every _, closings in @closings_by_alarm { closings.all(closed => closed.count <= @count) }
 
 spec fn is_filed(numbers_by_alarm: Map<Text, List<Int>>, alarm: Str, number: Int) -> Bool {
   numbers_by_alarm.get(alarm) is some(numbers) and numbers.has(number)
+}
+
+// Whether each alarm that it could have raised was closed after it came, and before the day began.
+spec fn was_seen_off(
+  closings_by_alarm: Map<Text, List<Closed>>,
+  message: Message,
+  day: Day,
+) -> Bool {
+  every alarm in message.heard.could_have_raised() {
+    closings_by_alarm.get(alarm) is some(closings)
+      and any closed in closings { closed.count > message.number and closed.at < day.start }
+  }
 }
 
 pub fn UnclearMessages.new() -> UnclearMessages { UnclearMessages {} }
@@ -55,6 +69,13 @@ pub fn UnclearMessages.add(edit self, entry: Entry, day: Day) {
   }
 
   claim every message in old @ended { @ended.has(message) }
+
+  // Only an alarm's own closing counts as one.
+  claim every alarm: Text {
+    if entry.event.closed_alarm() != alarm {
+      @closings_by_alarm.get(alarm) == (old @closings_by_alarm).get(alarm)
+    }
+  }
 
   match entry.event {
     :unclear_alarm(heard) => @begin(heard, entry.at, day)
@@ -108,6 +129,9 @@ fn UnclearMessages.clear(edit self, alarm: Str, at: Moment, day: Day) {
 
 // Whether each alarm that it could have raised has been closed since, and it missed this day.
 fn UnclearMessages.is_closed_for(self, day: Day, message: Message) -> Bool {
+  claim if result { not message.heard.could_have_raised().is_empty() }
+  claim if result and message.at < day.end { was_seen_off(@closings_by_alarm, message, day) }
+
   alarms = message.heard.could_have_raised()
   var is_before_day = true, is_after_day = message.at >= day.end
   for alarm in alarms {
@@ -126,7 +150,9 @@ pub fn UnclearMessages.on(self, day: Day) -> List<Message> {
   // unless it was closed by hand.
   claim every message in @ended { result.has(message) or @is_closed_for(day, message) }
   claim every _, message in @open {
-    if message.at < day.end { result.has(message) or @is_closed_for(day, message) }
+    if message.at < day.end {
+      result.has(message) or was_seen_off(@closings_by_alarm, message, day)
+    }
   }
 
   still_open = @open.values()

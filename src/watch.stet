@@ -16,6 +16,19 @@ pub type Watch {
 pub fn Watch.new(alarm: Str) -> Watch { Watch { alarm } }
 
 pub fn Watch.add(edit self, entry: Entry) {
+  // Each raising, certain or possible, holds a closing back until the alarm is heard to clear.
+  claim if (entry.event is :raised(message) and message.alarm == @alarm)
+      or (entry.event is :unclear_alarm(heard) and heard.could_have_raised().has(@alarm)) {
+    @latest_raising is some(latest) and latest >= entry.at
+  }
+
+  claim if old @latest_raising is some(before)
+      and not (entry.event is :cleared(message) and message.alarm == @alarm) {
+    @latest_raising is some(latest) and latest >= before
+  }
+
+  claim @alarm == old @alarm
+
   @position += 1
   match entry.event {
     :raised(message) => @note_raising([message.alarm], entry.at)
