@@ -70,7 +70,12 @@ pub fn UnclearMessages.add(edit self, entry: Entry, day: Day) {
 
   claim every message in old @ended { @ended.has(message) }
 
-  // Only an alarm's own closing counts as one.
+  // A closing is kept with its own time, and counts for no other alarm.
+  claim if entry.event.closed_alarm() is some(alarm) {
+    closed = Closed { at: entry.at, count: @count, count_at_reading: @count_at_reading }
+    @closings_by_alarm.get(alarm) == ((old @closings_by_alarm).get(alarm) else []) + [closed]
+  }
+
   claim every alarm: Text {
     if entry.event.closed_alarm() != alarm {
       @closings_by_alarm.get(alarm) == (old @closings_by_alarm).get(alarm)
