@@ -3,6 +3,7 @@
 ## Open questions about the spec
 1. **Should closing an alarm that only may have been raised give it a line under ALARMS?** It does, as a heard clearing would: first seen `not heard`, cleared `09:00 by hand`, and no message. So closing all three meanings of an unclear message adds three lines to that day.
 2. **Should an alarm that a wrong clock dated in the future be closable?** It isn't until that date, since a closing can be neither before the latest raising nor in the future. A heard clearing still ends it.
+3. **Should an alarm that's closed between a crash and the next start say "not listening for part of this"?** It doesn't, just as it wouldn't if its clearing had been heard then. The crash's time isn't known, and NOT LISTENING still shows the whole period.
 
 ## Rules that must always hold
 1. Digits from an alarm never become part of a reading, whatever bytes the shapes name. If a reply can be read in more than one way, none of them is used.
