@@ -1,9 +1,7 @@
 # Notes
 
 ## Open questions about the spec
-1. **Should closing an alarm that only may have been raised give it a line under ALARMS?** It does, as a heard clearing would: first seen `not heard`, cleared `09:00 by hand`, and no message. So closing all three meanings of an unclear message adds three lines to that day.
-2. **Should an alarm that a wrong clock dated in the future be closable?** It isn't until that date, since a closing can be neither before the latest raising nor in the future. A heard clearing still ends it.
-3. **Should an alarm that's closed between a crash and the next start say "not listening for part of this"?** It doesn't, just as it wouldn't if its clearing had been heard then. The crash's time isn't known, and NOT LISTENING still shows the whole period.
+1. **Should At say `by hand` when a low or a high was entered by hand?** It does, as `08:15 by hand`. The ticket gives At as just the hour and minute, but the value would then pass for the console's, which rule 8 forbids.
 
 ## Rules that must always hold
 1. Digits from an alarm never become part of a reading, whatever bytes the shapes name. If a reply can be read in more than one way, none of them is used.
@@ -15,6 +13,8 @@
 7. A closing never hides an alarm that was heard after the operator looked, even one that comes while the command runs.
 8. A value entered by hand never passes for the console's, and never fills or changes a round.
 9. An entry whose number was printed is never lost, even if it's struck or the power fails.
+10. Each low and high is a value that the same sheet shows for that reading, and none there is lower than the low or higher than the high.
+11. `--summary` adds its own section, and changes nothing else on the sheet.
 
 ### Their limits
 The spec names no console, so a profile describes one. The owner accepts that the rules assume these of it.
@@ -51,7 +51,15 @@ The spec names no console, so a profile describes one. The owner accepts that th
 - Rows and entries are put in order to the second, so a round that began a few milliseconds after 08:00 ties with an entry at 08:00, and comes first.
 - A reading by hand has the unit that its profile gave it. If none of the day's rounds has that column, it's added at the right, and makes no gaps.
 - An alarm can be closed if it's open, or if an open unclear message could have raised it and it hasn't been closed since. The closing can't be earlier than any raising, certain or possible, since the alarm was last heard to clear.
+- Closing an alarm that only may have been raised gives it a line under ALARMS, as a heard clearing would: first seen `not heard`, cleared `09:00 by hand`, and no message.
+- An alarm that a wrong clock dated in the future can't be closed until then. A heard clearing still ends it.
+- An alarm that's closed between a crash and the next start doesn't say "not listening for part of this". NOT LISTENING still shows the whole period.
 - A closing counts as a clearing at its own time, so an outage or a reading after that time doesn't touch the alarm. But it ends only what was in the journal before it: a raising that's recorded later starts a new line, however it's dated.
 - An unclear message ends by hand once each alarm that it could have raised has been closed since it came. The first such closing of each counts, and the message's last day is that of the latest of them.
 - A struck entry stays in the log of its own day. Everywhere else it's as if it had never been made.
 - An entry is no sign that the collector was running or listening, and doesn't date a damaged line.
+
+### Lows and highs
+- A reading by hand counts like any other value in its column, unless it's struck.
+- A name that has two units that day has two columns, and so two lines. Zero is equal to -0.0.
+- A cell that isn't a decimal number can't be compared, so it's never a low or a high. Only a damaged or edited journal has one, and READINGS still shows it.
