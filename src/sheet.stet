@@ -104,11 +104,12 @@ pub fn Sheet.text(self, now: Moment) -> Text {
   }
 
   table = @rounds.table(@day, now)
+  readings = Readings.of(table, @logbook.readings(), @day)
   log = @logbook.in_order()
   outages = @outages.on(@day, now, plan?.every_minutes else 1440)
   damaged = @damaged + @damaged_since_last_entry
   sections.append([
-    readings_section(table, @logbook.readings(), @day),
+    readings_section(readings),
     section("GAPS", gap_rows(table, @day)),
     section("ALARMS", alarm_rows(@episodes.on(@day), @day)),
     section(
@@ -137,31 +138,38 @@ fn section(title: Str, rows: [List<Text>], alignments: [unicode.Align] = []) -> 
   "{title}\n{unicode.format_table(rows, alignments)}"
 }
 
+// What READINGS shows. Each row has its time, and then a cell for each column.
+data Readings { columns: List<Column>, rows: List<List<Text>> }
+
 // Readings by hand join the rounds only here, so they can't fill a round or make a gap.
-fn readings_section(table: Table, by_hand: [(Moment, HandReading)], day: Day) -> Text {
+fn Readings.of(table: Table, by_hand: [(Moment, HandReading)], day: Day) -> Readings {
   var columns = copy table.columns, lines = List<(Moment, List<Text>)>()
+  for (_, reading) in by_hand { columns.push_unique(reading.column) }
+
   for row in table.rows {
-    values = row.cells.map(cell => if cell is :value(value) { copy value } else { "" })
+    var values = row.cells.map(cell => if cell is :value(value) { copy value } else { "" })
+    values.grow_to(columns.size, "")
     lines.push((row.at, [day.format(minutes, row.at)] + values))
   }
 
-  for (at, reading) in by_hand {
-    columns.push_unique(reading.column)
-    lines.push((at, hand_row(at, reading, columns, day)))
-  }
-
-  if lines.is_empty() { return section("READINGS", []) }
-
-  var rows: List<List<Text>> = [["Time"], [""]], alignments: List<unicode.Align> = [:left]
-  for column in columns {
-    rows[0].push(column.name)
-    rows[1].push(column.unit)
-    alignments.push(:right)
-  }
+  for (at, reading) in by_hand { lines.push((at, hand_row(at, reading, columns, day))) }
 
   // A round begins a moment after it's due, and should still tie with an entry for that time.
   lines.sort_by(line => line.0.seconds())
-  section("READINGS", rows + lines.map(line => copy line.1), alignments)
+  Readings { columns, rows: lines.map(line => copy line.1) }
+}
+
+fn readings_section(readings: Readings) -> Text {
+  if readings.rows.is_empty() { return section("READINGS", []) }
+
+  var headings: List<List<Text>> = [["Time"], [""]], alignments: List<unicode.Align> = [:left]
+  for column in readings.columns {
+    headings[0].push(column.name)
+    headings[1].push(column.unit)
+    alignments.push(:right)
+  }
+
+  section("READINGS", headings + readings.rows, alignments)
 }
 
 fn hand_row(at: Moment, reading: HandReading, columns: [Column], day: Day) -> List<Text> {
