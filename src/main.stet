@@ -1,5 +1,5 @@
 // readings collect --profile FILE --data FOLDER [--once] --console PROGRAM [-- ARGUMENT...]
-// readings sheet --data FOLDER [--date DATE]
+// readings sheet --data FOLDER [--date DATE] [--summary]
 // readings enter --data FOLDER --by NAME [--at TIME] --reading NAME --value V
 // readings note --data FOLDER --by NAME [--at TIME] --text TEXT
 // readings close --data FOLDER --by NAME [--at TIME] --alarm NAME --text WHY
@@ -55,6 +55,7 @@ data Collect {
 data SheetOptions {
   data: cli.File,    // where the journal is
   date: time.Date?,  // the day to print, as 2027-01-07, if it isn't today
+  summary: Bool,     // add each reading's low and high for the day
 }
 
 data Enter {
@@ -160,7 +161,7 @@ fn run_sheet(options: SheetOptions, here: Zone) -> u8 {
 
   var daily = Sheet.new(Day.of(date, here) else panic("the clock is before the year 10000"))
   journal.each_line(options.data.path(), line => daily.add(line))
-  io.write_stdout(daily.text(now))
+  io.write_stdout(daily.text(now, has_summary: options.summary))
   0
 }
 

@@ -5,9 +5,11 @@ import server/scenarios {
   CommandResult, check_concurrent, power_loss, read_file, read_file_bytes, run_command,
   start_command, wait, write_file,
 }
-import ./history { started }
+import ./events { Column, Entry, Outage, Outcome }
+import ./history { entry, started }
 import ./plant_in_may {
-  lines_of, expect_entry, expect_refusal, journal_file, may_journal, sheet_on,
+  columns, lines_of, expect_entry, expect_refusal, journal_file, may_journal, round, sheet_on,
+  start,
 }
 import ./samples { sample_json }
 
@@ -522,5 +524,187 @@ test "an alarm that comes while it's being closed isn't hidden" with scenarios {
     expect sheet_on("2027-03-01")
       .lines()
       .any(line => line.starts_with("Alarm 17") and line.contains("NOT YET"))
+  })
+}
+
+// The rest of the sheet has to be just as it is without the option.
+fn expect_summary(date: Str, summary: Str) {
+  (top, some(rest)) = sheet_on(date).cut_text("\nGAPS\n") else panic("every sheet has GAPS")
+  expect not top.contains("LOWS AND HIGHS")
+  expect run_command("sheet --data d --date {date} --summary")
+    == CommandResult { stdout: "{top}\nLOWS AND HIGHS\n{summary}\n\nGAPS\n{rest}" }
+}
+
+// Each word is a value, or _ for a gap.
+fn round_of(when: Str, words: Str, asked: List<Column> = columns()) -> List<Entry> {
+  outcomes =
+    words.words().map(word => if word == "_" { Outcome.missing(:no_reply) } else { :value(word) })
+  round("2026-05-{when}", outcomes, asked)
+}
+
+fn write_journal(parts: [List<Entry>]) { write_file(journal_file, lines_of(parts.join([]))) }
+
+test "the summary has each reading's low and high, from that day's values alone" with scenarios {
+  with_tool(() => {
+    write_journal([
+      start("2026-05-04 00:00", 360),
+      round_of("04 00:00", "72.4 0.62"),
+      round_of("04 06:00", "9.5 _"),
+      round_of("04 12:00", "10.2 0.05"),
+      round_of("04 18:00", "100.0 0.41"),
+      round_of("05 00:00", "70.0 _"),
+      round_of("05 12:00", "68.0 _"),
+      round_of("05 18:00", "70.0 _"),
+      round_of("06 00:00", "5.0 0.70"),
+    ])
+    expect sheet_on("2026-05-04") == """
+      Plant
+      Daily sheet for 2026-05-04 (UTC)
+
+      READINGS
+      Time    Tank  Free chlorine
+                 %           mg/L
+      00:00   72.4           0.62
+      06:00    9.5
+      12:00   10.2           0.05
+      18:00  100.0           0.41
+
+      GAPS
+      06:00  Free chlorine  no whole reply came in time
+
+      ALARMS
+      none
+
+      UNCLEAR ALARM MESSAGES (check these at the console)
+      none
+
+      NOT LISTENING (alarms may have been missed)
+      none
+
+      TEXT KEPT FOR THE OPERATOR
+      none
+
+      """
+
+    expect_summary("2026-05-03", "none")
+    expect_summary(
+      "2026-05-04",
+      """
+        Reading        Unit   Low  At      High  At
+        Tank           %      9.5  06:00  100.0  18:00
+        Free chlorine  mg/L  0.05  12:00   0.62  00:00
+        """,
+    )
+    expect_summary(
+      "2026-05-05",
+      """
+        Reading        Unit   Low  At     High  At
+        Tank           %     68.0  12:00  70.0  00:00
+        Free chlorine  mg/L
+        """,
+    )
+
+    // Every round was missed, so READINGS has rows, but no value.
+    expect_summary(
+      "2026-05-07",
+      """
+        Reading        Unit  Low  At  High  At
+        Tank           %
+        Free chlorine  mg/L
+        """,
+    )
+  })
+}
+
+test "the summary compares values exactly, and prints them as they're written" with scenarios {
+  asked: List<Column> = [
+    Column { name: "Air", unit: "C" },
+    Column { name: "Free chlorine", unit: "mg/L" },
+    Column { name: "Meter", unit: "L" },
+  ]
+  with_tool(() => {
+    write_journal([
+      start("2026-05-04 00:00", 360, asked),
+      round_of("04 00:00", "-2.5 0.50 100000000000000000000.2", asked),
+      round_of("04 06:00", "-10.0 +0.5 100000000000000000000.1", asked),
+      round_of("04 12:00", "-0.0 0.5 100000000000000000000.25", asked),
+      round_of("04 18:00", "0 00.500 100000000000000000000.3", asked),
+      round_of("05 00:00", "1 1 1", asked),
+    ])
+    expect_summary(
+      "2026-05-04",
+      """
+        Reading        Unit                      Low  At                        High  At
+        Air            C                       -10.0  06:00                     -0.0  12:00
+        Free chlorine  mg/L                     0.50  00:00                     0.50  00:00
+        Meter          L     100000000000000000000.1  06:00  100000000000000000000.3  18:00
+        """,
+    )
+  })
+}
+
+test "the summary has a line for each column, when the profile changes during the day"
+    with scenarios {
+  asked: List<Column> = [
+    Column { name: "Tank", unit: "m" },
+    Column { name: "Free chlorine", unit: "mg/L" },
+    Column { name: "pH", unit: "" },
+  ]
+  with_tool(() => {
+    write_journal([
+      start("2026-05-04 00:00", 720),
+      round_of("04 00:00", "72.4 0.62"),
+      [entry("2026-05-04 11:59", :not_listening(Outage { reason: "the collector was stopped" }))],
+      start("2026-05-04 12:00", 720, asked),
+      round_of("04 12:00", "3.10 0.58 7.2", asked),
+      round_of("05 00:00", "3.00 0.55 7.1", asked),
+    ])
+    expect_summary(
+      "2026-05-04",
+      """
+        Reading        Unit   Low  At     High  At
+        Tank           %     72.4  00:00  72.4  00:00
+        Free chlorine  mg/L  0.58  12:00  0.62  00:00
+        Tank           m     3.10  12:00  3.10  12:00
+        pH                    7.2  12:00   7.2  12:00
+        """,
+    )
+  })
+}
+
+test "a low or a high that was entered by hand says so, and a struck one doesn't count"
+    with scenarios {
+  in_may(() => {
+    enter = "enter --by Op1 --at 2026-05-05T"
+    expect_entry(1, "{enter}00:00 --reading 'Free chlorine' --value 0.58")  // Beside a gap.
+    expect_entry(2, "{enter}08:15 --reading 'Free chlorine' --value 5.8")
+    expect_strike(2, "point misplaced")
+    expect_entry(3, "{enter}00:00 --reading Tank --value 68")  // It ties with the round above it.
+    expect_entry(4, "{enter}08:15 --reading Tank --value 71.50")  // And this, with the one below.
+    expect_summary(
+      "2026-05-05",
+      """
+        Reading        Unit   Low  At              High  At
+        Tank           %     68.0  00:00          71.50  08:15 by hand
+        Free chlorine  mg/L  0.58  00:00 by hand   0.61  12:00
+        """,
+    )
+  })
+}
+
+test "a column that only has readings by hand is in the summary" with scenarios {
+  in_may(() => {
+    write_file(journal_file, may_journal() + lines_of([started("2026-05-06 13:00", 1440, ["pH"])]))
+    expect_entry(1, "enter --by Op1 --at 2026-05-06T12:59 --reading Tank --value 7")
+    expect_entry(2, "enter --by Op1 --at 2026-05-06T13:00 --reading pH --value 7.2")
+    expect_summary(
+      "2026-05-06",
+      """
+        Reading        Unit   Low  At             High  At
+        Tank           %        7  12:59 by hand  73.2  00:00
+        Free chlorine  mg/L  0.64  00:00          0.64  00:00
+        pH             %      7.2  13:00 by hand   7.2  13:00 by hand
+        """,
+    )
   })
 }

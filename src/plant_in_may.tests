@@ -4,6 +4,7 @@ import json
 import server/scenarios { CommandResult, read_file, run_command }
 import ./events { AlarmMessage, Column, Entry, Event, Outcome, Plan, Result, UnclearAlarm }
 import ./history { at, entry }
+import ./profile { Minutes }
 
 pub const journal_file = "d/journal.jsonl"
 
@@ -17,20 +18,24 @@ fn unclear(when: Str, text: Str, could_be: List<Text>) -> Entry {
   entry(when, :unclear_alarm(UnclearAlarm { could_be, text }))
 }
 
-fn columns() -> List<Column> {
+pub fn columns() -> List<Column> {
   [Column { name: "Tank", unit: "%" }, Column { name: "Free chlorine", unit: "mg/L" }]
 }
 
-fn round(when: Str, outcomes: [Outcome]) -> List<Entry> {
+pub fn round(when: Str, outcomes: [Outcome], asked: List<Column> = columns()) -> List<Entry> {
   List.filled_by(outcomes.size, index => Entry {
     at: at(when) + 1s * (index + 1),
-    event: :reading(Result { round: at(when), column: columns()[index], outcome: outcomes[index] }),
+    event: :reading(Result { round: at(when), column: asked[index], outcome: outcomes[index] }),
   })
 }
 
+pub fn start(when: Str, every_minutes: Minutes, asked: List<Column> = columns()) -> List<Entry> {
+  plan = Plan { plant: "Plant", every_minutes, columns: asked }
+  [entry(when, :started(plan)), entry(when, :listening)]
+}
+
 pub fn may_journal() -> Text {
-  plan = Plan { plant: "Plant", every_minutes: 720, columns: columns() }
-  lines_of([entry("2026-05-04 00:00", :started(plan)), entry("2026-05-04 00:00", :listening)])
+  lines_of(start("2026-05-04 00:00", 720))
     + lines_of(round("2026-05-04 00:00", [:value("72.4"), :value("0.62")]))
     + lines_of([
       fault_23("2026-05-04 08:00"),

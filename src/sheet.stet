@@ -4,6 +4,7 @@ import unicode
 import ./day { Day }
 import ./episodes { Episode, Episodes }
 import ./events { Act, Column, Entry, HandReading }
+import ./extremes { Extremes }
 import ./journal { Line }
 import ./logbook { Logbook, Written }
 import ./outages { Outages, Period }
@@ -92,7 +93,7 @@ fn note(edit texts: Texts, description: Str, text: Str, at: Moment) {
   repeats.count += 1
 }
 
-pub fn Sheet.text(self, now: Moment) -> Text {
+pub fn Sheet.text(self, now: Moment, has_summary: Bool = false) -> Text {
   plan = @rounds.plan_at(@day.end - 1ms)
   var sections: List<Text> = [
     "Daily sheet for {@day.date} ({@day.here.format("%Z", @day.start)})\n",
@@ -108,8 +109,9 @@ pub fn Sheet.text(self, now: Moment) -> Text {
   log = @logbook.in_order()
   outages = @outages.on(@day, now, plan?.every_minutes else 1440)
   damaged = @damaged + @damaged_since_last_entry
+  sections.push(readings_section(readings))
+  if has_summary { sections.push(summary_section(readings)) }
   sections.append([
-    readings_section(readings),
     section("GAPS", gap_rows(table, @day)),
     section("ALARMS", alarm_rows(@episodes.on(@day), @day)),
     section(
@@ -184,6 +186,22 @@ fn hand_row(at: Moment, reading: HandReading, columns: [Column], day: Day) -> Li
 }
 
 fn time_by_hand(at: Moment, day: Day) -> Text { "{day.format(minutes, at)} by hand" }
+
+fn summary_section(readings: Readings) -> Text {
+  if readings.rows.is_empty() { return section("LOWS AND HIGHS", []) }
+
+  var rows: List<List<Text>> = [["Reading", "Unit", "Low", "At", "High", "At"]]
+  for index in 0..readings.columns.size { rows.push(summary_row(readings, index)) }
+  section("LOWS AND HIGHS", rows, [:left, :left, :right, :left, :right, :left])
+}
+
+// Each time is just as its row has it, so a value by hand doesn't pass for the console's.
+fn summary_row(readings: Readings, index: Size) -> List<Text> {
+  column = readings.columns[index]
+  cells = readings.rows.map(row => copy row[index + 1])
+  Extremes { low, high } = Extremes.of(cells) else return [column.name, column.unit]
+  [column.name, column.unit, cells[low], readings.rows[low][0], cells[high], readings.rows[high][0]]
+}
 
 // A line for each reason in each round, with the readings that it left blank.
 fn gap_rows(table: Table, day: Day) -> List<List<Text>> {
