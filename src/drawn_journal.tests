@@ -44,13 +44,19 @@ pub fn Journal.printed(self, date: Str, title: Str) -> Text {
   section_of(@entries.map(entry => Line.entry(entry)), date, title)
 }
 
-// What the real sheet has under a title, when it's printed after all three days.
-pub fn section_of(lines: [Line], date: Str, title: Str) -> Text {
+// The real sheet, when it's printed after all three days.
+pub fn whole_sheet(lines: [Line], date: Str, has_summary: Bool = false) -> Text {
   day = Day.of(time.Date.read(date) else panic("that's a date"), central())
   var daily = Sheet.new(day else panic("that's a day"))
   for line in lines { daily.add(line) }
+  daily.text(moment("2027-11-10T00:00:00Z"), has_summary)
+}
 
-  text = daily.text(moment("2027-11-10T00:00:00Z"))
+pub fn section_of(lines: [Line], date: Str, title: Str) -> Text {
+  under(title, whole_sheet(lines, date))
+}
+
+pub fn under(title: Str, text: Str) -> Text {
   (_, some(from_title)) = text.cut_text("\n\n{title}") else panic("the sheet has that section")
   (_, some(body)) = from_title.cut_text("\n\n").0.cut('\n') else panic("a section has a body")
   body.trim_suffix("\n")
