@@ -1,12 +1,14 @@
 #!/usr/bin/env python3
-"""Runs the built program on an alarm storm, on line noise and on years of journal."""
+"""Runs the built program on an alarm storm, on line noise, on years of journal and on a full day."""
 import datetime
 import fcntl
 import json
 import os
+import random
 import subprocess
 import sys
 import time
+from decimal import Decimal
 from pathlib import Path
 
 PROGRAM = os.environ["PROGRAM"]
@@ -126,8 +128,31 @@ def a_closing_in_those_years_leaves_the_journal_free_while_it_reads():
     assert "by hand  STUCK (43800 times)" in sheet("years", "--date", "2024-11-03")
 
 
+def a_round_each_minute_of_the_longest_values_has_exact_lows_and_highs():
+    draw = random.Random(1)
+    times = [f"{minute // 60:02}:{minute % 60:02}" for minute in range(1440)]
+    columns = [{"name": f"R{n}", "unit": "%"} for n in range(50)]
+    # Each value has 256 bytes, and only its sign and its last digits differ.
+    values = [{at: f"{draw.choice('+-')}{'9' * 126}.{draw.randrange(300):0128}" for at in times} for _ in columns]
+    os.mkdir("full")
+    with open("full/journal.jsonl", "w") as journal:
+        for minute in times:
+            at = f"2026-05-04T{minute}:00-05:00"
+            for column, taken in zip(columns, values):
+                event = {"type": "reading", "round": at, "column": column, "outcome": {"value": taken[minute]}}
+                journal.write(json.dumps({"at": at, "event": event}) + "\n")
+
+    text = sheet("full", "--date", "2026-05-04", "--summary")
+    lines = text.split("LOWS AND HIGHS\n")[1].split("\n\n")[0].splitlines()[1:]
+    assert len(lines) == len(columns)
+    for line, column, taken in zip(lines, columns, values):
+        low, high = (pick(times, key=lambda at: Decimal(taken[at])) for pick in (min, max))
+        assert line.split() == [column["name"], "%", taken[low], low, taken[high], high]
+
+
 a_storm_spoils_no_reading_and_loses_no_alarm()
 noise_gives_no_reading_and_is_safe_to_print("noise", "{id:digits:2}")
 noise_gives_no_reading_and_is_safe_to_print("loose-noise", "{id:digits}")
 five_years_of_journal_give_one_day()
 a_closing_in_those_years_leaves_the_journal_free_while_it_reads()
+a_round_each_minute_of_the_longest_values_has_exact_lows_and_highs()
