@@ -4,9 +4,10 @@ import unicode
 import ./day { Day }
 import ./episodes { Episode, Episodes }
 import ./events { Act, Column, Entry, HandReading }
-import ./extremes { Extremes }
+import ./extremes { Extremes, is_high, is_low }
 import ./journal { Line }
 import ./logbook { Logbook, Written }
+import ./number { is_number }
 import ./outages { Outages, Period }
 import ./printable { printable }
 import ./rounds { Rounds, Table }
@@ -197,6 +198,19 @@ fn summary_section(readings: Readings) -> Text {
 
 // Each time is just as its row has it, so a value by hand doesn't pass for the console's.
 fn summary_row(readings: Readings, index: Size) -> List<Text> {
+  spec shown = readings.rows.map(row => row.get(index + 1) else "")
+  claim result.get(0) == readings.columns[index].name
+    and result.get(1) == readings.columns[index].unit
+  claim result.size == if (any cell in shown { is_number(cell) }) { 6 } else { 2 }
+  claim if result is [_, _, low, low_time, high, high_time] {
+    (any at, row in readings.rows {
+      is_low(shown, at) and low == shown[at] and low_time == row.get(0)
+    })
+      and any at, row in readings.rows {
+        is_high(shown, at) and high == shown[at] and high_time == row.get(0)
+      }
+  }
+
   column = readings.columns[index]
   cells = readings.rows.map(row => copy row[index + 1])
   Extremes { low, high } = Extremes.of(cells) else return [column.name, column.unit]
