@@ -1,10 +1,10 @@
 // Finds the low and the high among a column's cells, as the sheet prints them.
-import ./number { Number, is_less, is_number, order_is_transitive }
+import ./number { Number, is_less, is_number }
 
 // The positions of the two cells.
 pub data Extremes { low: Size, high: Size }
 
-// No number is lower, and each one above it is higher.
+// No number is lower, and each earlier one is higher.
 pub spec fn is_low(cells: [Text], at: Int) -> Bool {
   0 <= at < cells.size and is_number(cells[at]) and every index, cell in cells {
     if is_number(cell) {
@@ -13,7 +13,7 @@ pub spec fn is_low(cells: [Text], at: Int) -> Bool {
   }
 }
 
-// No number is higher, and each one above it is lower.
+// No number is higher, and each earlier one is lower.
 pub spec fn is_high(cells: [Text], at: Int) -> Bool {
   0 <= at < cells.size and is_number(cells[at]) and every index, cell in cells {
     if is_number(cell) {
@@ -26,16 +26,6 @@ pub spec fn is_high(cells: [Text], at: Int) -> Bool {
 pub fn Extremes.of(cells: [Text]) -> Extremes? {
   claim (result is none) == every cell in cells { not is_number(cell) }
   claim if result is some(found) { is_low(cells, found.low) and is_high(cells, found.high) }
-
-  prove every lower in cells {
-    every higher in cells {
-      every third in cells {
-        if is_less(lower, higher) { is_less(lower, third) or is_less(third, higher) }
-      }
-    }
-  } by {
-    order_is_transitive(lower, higher, third)
-  }
 
   var low: (Size, Number)? = none, high: (Size, Number)? = none
   for index, cell in cells {

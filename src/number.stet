@@ -29,17 +29,6 @@ pub spec fn is_less(one: [u8], other: [u8]) -> Bool {
   numerator_of(one) * denominator_of(other) < numerator_of(other) * denominator_of(one)
 }
 
-// Wherever a third number lies, it's above the lower of two or below the higher.
-pub proof fn order_is_transitive(lower: [u8], higher: [u8], third: [u8]) {
-  claim if is_less(lower, higher) { is_less(lower, third) or is_less(third, higher) }
-
-  (a, b, c) = (numerator_of(lower), numerator_of(higher), numerator_of(third))
-  (x, y, z) = (denominator_of(lower), denominator_of(higher), denominator_of(third))
-  scaling_keeps_order(a * y, b * x, z)
-  scaling_keeps_order(a * z, c * x, y)
-  scaling_keeps_order(c * y, b * z, x)
-}
-
 pub spec fn Number.is_written_as(self, text: [u8]) -> Bool {
   @numerator.value() == numerator_of(text) and @denominator.value() == denominator_of(text)
 }
@@ -55,6 +44,8 @@ pub fn Number.parse(text: Str) -> Number? {
 
   fraction = after_point else ""
   digits = try Nat.parse_decimal(whole + fraction, max_digits: text.size)
+
+  // Leaving out the sign and the point leaves just the digits.
   prove text.bytes.filter(byte => byte is '0'..='9') == whole.bytes + fraction.bytes by {
     sign = text.bytes[..text.size - unsigned.size]
     point = unsigned.bytes[whole.size..unsigned.size - fraction.size]
