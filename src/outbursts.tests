@@ -6,7 +6,7 @@ import system { FakeDisk, FakeLog }
 import ./collector
 import ./fake_console { recorded }
 import ./profile { Profile }
-import ./scripted_console { Make, Outburst, ScriptedConsole }
+import ./scripted_console { Code, Make, Message, Outburst, ScriptedConsole, Step, Wording }
 import ./wire { Wire }
 
 with Wire = ScriptedConsole {}, Log = FakeLog.new()
@@ -33,8 +33,6 @@ fn round_with(make: Make, take outburst: Outburst) -> List<Text> {
   })
 }
 
-const true_values: List<Text> = ["72.4", "12.85", "0.62"]
-
 test "the end of an alarm that another broke into isn't the next reading" {
   is_answered = each(true, false)
   if not is_answered { _ = Wire.values.swap_remove("TOWER") }
@@ -58,4 +56,63 @@ test "the end of an id that another alarm broke into doesn't join the next readi
     },
   )
   expect values == ["72.4", outcome, "0.62"]
+}
+
+// These end a gathering, outlast a timeout, and outlast all the marker's tries.
+table Pause | time: Duration {
+  brief     | 300ms
+  long      | 6s
+  very_long | 40s
+}
+
+fn expect_true_or_blank(values: [Text]) {
+  expect values.size == 3
+  for index, truth in ["72.4", "12.85", "0.62"] {
+    expect values[index] == truth or values[index].to_float() is none
+  }
+}
+
+// Here a reply has nothing around its number, so the harm is likeliest.
+test "wherever one alarm breaks into another between two answers, each reading is true or blank" {
+  make = Make {
+    wording: each(Wording.all),
+    code: each(Code.all),
+    has_echo: false,
+    has_label: false,
+    has_prompt: false,
+  }
+
+  outer = make.text_of(Message { is_fault: each(true, false), is_clearing: false, id: 17 })
+  inner = make.text_of(Message { is_fault: each(true, false), is_clearing: false, id: 18 })
+  cut = each(1..outer.size)
+  expect_true_or_blank(round_with(make, Outburst {
+    answer: 1,
+    steps: [:print(outer[..cut] + inner), :pause(300ms), :print(outer[cut..])],
+  }))
+}
+
+type Answer = Int where 0 <= it <= 2
+
+// Each is inside the one before, which it cuts at some byte, and may be followed by a pause.
+type Nest = List<(Message, u8, Pause?)> where 2 <= it.size <= 3
+
+test "however alarms break into each other and pause, each reading is true or blank" (
+  make: Make,
+  answer: Answer,
+  bytes_left: u8,
+  nest: Nest,
+) {
+  var before = List<Step>(), after = List<Step>()
+  for (message, position, pause) in nest {
+    text = make.text_of(message)
+    cut = 1 + Int(position) % (text.size - 1)
+    before.push(:print(text[..cut]))
+    after = [Step.print(text[cut..]), Step.pause(pause?.time else 0s)] + after
+  }
+
+  expect_true_or_blank(round_with(make, Outburst {
+    answer,
+    bytes_left: each(0, Size(bytes_left % 32)),
+    steps: before + after,
+  }))
 }

@@ -1,25 +1,25 @@
-// Consoles of several makes, in simulated time, each with the profile that describes it. One answers
-// every question truly and in order, and prints a test's own text where the test says.
+// Consoles of several makes, in simulated time, each with the profile that describes it. One
+// answers every question truly and in order, and prints a test's own text where the test says.
 import json
 import sim
 import ./profile { Profile }
 import ./wire { Wire }
 
 // How a console words an Alarm.
-pub table Wording | raised: Str | cleared: Str {
-  starred | `\r\n*** ALARM {id:digits} {text} ***\r\n` | `\r\n*** ALARM {id:digits} CLEARED ***\r\n`
-  line | `ALARM {id:digits:2} {text}\r\n` | `NORMAL {id:digits:2}\r\n`
-  wordy_line | `ALARM {id:digits:2} {text}\r\n` | `NORMAL {id:digits:2} {text}\r\n`
-  suffixed_line | `ALARM {id:digits:2} {text}\r\n` | `ALARM {id:digits:2} {text} CLEARED\r\n`
-  brackets | `[ALARM {id:digits:2} {text}]` | `[CLEARED {id:digits:2} {text}]`
-  suffixed_brackets | `[ALARM {id:digits:2} {text}]` | `[ALARM {id:digits:2} {text} CLEARED]`
+pub table Wording   | raised: Str                                | cleared: Str {
+  starred           | `\r\n*** ALARM {id:digits} {text} ***\r\n` | `\r\n*** ALARM {id:digits} CLEARED ***\r\n`
+  line              | `ALARM {id:digits:2} {text}\r\n`           | `NORMAL {id:digits:2}\r\n`
+  wordy_line        | `ALARM {id:digits:2} {text}\r\n`           | `NORMAL {id:digits:2} {text}\r\n`
+  suffixed_line     | `ALARM {id:digits:2} {text}\r\n`           | `ALARM {id:digits:2} {text} CLEARED\r\n`
+  brackets          | `[ALARM {id:digits:2} {text}]`             | `[CLEARED {id:digits:2} {text}]`
+  suffixed_brackets | `[ALARM {id:digits:2} {text}]`             | `[ALARM {id:digits:2} {text} CLEARED]`
 }
 
 // How it words a Fault.
-pub table Code | raised: Str | cleared: Str {
-  fixed | `!F{id:digits:2}` | `!R{id:digits:2}`
-  trailing | `!F{id:digits}` | `!R{id:digits}`
-  leading | `{id:digits}#F` | `{id:digits}#R`
+pub table Code | raised: Str       | cleared: Str {
+  fixed        | `!F{id:digits:2}` | `!R{id:digits:2}`
+  trailing     | `!F{id:digits}`   | `!R{id:digits}`
+  leading      | `{id:digits}#F`   | `{id:digits}#R`
 }
 
 pub data Make {
@@ -30,9 +30,14 @@ pub data Make {
   has_prompt: Bool = true,
 }
 
-fn Make.label(self) -> Str { if @has_label { "LT = " } else { "" } }
+fn Make.label(self) -> Str {
+  if @has_label { "LT = " } else { "" }
+}
 
-fn Make.prompt(self) -> Str { if @has_prompt { "WTP> " } else { "" } }
+// A profile is refused if its answers end as an alarm may begin, so starred alarms need a prompt.
+fn Make.prompt(self) -> Str {
+  if @has_prompt or @wording is :starred { "WTP> " } else { "" }
+}
 
 pub fn Make.profile(self) -> Profile {
   reply = json.quote("{@label()}\{value}\r\n")
@@ -83,14 +88,16 @@ pub fn Make.text_of(self, message: Message) -> Text {
 
 pub type Step = print(Text) | pause(Duration)
 
-// It lands in one answer, with that many of its bytes still to come. The first marker's is answer 0.
+// It lands in one answer, with that many of its bytes still to come. The first marker's is
+// answer 0.
 pub data Outburst { answer: Size, bytes_left: Size = 0, steps: List<Step> }
 
 pub shared type ScriptedConsole {
   pub make: Make = Make {},
   pub outburst: Outburst? = none,
   // A question that's not here gets no answer.
-  pub values: Map<Text, Text> = Map.of_pairs([("TANK", "72.4"), ("TOWER", "12.85"), ("CL2", "0.62")]),
+  pub values: Map<Text, Text> =
+    Map.of_pairs([("TANK", "72.4"), ("TOWER", "12.85"), ("CL2", "0.62")]),
   pub answers: Size = 0,
   // What it has yet to print, and when.
   pub output: List<(Moment, Text)> = [],

@@ -3,10 +3,11 @@
 import ./answers { Verdict }
 import ./events { AlarmMessage, Event, KeptText, UnclearAlarm, WhyKept }
 import ./interruptions { Cluster, Search, Sighting }
+import ./nesting
 import ./printable { printable }
 import ./profile { Meaning, Profile, Question }
 import ./shapes { Shape }
-import ./untangling
+import ./untangling { could_be_arriving }
 
 // The event is about text[start..end].
 pub data Finding { start: Size, end: Size, event: Event }
@@ -53,6 +54,15 @@ pub fn sort_answer(text: [u8], question: Question, verdict: Verdict, plant: Prof
   claim if verdict is not :answered(_)
       and locate_in_answer(text, question, verdict, plant) returns located {
     result.end == located.end and loses_no_text(result.findings, text, located, plant)
+  }
+
+  // After a clean answer, the next question is typed at once. So an alarm that may still be
+  // arriving is held back from its first byte, even if others have landed in it.
+  claim if verdict is :answered(_)
+      and nesting.candidates(text, plant.interruptions) is some(nested) {
+    every start in nested.open_starts {
+      if could_be_arriving(text, nested, question.expected(), start) { result.end <= start }
+    }
   }
 
   located = locate_in_answer(text, question, verdict, plant)

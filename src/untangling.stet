@@ -76,6 +76,17 @@ pub spec fn could_be_printing(
     or any start in candidates.open_starts { could_print(text, candidates, expected, start, kept) }
 }
 
+// Whether an interruption that began at `start` may be what the console is still printing.
+pub spec fn could_be_arriving(
+  text: [u8],
+  candidates: Candidates,
+  expected: [Shape],
+  start: Size,
+) -> Bool {
+  candidates.open_starts.has(start)
+    and any kept: List<u8> { could_print(text, candidates, expected, start, kept) }
+}
+
 // Returns none if there are too many ways to follow.
 pub fn untangle(text: [u8], candidates: Candidates, expected: [Shape]) -> Tangle? {
   require candidates.are_within(text)
