@@ -4,7 +4,7 @@
 1. **Should At say `by hand` when a low or a high was entered by hand?** It does, as `08:15 by hand`. The ticket gives At as just the hour and minute, but the value would then pass for the console's, which rule 8 forbids.
 
 ## Rules that must always hold
-1. Digits from an alarm never become part of a reading, whatever bytes the shapes name. If a reply can be read in more than one way, none of them is used.
+1. Digits from an alarm never become a reading or part of one, or push a reply on to the next question, whatever bytes the shapes name. That holds for alarms inside each other, however long they pause, if the console finishes them before it prints anything else. If a reply can be read in more than one way, none of them is used.
 2. A late reply is never credited to a later question.
 3. A missing reading stays blank, with a reason. It's never filled from another time.
 4. Each alarm is shown from its first appearance to its clearing, heard or by hand, and is never cleared by a guess. One that may have been raised stays on every day's sheet until one of its meanings is heard to clear, or the operator has closed them all.

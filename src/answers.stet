@@ -3,7 +3,7 @@ import ./interruptions
 import ./nesting
 import ./profile { Interruption, Question }
 import ./shapes { Shape }
-import ./untangling { could_be_printing }
+import ./untangling { could_be_arriving, could_be_printing }
 
 pub type Verdict =
   | answered(value: List<u8>)  // The value is empty if the question asks for none.
@@ -66,6 +66,21 @@ fn survives_nesting(only: [u8], text: [u8], question: Question, known: [Interrup
   candidates = nesting.candidates(text, known) else return false
   tangle = untangling.untangle(text, candidates, question.expected()) else return false
   tangle.remainders.all(kept => kept == only)
+}
+
+// Where the text of a clean answer stops being settled, if interruptions may land inside each
+// other.
+pub fn settled_end(text: [u8], question: Question, known: [Interruption]) -> Size {
+  claim if nesting.candidates(text, known) is some(nested) {
+    every start in nested.open_starts {
+      if could_be_arriving(text, nested, question.expected(), start) { result <= start }
+    }
+  }
+
+  candidates = nesting.candidates(text, known) else panic("a clean answer has few enough ways")
+  tangle = untangling.untangle(text, candidates, question.expected())
+    else panic("a clean answer has one remainder")
+  tangle.settled_end()
 }
 
 fn judge_remainder(kept: [u8], question: Question) -> Verdict {

@@ -78,10 +78,17 @@ pub fn sort_answer(text: [u8], question: Question, verdict: Verdict, plant: Prof
 }
 
 fn locate_in_answer(text: [u8], question: Question, verdict: Verdict, plant: Profile) -> Located {
-  var located = locate(text, interruptions.search(text, plant.interruptions), question.expected())
+  known = plant.interruptions
+  limit = if verdict is :answered(_) {
+    answers.settled_end(text, question, known)
+  } else {
+    text.size
+  }
+
+  var located = locate(text, interruptions.search(text, known), question.expected(), limit)
   if verdict is :garbled | :unfinished { located.hold_whole_line(text) }
   if verdict is not :answered(_) {
-    interruptions.mark_broken(edit located.clusters, text, plant.interruptions)
+    interruptions.mark_broken(edit located.clusters, text, known)
   }
 
   located
@@ -100,7 +107,7 @@ pub fn sort_unasked(text: [u8], is_complete: Bool, plant: Profile) -> Sorted {
 fn locate_in_unasked(text: [u8], is_complete: Bool, plant: Profile) -> Located {
   var search = interruptions.search(text, plant.interruptions)
   if is_complete { search.candidates.open_starts.clear() }
-  var located = locate(text, search, [Shape.empty()])
+  var located = locate(text, search, [Shape.empty()], text.size)
   located.hold_whole_line(text)
   interruptions.mark_broken(edit located.clusters, text, plant.interruptions)
   located
@@ -149,15 +156,17 @@ fn Finding.doubt(edit self, alternative: Str) {
 data Located { clusters: List<Cluster>, end: Size }
 
 // If the text can be read as one of the expected shapes, that narrows down where the interruptions
-// are. If it can't, everything that looks like one counts.
-fn locate(text: [u8], search: Search, expected: [Shape]) -> Located {
+// are. If it can't, everything that looks like one counts. Whatever follows `limit` is held back.
+fn locate(text: [u8], search: Search, expected: [Shape], limit: Size) -> Located {
+  claim result.end <= limit
+
   Search { sightings, candidates } = search
   if untangling.untangle(text, candidates, expected) is some(tangle)
       and not tangle.remainders.is_empty() {
     cuts = tangle.cuts(text, candidates)
     starts = Set.of(cuts.map(((start, _)) => start))
     widest = interruptions.clusters(sightings.filter(each => starts.has(each.start)))
-    end = before_overlap(tangle.settled_end(), widest)
+    end = before_overlap(min(tangle.settled_end(), limit), widest)
     real = sightings.filter(each => each.end <= end and cuts.has((each.start, each.end)))
     return Located { clusters: interruptions.clusters(real), end }
   }
@@ -168,7 +177,7 @@ fn locate(text: [u8], search: Search, expected: [Shape]) -> Located {
     at => not (all.last() is some(last) and last.start < at and last.end == text.size)
   )
 
-  end = before_overlap(first_open else text.size, all)
+  end = before_overlap(min(first_open else limit, limit), all)
   Located { clusters: all.filter(each => each.end <= end), end }
 }
 

@@ -98,6 +98,13 @@ pub fn untangle(text: [u8], candidates: Candidates, expected: [Shape]) -> Tangle
     }
   }
 
+  // Nothing is settled from the start of an interruption that may still be arriving.
+  claim if result is some(tangle) {
+    every start in candidates.open_starts {
+      if could_be_arriving(text, candidates, expected, start) { tangle.settled_end() <= start }
+    }
+  }
+
   var by_end: List<Remainders> = [[[]]]
   for at, byte in text {
     invariant by_end.size == at + 1
@@ -148,7 +155,7 @@ fn merged(take remainders: Remainders, by_end: [Remainders], starts: [Size]) -> 
 // Where the text stops being settled. Whatever follows may be an interruption that's still
 // arriving.
 pub fn Tangle.settled_end(self) -> Size {
-  @open_starts.first_where(start => not @by_end[start].is_empty()) else @by_end.size - 1
+  @open_starts.filter(start => not @by_end[start].is_empty()).min() else @by_end.size - 1
 }
 
 // The candidates, as (start, end), that some way of reading the text takes out. The others only
