@@ -7,6 +7,7 @@ import ./collector
 import ./fake_console { recorded }
 import ./profile { Profile }
 import ./scripted_console { Code, Make, Message, Outburst, ScriptedConsole, Step, Wording }
+import ./session { Session }
 import ./wire { Wire }
 
 with Wire = ScriptedConsole {}, Log = FakeLog.new()
@@ -115,4 +116,52 @@ test "however alarms break into each other and pause, each reading is true or bl
     bytes_left: each(0, Size(bytes_left % 32)),
     steps: before + after,
   }))
+}
+
+// The console does this while no question is waiting. The collector is stopped a while later.
+fn listen_to(make: Make, steps: [Step], stop_after: Duration = 1m) {
+  var session = Session.new(install(make), "data")
+  expect session.get_in_step()
+  Wire.perform(steps)
+  end = Wire.busy_until + stop_after
+  while Clock.now() < end { session.listen(min(end - Clock.now(), 5s)) }
+  session.hang_up("stopped", Clock.now())
+}
+
+type Place = between_rounds | in_a_number | before_the_prompt | after_an_answer
+
+fn hear(make: Make, place: Place, steps: List<Step>) {
+  bytes_left = match place {
+    :between_rounds => return listen_to(make, steps)
+    :in_a_number => "2.4\r\n".size + make.prompt().size
+    :before_the_prompt => make.prompt().size
+    :after_an_answer => 0
+  }
+
+  expect_true_or_blank(round_with(make, Outburst { answer: 1, bytes_left, steps }))
+}
+
+// The meanings of each alarm message in the journal. Only an unclear one has several.
+fn meanings() -> List<List<Text>> {
+  recorded().filter_map(entry => match entry.event {
+    :raised(message) => some(List.filled(1, "{message.alarm} raised"))
+    :cleared(message) => some(List.filled(1, "{message.alarm} cleared"))
+    :unclear_alarm(unclear) => some(unclear.could_be)
+    else => none
+  })
+}
+
+fn expect_one_unclear(outer: Str, inner: Str) {
+  expect meanings() is [only] and only.size > 1 and only.has(outer) and only.has(inner)
+}
+
+test "an alarm inside another's words makes it unclear, with both meanings" {
+  (wording, text, outer, inner) = each(
+    (Wording.starred, "\r\n*** ALARM 17 FREE CL2 !F23LOW 0.19 ***\r\n", "raised", "Fault 23"),
+    (Wording.starred, "\r\n*** ALARM 17 CLE!F23ARED ***\r\n", "cleared", "Fault 23"),
+    (Wording.brackets, "[CLEARED 17 CL2 [ALARM 18 TANK LOW]NORMAL]", "cleared", "Alarm 18"),
+    (Wording.wordy_line, "NORMAL 17 CL2 ALARM 17 CL2 LOW\r\nOK\r\n", "cleared", "Alarm 17"),
+  )
+  hear(Make { wording }, each(Place.all), [:print(text + each("", "WTP> "))])
+  expect_one_unclear("Alarm 17 {outer}", "{inner} raised")
 }

@@ -35,7 +35,7 @@ fn Make.label(self) -> Str {
 }
 
 // A profile is refused if its answers end as an alarm may begin, so starred alarms need a prompt.
-fn Make.prompt(self) -> Str {
+pub fn Make.prompt(self) -> Str {
   if @has_prompt or @wording is :starred { "WTP> " } else { "" }
 }
 
