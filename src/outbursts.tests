@@ -165,3 +165,37 @@ test "an alarm inside another's words makes it unclear, with both meanings" {
   hear(Make { wording }, each(Place.all), [:print(text + each("", "WTP> "))])
   expect_one_unclear("Alarm 17 {outer}", "{inner} raised")
 }
+
+fn expect_unclear_at_each_byte(
+  make: Make,
+  place: Place,
+  outer: Message,
+  inner: Message,
+  pause: Duration,
+) {
+  text = make.text_of(outer)
+  cut = each(1..text.size)
+
+  // That's the very text of two other whole faults (NOTES.md, limit 3).
+  is_in_id = text[cut - 1].is_digit() and text[cut].is_digit()
+  if is_in_id and outer.is_fault and inner.is_fault and make.code is not :fixed { return }
+
+  hear(make, place, [:print(text[..cut] + make.text_of(inner)), :pause(pause), :print(text[cut..])])
+  expect_one_unclear(outer.meaning(), inner.meaning())
+}
+
+test "at whatever byte a message holds another, it's unclear, with both meanings" {
+  make = Make { wording: each(Wording.all), code: each(Code.all) }
+  outer = Message { is_fault: each(true, false), is_clearing: each(true, false), id: 17 }
+  inner = Message { is_fault: each(true, false), is_clearing: not outer.is_clearing, id: 17 }
+  expect_unclear_at_each_byte(make, :between_rounds, outer, inner, 0s)
+}
+
+test "a message that holds another is unclear wherever it lands, and though it pauses" (
+  make: Make,
+  place: Place,
+  outer: Message,
+  inner: Message,
+) {
+  expect_unclear_at_each_byte(make, place, outer, inner, each(0s, 300ms))
+}
