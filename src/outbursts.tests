@@ -199,3 +199,21 @@ test "a message that holds another is unclear wherever it lands, and though it p
 ) {
   expect_unclear_at_each_byte(make, place, outer, inner, each(0s, 300ms))
 }
+
+test "two whole alarms with a prompt or a space between them are both among the meanings" {
+  (wording, first, second, first_meaning, second_meaning) = each(
+    (Wording.brackets, "[CLEARED 17 CL2 OK]", "[ALARM 18 TANK LOW]", "17 cleared", "18 raised"),
+    (Wording.brackets, "[CLEARED 17 CL2 OK]", "[ALARM 17 CL2 LOW]", "17 cleared", "17 raised"),
+    (Wording.brackets, "[ALARM 17 CL2 LOW]", "[ALARM 18 TANK LOW]", "17 raised", "18 raised"),
+    (
+      Wording.suffixed_brackets,
+      "[ALARM 17 CL2 LOW]",
+      "[ALARM 18 TANK LOW CLEARED]",
+      "17 raised",
+      "18 cleared",
+    ),
+  )
+  steps: List<Step> = [:print(first + each("WTP> ", " ")), :pause(each(0s, 1s)), :print(second)]
+  hear(Make { wording }, each(Place.all), steps)
+  expect_one_unclear("Alarm {first_meaning}", "Alarm {second_meaning}")
+}
