@@ -217,3 +217,37 @@ test "two whole alarms with a prompt or a space between them are both among the 
   hear(Make { wording }, each(Place.all), steps)
   expect_one_unclear("Alarm {first_meaning}", "Alarm {second_meaning}")
 }
+
+table Between | text: Str {
+  nothing     | ""
+  space       | " "
+  prompt      | "WTP> "
+  line_end    | "\r\n"
+  echo        | "TANK\r\n"
+  reply       | "LT = 9.5\r\n"
+  words       | " AND "
+  ending      | " [FILTER CLEARED]"
+}
+
+// Each message is followed by some text, and maybe by a pause.
+type Series = List<(Message, Between, Pause?)> where 1 <= it.size <= 4
+
+test "whatever is between whole alarms, each is recorded or is a meaning, and none is guessed" (
+  drawn: Make,
+  place: Place,
+  series: Series,
+) {
+  make = Make { ..drawn, wording: each(Wording.all) }
+  hear(make, place, series.flat_map(((message, between, pause)) => [
+    Step.print(make.text_of(message) + between.text),
+    Step.pause(pause?.time else 0s),
+  ]))
+  expect accounts_for(meanings(), series.map(((message, _, _)) => message.meaning()))
+}
+
+// A certain entry stands for just the next message, and an unclear one for the next few.
+fn accounts_for(entries: [List<Text>], real: [Text]) -> Bool {
+  first = entries.first() else return real.is_empty()
+  if real.is_empty() or not first.has(real[0]) { return false }
+  accounts_for(entries[1..], real[1..]) or (first.size > 1 and accounts_for(entries, real[1..]))
+}
