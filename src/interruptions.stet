@@ -1,11 +1,11 @@
 // Finds the places in a text where an alarm or chatter could be, and works out what each one says.
 import ./printable { printable }
 import ./profile { Interruption, Meaning }
-import ./shapes { Fit }
+import ./shapes { Fit, Shape }
 import ./untangling { Candidates }
 
 // One way in which an interruption's shape fits. Here an alarm's name includes its id.
-pub data Sighting { start: Size, end: Size, meaning: Meaning, fixed_size: Int }
+pub data Sighting { start: Size, end: Size, meaning: Meaning, shape: read Shape, fixed_size: Int }
 
 // The sightings are in order of their starts.
 pub data Search { sightings: List<Sighting>, candidates: Candidates }
@@ -45,6 +45,7 @@ pub fn search(text: [u8], known: [Interruption]) -> Search {
           start,
           end: way.end,
           meaning,
+          shape: kind.shape,
           fixed_size: kind.shape.fixed_size(),
         })
       }
@@ -73,41 +74,75 @@ fn with_id(meaning: Meaning, id: [u8]) -> Meaning {
   }
 }
 
+// Whether `inner` is an alarm message of its own inside this one. It isn't if this one's shape
+// spells it out, as "CLEARED ALARM 17" does "ALARM 17".
+fn Sighting.holds(self, inner: Sighting, text: [u8]) -> Bool {
+  if inner.meaning is :chatter or inner.start < @start or inner.end > @end { return false }
+  (before, after) = (text[@start..inner.start], text[inner.end..@end])
+  if before.is_empty() and after.is_empty() { return false }
+  @shape.has_free_text_at(text[@start..@end], inner.start - @start)
+    or @shape.has_free_text_at(text[@start..@end], inner.end - 1 - @start)
+    or (not before.is_empty() and not after.is_empty() and @shape.fits(concat([before, after])))
+}
+
+fn Sighting.holds_any(self, all: [Sighting], text: [u8]) -> Bool {
+  starting_in(all, @start, @end).any(inner => @holds(inner, text))
+}
+
+// This leaves out the same message with an earlier end, as "[17 TANK [2]" is of "[17 TANK [2]
+// LOW]".
+fn Sighting.holds_another(self, all: [Sighting], text: [u8]) -> Bool {
+  starting_in(all, @start + 1, @end).any(inner => @holds(inner, text))
+}
+
+fn starting_in(all: [Sighting], start: Size, end: Size) -> [Sighting] {
+  all[
+    all.partition_point(each => each.start < start)..all.partition_point(each => each.start < end)
+  ]
+}
+
 // A stretch of text that's covered by overlapping sightings, and all that it may mean.
 pub data Cluster {
   start: Size,
   end: Size,
   meanings: List<Meaning>,
+  may_be_several: Bool,         // One of its messages holds another, which may mean the same.
   may_be_broken: Bool = false,  // It may be only a part of a message, with another meaning.
 }
 
-pub fn clusters(sightings: [Sighting]) -> List<Cluster> {
+// `sightings` are some or all of the search's. Where one of them holds an alarm, nothing there can
+// be ruled out, so the search's others count too.
+pub fn Search.clusters(self, sightings: [Sighting], text: [u8]) -> List<Cluster> {
   var found = List<Cluster>(), first = 0
   while first < sightings.size {
+    start = sightings[first].start
     var end = sightings[first].end, next = first + 1
     while next < sightings.size and sightings[next].start < end {
       end = max(end, sightings[next].end)
       next += 1
     }
 
-    found.push(Cluster {
-      start: sightings[first].start,
-      end,
-      meanings: meanings_of(sightings[first..next]),
-    })
+    rivals = sightings[first..next]
+    meanings = if rivals.any(rival => rival.holds_any(@sightings, text)) {
+      meanings_of(starting_in(@sightings, start, end).filter(each => each.end <= end), text)
+    } else {
+      meanings_of(rivals, text)
+    }
 
+    may_be_several = rivals.any(rival => rival.holds_another(@sightings, text))
+    found.push(Cluster { start, end, meanings, may_be_several })
     first = next
   }
 
   found
 }
 
-fn meanings_of(rivals: [Sighting]) -> List<Meaning> {
+fn meanings_of(rivals: [Sighting], text: [u8]) -> List<Meaning> {
   most_fixed = rivals.map(rival => rival.fixed_size).max()
   var meanings = Set<Meaning>()
   for sighting in rivals {
     if meanings.has(sighting.meaning) { continue }
-    if most_fixed == sighting.fixed_size or not sighting.is_overruled(rivals) {
+    if most_fixed == sighting.fixed_size or not sighting.is_overruled(rivals, text) {
       meanings.add(sighting.meaning)
     }
   }
@@ -116,14 +151,18 @@ fn meanings_of(rivals: [Sighting]) -> List<Meaning> {
 }
 
 // The more exact shape wins where two fit the same text, as "ALARM 17 CLEARED" does over
-// "ALARM 17 {text}". It also wins where it contains another message about the same alarm, as
-// "CLEARED ALARM 17" contains "ALARM 17", unless that could be one of two messages side by side.
-fn Sighting.is_overruled(self, rivals: [Sighting]) -> Bool {
+// "ALARM 17 {text}". It also wins where it spells out another message about the same alarm, as
+// "CLEARED ALARM 17" does "ALARM 17", unless that could be one of two messages side by side. It
+// never wins over a message that holds an alarm, since its "CLEARED" may be that alarm's.
+fn Sighting.is_overruled(self, rivals: [Sighting], text: [u8]) -> Bool {
+  if @holds_any(rivals, text) { return false }
   has_neighbor = rivals.any(rival => rival.end <= @start or rival.start >= @end)
   rivals.any(rival => {
     if rival.fixed_size <= @fixed_size or @start < rival.start or @end > rival.end { return false }
     (@start, @end) == (rival.start, rival.end)
-      or (not has_neighbor and are_same_alarm(@meaning, rival.meaning))
+      or (not has_neighbor
+        and are_same_alarm(@meaning, rival.meaning)
+        and not rival.holds(self, text))
   })
 }
 

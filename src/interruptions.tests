@@ -1,7 +1,12 @@
 import ./samples { sample, sample_with }
 
+fn clusters_in(text: Str, plant: profile.Profile = sample()) -> List<Cluster> {
+  found = search(text, plant.interruptions)
+  found.clusters(found.sightings, text)
+}
+
 fn meanings_in(text: Str, plant: profile.Profile = sample()) -> List<List<Meaning>> {
-  clusters(search(text, plant.interruptions).sightings).map(cluster => cluster.meanings)
+  clusters_in(text, plant).map(cluster => cluster.meanings)
 }
 
 test "each interruption is found, wherever it lands" {
@@ -36,8 +41,7 @@ test "chatter doesn't hide an alarm that's inside it" {
 }
 
 test "a cluster covers all of its longest message" {
-  expect clusters(search("<17 !1 ~2 LOW>\n", sample().interruptions).sightings) is [only]
-    and (only.start, only.end) == (0, 15)
+  expect clusters_in("<17 !1 ~2 LOW>\n") is [only] and (only.start, only.end) == (0, 15)
 }
 
 test "an id is the same however it's padded" {
@@ -85,8 +89,7 @@ test "each of several messages on one line is among the meanings of its place" (
     text.add(shape.replace(`{id:digits}`, id).replace(`{text}`, "LOW"))
   }
 
-  found =
-    clusters(search(text, with_alarm(wording.raised, wording.cleared).interruptions).sightings)
+  found = clusters_in(text, with_alarm(wording.raised, wording.cleared))
   for (at, meaning) in real {
     expect found.any(cluster => cluster.start <= at < cluster.end and cluster.meanings.has(meaning))
   }

@@ -3,6 +3,8 @@
 import io
 import sim
 import system { FakeDisk, FakeLog }
+import tasks
+import zone { Zone }
 import ./collector
 import ./fake_console { recorded }
 import ./profile { Profile }
@@ -22,9 +24,13 @@ fn install(make: Make, take outburst: Outburst? = none) -> Profile {
   make.profile()
 }
 
-// Takes one round. Returns each value, or the reason for its gap.
+// Takes one round, and listens until the outburst is over. Returns each value, or its gap.
 fn round_with(make: Make, take outburst: Outburst) -> List<Text> {
-  _ = collector.collect_once(install(make, outburst), "data")
+  plant = install(make, outburst)
+  tasks.cancel_when(
+    () => collector.collect(plant, "data", Zone.new_utc()),
+    () => { _ = tasks.sleep(5m) },
+  )
   recorded().filter_map(entry => {
     :reading(taken) = entry.event else return none
     match taken.outcome {
@@ -130,7 +136,7 @@ fn listen_to(make: Make, steps: [Step], stop_after: Duration = 1m) {
 
 type Place = between_rounds | in_a_number | before_the_prompt | after_an_answer
 
-fn hear(make: Make, place: Place, steps: List<Step>) {
+fn hear(make: Make, place: Place, steps: List<Step>, has_strays: Bool = false) {
   bytes_left = match place {
     :between_rounds => return listen_to(make, steps)
     :in_a_number => "2.4\r\n".size + make.prompt().size
@@ -138,7 +144,10 @@ fn hear(make: Make, place: Place, steps: List<Step>) {
     :after_an_answer => 0
   }
 
-  expect_true_or_blank(round_with(make, Outburst { answer: 1, bytes_left, steps }))
+  values = round_with(make, Outburst { answer: 1, bytes_left, steps })
+
+  // A stray reply or line ending can pass for the real one (NOTES.md, limit 4).
+  if not has_strays { expect_true_or_blank(values) }
 }
 
 // The meanings of each alarm message in the journal. Only an unclear one has several.
@@ -238,10 +247,16 @@ test "whatever is between whole alarms, each is recorded or is a meaning, and no
   series: Series,
 ) {
   make = Make { ..drawn, wording: each(Wording.all) }
-  hear(make, place, series.flat_map(((message, between, pause)) => [
+  steps = series.flat_map(((message, between, pause)) => [
     Step.print(make.text_of(message) + between.text),
     Step.pause(pause?.time else 0s),
-  ]))
+  ])
+  hear(
+    make,
+    place,
+    steps,
+    has_strays: series.any(((_, between, _)) => between is :reply | :line_end),
+  )
   expect accounts_for(meanings(), series.map(((message, _, _)) => message.meaning()))
 }
 

@@ -211,6 +211,15 @@ fn Part.is_free_text(self) -> Bool { self is :blank(:text) | :field(_, :text) }
 
 pub fn Shape.has_free_text(self) -> Bool { @parts.any(part => part.is_free_text()) }
 
+// Whether the shape fits the whole text with that byte in its free text. Only there could the byte
+// be swapped for some other control character.
+pub fn Shape.has_free_text_at(self, text: [u8], at: Size) -> Bool {
+  if not @has_free_text() { return false }
+  var changed = copy text
+  changed[at] = if text[at] == 0 { 1 } else { 0 }
+  @fits(changed)
+}
+
 pub fn Shape.has_free_text_at_an_end(self) -> Bool {
   @parts.first_items(1).any(part => part.is_free_text())
     or @parts.last_items(1).any(part => part.is_free_text())

@@ -165,14 +165,14 @@ fn locate(text: [u8], search: Search, expected: [Shape], limit: Size) -> Located
       and not tangle.remainders.is_empty() {
     cuts = tangle.cuts(text, candidates)
     starts = Set.of(cuts.map(((start, _)) => start))
-    widest = interruptions.clusters(sightings.filter(each => starts.has(each.start)))
+    widest = search.clusters(sightings.filter(each => starts.has(each.start)), text)
     end = before_overlap(min(tangle.settled_end(), limit), widest)
     real = sightings.filter(each => each.end <= end and cuts.has((each.start, each.end)))
-    return Located { clusters: interruptions.clusters(real), end }
+    return Located { clusters: search.clusters(real, text), end }
   }
 
   // The ending of the last interruption isn't taken for the start of another, until more follows.
-  all = interruptions.clusters(sightings)
+  all = search.clusters(sightings, text)
   first_open = candidates.open_starts.first_where(
     at => not (all.last() is some(last) and last.start < at and last.end == text.size)
   )
@@ -210,6 +210,7 @@ fn with_alarms(take findings: List<Finding>, text: [u8], located: Located) -> So
     if alarm_event(cluster.meanings, printable(text[cluster.start..cluster.end].trim()))
         is some(event) {
       var finding = Finding { start: cluster.start, end: cluster.end, event }
+      if cluster.may_be_several { finding.doubt("more than one message") }
       if cluster.may_be_broken { finding.doubt("part of a message that another broke into") }
       findings.push(finding)
     }

@@ -150,3 +150,31 @@ test "wherever another message breaks into an alarm, no alarm is made up" {
     }
   }
 }
+
+test "a message isn't unclear for holding chatter, or its own ending" {
+  expect unasked("<3 LO(pump 1)W>\n") == "+Alarm 3"
+  plant = sample_with(`!{id:digits}`, `[{id:digits} {text}]`)
+  expect unasked("[3 TANK [B] LOW]", true, plant) == "+Fault 3"
+}
+
+test "a clearing isn't unclear for spelling out its raising" {
+  (shape, text) = each(
+    (`end <{id:digits} {text}>\n`, "end <3 LOW>\n"),
+    (`<{id:digits} {text}>\nend\n`, "<3 LOW>\nend\n"),
+  )
+  expect unasked(text, true, sample_with(`<{id:digits} OK>\n`, shape)) == "-Alarm 3"
+}
+
+test "an alarm that passes for part of a word isn't lost" {
+  plant = profile.parse(
+    samples.sample_json.replace(`!{id:digits}`, `F{id:digits:2}`).replace(`pump {digits}`, `{word}`)
+  )
+  expect unasked("(puF23mp)", true, plant) == "chatter or Fault 23 raised"
+}
+
+test "two alarms stay certain if the reply needs the text between them" {
+  plant = sample_with(`!{id:digits}`, `[{id:digits} {text}]`)
+  (text, question) = ("level\n[1 LOW]=[2 LOW]4\n$ ", plant.readings[0].question)
+  verdict = answers.judge(text, question, plant.interruptions)
+  expect summary(text, sort_answer(text, question, verdict, plant)) == "+Fault 1 | +Fault 2"
+}
