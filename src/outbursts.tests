@@ -266,3 +266,9 @@ fn accounts_for(entries: [List<Text>], real: [Text]) -> Bool {
   if real.is_empty() or not first.has(real[0]) { return false }
   accounts_for(entries[1..], real[1..]) or (first.size > 1 and accounts_for(entries, real[1..]))
 }
+
+test "an id isn't cut short to make a reply of what came before the question" {
+  steps: List<Step> = [:print("!R17\r\n"), :pause(300ms), :print("!F18"), :pause(6s)]
+  hear(Make { code: :trailing, has_echo: false, has_label: false }, :after_an_answer, steps)
+  expect accounts_for(meanings(), ["Fault 17 cleared", "Fault 18 raised"])
+}
