@@ -161,7 +161,7 @@ fn Session.exchange(edit self, asking: Asking) -> Verdict {
     if verdict is :answered(_) or (verdict is :refused(_) and asking is :reading(_)) { break }
   }
 
-  @record_sorted(sorting.sort_answer(@heard, question, verdict, @plant))
+  @record_sorted(sorting.sort_answer(@heard, question, verdict, @plant, asked_at))
   if verdict is :answered(_) { @may_begin_midway = false }
   if not is_open { @notice_closing() } else if verdict is :answered(_) { @link = :in_step }
 

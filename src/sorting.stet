@@ -48,11 +48,17 @@ spec fn is_inside(clusters: [Cluster], place: Int) -> Bool {
   any cluster in clusters { cluster.start <= place < cluster.end }
 }
 
-// Sorts the text that came after a question.
-pub fn sort_answer(text: [u8], question: Question, verdict: Verdict, plant: Profile) -> Sorted {
+// Sorts the text of an exchange. The bytes before `asked_at` came before its question.
+pub fn sort_answer(
+  text: [u8],
+  question: Question,
+  verdict: Verdict,
+  plant: Profile,
+  asked_at: Size = 0,
+) -> Sorted {
   // Unless it's a clean answer, each byte is held back, kept, in an interruption or routine.
   claim if verdict is not :answered(_)
-      and locate_in_answer(text, question, verdict, plant) returns located {
+      and locate_in_answer(text, question, verdict, plant, asked_at) returns located {
     result.end == located.end and loses_no_text(result.findings, text, located, plant)
   }
 
@@ -65,7 +71,7 @@ pub fn sort_answer(text: [u8], question: Question, verdict: Verdict, plant: Prof
     }
   }
 
-  located = locate_in_answer(text, question, verdict, plant)
+  located = locate_in_answer(text, question, verdict, plant, asked_at)
   kept: List<Finding> = match verdict {
     :answered(_) => []
     :ambiguous if located.end > 0 => [keep(text, 0, located.end, :ambiguous)]
@@ -77,7 +83,13 @@ pub fn sort_answer(text: [u8], question: Question, verdict: Verdict, plant: Prof
   with_alarms(kept, text, located)
 }
 
-fn locate_in_answer(text: [u8], question: Question, verdict: Verdict, plant: Profile) -> Located {
+fn locate_in_answer(
+  text: [u8],
+  question: Question,
+  verdict: Verdict,
+  plant: Profile,
+  asked_at: Size,
+) -> Located {
   known = plant.interruptions
   limit = if verdict is :answered(_) {
     answers.settled_end(text, question, known)
@@ -85,7 +97,8 @@ fn locate_in_answer(text: [u8], question: Question, verdict: Verdict, plant: Pro
     text.size
   }
 
-  var located = locate(text, interruptions.search(text, known), question.expected(), limit)
+  var located =
+    locate(text, interruptions.search(text, known), question.expected(), limit, asked_at)
   if verdict is :garbled | :unfinished { located.hold_whole_line(text) }
   if verdict is not :answered(_) {
     interruptions.mark_broken(edit located.clusters, text, known)
@@ -155,14 +168,23 @@ fn Finding.doubt(edit self, alternative: Str) {
 // The interruptions in text[..end].
 data Located { clusters: List<Cluster>, end: Size }
 
-// If the text can be read as one of the expected shapes, that narrows down where the interruptions
-// are. If it can't, everything that looks like one counts. Whatever follows `limit` is held back.
-fn locate(text: [u8], search: Search, expected: [Shape], limit: Size) -> Located {
+// If the text can be read as one of the expected shapes, begun no sooner than `asked_at`, that
+// narrows down where the interruptions are. If it can't, everything that looks like one counts.
+// Whatever follows `limit` is held back.
+fn locate(
+  text: [u8],
+  search: Search,
+  expected: [Shape],
+  limit: Size,
+  asked_at: Size = 0,
+) -> Located {
   claim result.end <= limit
 
   Search { sightings, candidates } = search
   if untangling.untangle(text, candidates, expected) is some(tangle)
-      and not tangle.remainders.is_empty() {
+      and not tangle.remainders.is_empty()
+      and (asked_at == 0
+        or tangle.first_uncut(text, candidates) >= min(asked_at, tangle.settled_end())) {
     cuts = tangle.cuts(text, candidates)
     starts = Set.of(cuts.map(((start, _)) => start))
     widest = search.clusters(sightings.filter(each => starts.has(each.start)), text)
