@@ -36,7 +36,7 @@ The spec names no console, so a profile describes one. The owner accepts that th
 - When the clocks go back, a repeated time has two rounds. When they go forward, a skipped one is taken once they've changed, unless that's the next day.
 - Each sheet goes by the profile that was in use that day, as the collector's starts and rounds show. The time before its very first start isn't listed as missed or as not listening.
 - If two shapes fit the same alarm, the one with more fixed text wins. Any other alarm message with several meanings, or one that a hang-up may have cut short, or that another seems to have broken into, or whose id may have begun before the connection did or in text that was kept, is listed as unclear, and neither raises nor clears anything.
-- A message that holds another whole alarm message is unclear, with both among its meanings, even if they mean the same. It doesn't hold one that its own shape spells out, as `CLEARED ALARM {id}` does `ALARM {id}`, or it could never count.
+- A message that holds another whole alarm message is unclear, with both among its meanings, even if they mean the same or the inner one landed in its fixed text. It doesn't hold one that its own shape spells out, as `CLEARED ALARM {id}` does `ALARM {id}`, or it could never count.
 - An unclear message could have raised an alarm if one of its listed meanings says "raised". Its last day is then that of the first certain clearing, later in the journal, of any such alarm, unless it has ended by hand before that. An unclear clearing doesn't end it, nor does a raising, an outage or a restart. Any other unclear message is listed on its own day alone.
 - Unclear messages with the same text and meanings are one entry, whose times and count cover just those that are listed that day. Entries are in the journal's order of their first listed message.
 - An alarm that overlaps what may be the start of another isn't recorded until that's settled, or until 64 KB are waiting.

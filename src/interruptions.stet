@@ -1,11 +1,25 @@
 // Finds the places in a text where an alarm or chatter could be, and works out what each one says.
 import ./printable { printable }
 import ./profile { Interruption, Meaning }
-import ./shapes { Fit, Shape }
+import ./shapes { Fit, Match, Shape }
 import ./untangling { Candidates }
 
 // One way in which an interruption's shape fits. Here an alarm's name includes its id.
-pub data Sighting { start: Size, end: Size, meaning: Meaning, shape: read Shape, fixed_size: Int }
+pub data Sighting {
+  start: Size,
+  end: Size,
+  meaning: Meaning,
+  shape: read Shape,
+  fixed_size: Int,
+  is_broken: Bool = false,  // The shape fits once some alarms inside it are taken out.
+}
+
+pub fn Sighting.of(kind: Interruption, start: Size, way: Match) -> Sighting {
+  from kind
+
+  meaning = with_id(kind.meaning, way.field)
+  Sighting { start, end: way.end, meaning, shape: kind.shape, fixed_size: kind.shape.fixed_size() }
+}
 
 // The sightings are in order of their starts.
 pub data Search { sightings: List<Sighting>, candidates: Candidates }
@@ -39,16 +53,7 @@ pub fn search(text: [u8], known: [Interruption]) -> Search {
 
       fit = kind.shape.fit(text, start)
       add_candidates(fit, start, edit candidates)
-      for way in fit.matches {
-        meaning = with_id(kind.meaning, way.field)
-        sightings.push(Sighting {
-          start,
-          end: way.end,
-          meaning,
-          shape: kind.shape,
-          fixed_size: kind.shape.fixed_size(),
-        })
-      }
+      for way in fit.matches { sightings.push(Sighting.of(kind, start, way)) }
     }
   }
 
@@ -80,12 +85,13 @@ fn Sighting.holds(self, inner: Sighting, text: [u8]) -> Bool {
   if inner.meaning is :chatter or inner.start < @start or inner.end > @end { return false }
   (before, after) = (text[@start..inner.start], text[inner.end..@end])
   if before.is_empty() and after.is_empty() { return false }
-  @shape.has_free_text_at(text[@start..@end], inner.start - @start)
+  @is_broken
+    or @shape.has_free_text_at(text[@start..@end], inner.start - @start)
     or @shape.has_free_text_at(text[@start..@end], inner.end - 1 - @start)
     or (not before.is_empty() and not after.is_empty() and @shape.fits(concat([before, after])))
 }
 
-fn Sighting.holds_any(self, all: [Sighting], text: [u8]) -> Bool {
+pub fn Sighting.holds_any(self, all: [Sighting], text: [u8]) -> Bool {
   starting_in(all, @start, @end).any(inner => @holds(inner, text))
 }
 
@@ -95,7 +101,7 @@ fn Sighting.holds_another(self, all: [Sighting], text: [u8]) -> Bool {
   starting_in(all, @start + 1, @end).any(inner => @holds(inner, text))
 }
 
-fn starting_in(all: [Sighting], start: Size, end: Size) -> [Sighting] {
+pub fn starting_in(all: [Sighting], start: Size, end: Size) -> [Sighting] {
   all[
     all.partition_point(each => each.start < start)..all.partition_point(each => each.start < end)
   ]
@@ -106,7 +112,7 @@ pub data Cluster {
   start: Size,
   end: Size,
   meanings: List<Meaning>,
-  may_be_several: Bool,         // One of its messages holds another, which may mean the same.
+  may_be_several: Bool,         // One message holds or overlaps another, which may mean the same.
   may_be_broken: Bool = false,  // It may be only a part of a message, with another meaning.
 }
 
@@ -130,6 +136,7 @@ pub fn Search.clusters(self, sightings: [Sighting], text: [u8]) -> List<Cluster>
     }
 
     may_be_several = rivals.any(rival => rival.holds_another(@sightings, text))
+      or not rivals.any(rival => (rival.start, rival.end) == (start, end))
     found.push(Cluster { start, end, meanings, may_be_several })
     first = next
   }

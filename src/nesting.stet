@@ -1,13 +1,17 @@
 // Finds where an interruption could be, if others have landed inside it.
 //
-// This is only for doubting an answer. "!2<17 LOW>3" may be fault 23, so the 3 can't be trusted.
+// "!2<17 LOW>3" may be fault 23, so the 3 can't be trusted in a reading, and 23 mustn't be lost.
+import ./interruptions { Search, Sighting }
 import ./profile { Interruption }
-import ./shapes { Shape }
+import ./shapes { Match, Shape }
 import ./untangling { Candidates }
 
 // Each interruption may be inside any that it touches, so a long run of them has many ways to
 // follow. This allows for hundreds with clear edges, or about a dozen that end in digits.
 const max_ways = 100_000
+
+// Text has to be sorted however tangled it is, so there each alarm's search gives up by itself.
+const max_ways_for_one_alarm = 64
 
 // An interruption has printed `so_far` by the time that the text reaches `at`.
 data Way { at: Size, so_far: List<u8> }
@@ -16,14 +20,15 @@ data Way { at: Size, so_far: List<u8> }
 data Endings { ends: List<Size> = [], is_open: Bool = false }
 
 // The text is searched from its end, so whatever could be inside an interruption is already known.
-type Nests { by_start: List<Endings>, ways_followed: Int = 0 }
+type Nests { by_start: List<Endings>, ways_left: Int = max_ways }
 
 // These include the interruptions that are in one piece. Returns none if there are too many ways.
 pub fn candidates(text: [u8], known: [Interruption]) -> Candidates? {
   var nests = Nests { by_start: List.filled(text.size, Endings {}) }
   for start in reverse 0..text.size {
     for kind in known {
-      if not nests.follow(kind.shape, text, start) { return none }
+      _ = nests.follow(kind.shape, text, start, Way { at: start, so_far: [] })
+      if nests.ways_left < 0 { return none }
     }
   }
 
@@ -36,17 +41,76 @@ pub fn candidates(text: [u8], known: [Interruption]) -> Candidates? {
   found
 }
 
-// Follows one shape from `start`, both through and over each later interruption. Returns false if
-// it gave up.
-fn Nests.follow(edit self, shape: Shape, text: [u8], start: Size) -> Bool {
-  if not shape.may_begin_with(text[start..start + 1]) { return true }
+// Adds the alarms that other alarms may have broken into. Each has some text that no whole message
+// accounts for, so alarms that just follow each other aren't taken for one.
+pub fn add_broken_alarms(take search: Search, text: [u8], known: [Interruption]) -> Search {
+  from search, known
 
-  var waiting: List<Way> = [Way { at: start, so_far: [] }], followed = Set<Way>()
+  is_covered = covered_by_plain_messages(search.sightings, text)
+  var nests = Nests { by_start: List.filled(text.size, Endings {}) }
+  for each in search.sightings {
+    if each.meaning is not :chatter { nests.by_start[each.start].ends.push(each.end) }
+  }
+
+  var broken = List<Sighting>(), next_uncovered = text.size
+  for start in reverse 0..text.size {
+    if not is_covered[start] {
+      next_uncovered = start
+    } else if nests.by_start[start].ends.is_empty() {
+      continue
+    }
+
+    for kind in known {
+      if kind.meaning is :chatter { continue }
+      first = nests.first_way(kind.shape, text, start, next_uncovered) else continue
+      nests.ways_left = max_ways_for_one_alarm
+      for way in nests.follow(kind.shape, text, start, first) {
+        broken.push(Sighting { ..Sighting.of(kind, start, way), is_broken: true })
+        search.candidates.starts_by_end[way.end].push_unique(start)
+      }
+    }
+  }
+
+  search.sightings.append(broken)
+  search.sightings.sort_by_int(each => each.start)
+  search
+}
+
+// For each byte, whether it's in a whole message that holds no alarm.
+fn covered_by_plain_messages(sightings: [Sighting], text: [u8]) -> List<Bool> {
+  var is_covered = List.filled(text.size, false)
+  for same_start in sightings.chunks_by(each => each.start) {
+    for each in same_start.sorted_by(each => each.end) {
+      if each.holds_any(sightings, text) { break }
+      for at in each.start..each.end { is_covered[at] = true }
+    }
+  }
+
+  is_covered
+}
+
+// A whole message can be the start of a longer one only if it ends in a blank, as "!2" does. The
+// rest of it would come after the alarms that follow it.
+fn Nests.first_way(self, shape: Shape, text: [u8], start: Size, next_uncovered: Size) -> Way? {
+  if start == next_uncovered { return Way { at: start, so_far: [] } }
+  if shape.fixed_ending() is not none { return none }
+  end = try shape.longest_end(text, start)
+  if end > next_uncovered or not shape.fit(text[..end], start).is_open { return none }
+  if end < next_uncovered and @by_start[end].ends.is_empty() { return none }
+  Way { at: next_uncovered, so_far: text[start..end] }
+}
+
+// Follows one shape from `start`, both through and over each later interruption, until the ways run
+// out. Returns those in which it fits by going over some.
+fn Nests.follow(edit self, shape: Shape, text: [u8], start: Size, take first: Way) -> List<Match> {
+  if not shape.may_begin_with(text[start..start + 1]) { return [] }
+
+  var waiting: List<Way> = [first], followed = Set<Way>(), broken = Set<Match>()
   while waiting.pop() is some(way) {
     if followed.has(way) { continue }
     followed.add(way)
-    @ways_followed += 1
-    if @ways_followed > max_ways { return false }
+    @ways_left -= 1
+    if @ways_left < 0 { break }
     if way.at == text.size {
       @by_start[start].is_open = true
       continue
@@ -57,25 +121,29 @@ fn Nests.follow(edit self, shape: Shape, text: [u8], start: Size) -> Bool {
       for end in @by_start[way.at].ends { waiting.push(Way { ..way, at: end }) }
     }
 
-    next = @next_start(way.at)
+    next = @next_stop(way.at)
     joined = concat([way.so_far, text[way.at..next]])
     fit = shape.fit(joined, 0)
     for whole in fit.matches {
-      added = whole.end - way.so_far.size
-      if added > 0 { @by_start[start].ends.push_unique(way.at + added) }
+      if whole.end <= way.so_far.size { continue }
+      end = way.at + whole.end - way.so_far.size
+      @by_start[start].ends.push_unique(end)
+      if end - start > whole.end { broken.add(Match { ..whole, end }) }
     }
 
     if fit.is_open { waiting.push(Way { at: next, so_far: joined }) }
   }
 
-  true
+  broken.keys()
 }
 
-// The next place where an interruption may begin, or the end of the text.
-fn Nests.next_start(self, after: Size) -> Size {
-  for at in after + 1..@by_start.size {
+// The next place where an interruption may begin, or the end of the text. It stops sooner in a long
+// stretch with none, so that a way which soon fails doesn't copy all of it.
+fn Nests.next_stop(self, after: Size) -> Size {
+  farthest = min(after + shapes.max_blank_bytes, @by_start.size)
+  for at in after + 1..farthest {
     if @by_start[at].is_open or not @by_start[at].ends.is_empty() { return at }
   }
 
-  @by_start.size
+  farthest
 }

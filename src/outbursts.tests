@@ -185,8 +185,8 @@ fn expect_unclear_at_each_byte(
   text = make.text_of(outer)
   cut = each(1..text.size)
 
-  // That's the very text of two other whole faults (NOTES.md, limit 3).
-  is_in_id = text[cut - 1].is_digit() and text[cut].is_digit()
+  // Two ids of no fixed width run together, and pass for another (NOTES.md, limit 3).
+  is_in_id = text[cut - 1].is_digit()
   if is_in_id and outer.is_fault and inner.is_fault and make.code is not :fixed { return }
 
   hear(make, place, [:print(text[..cut] + make.text_of(inner)), :pause(pause), :print(text[cut..])])

@@ -5,7 +5,7 @@ import ./events { AlarmMessage, Event, KeptText, UnclearAlarm, WhyKept }
 import ./interruptions { Cluster, Search, Sighting }
 import ./nesting
 import ./printable { printable }
-import ./profile { Meaning, Profile, Question }
+import ./profile { Interruption, Meaning, Profile, Question }
 import ./shapes { Shape }
 import ./untangling { could_be_arriving }
 
@@ -97,8 +97,7 @@ fn locate_in_answer(
     text.size
   }
 
-  var located =
-    locate(text, interruptions.search(text, known), question.expected(), limit, asked_at)
+  var located = locate(text, search_all(text, known), question.expected(), limit, asked_at)
   if verdict is :garbled | :unfinished { located.hold_whole_line(text) }
   if verdict is not :answered(_) {
     interruptions.mark_broken(edit located.clusters, text, known)
@@ -118,7 +117,7 @@ pub fn sort_unasked(text: [u8], is_complete: Bool, plant: Profile) -> Sorted {
 }
 
 fn locate_in_unasked(text: [u8], is_complete: Bool, plant: Profile) -> Located {
-  var search = interruptions.search(text, plant.interruptions)
+  var search = search_all(text, plant.interruptions)
   if is_complete { search.candidates.open_starts.clear() }
   var located = locate(text, search, [Shape.empty()], text.size)
   located.hold_whole_line(text)
@@ -163,6 +162,10 @@ fn Finding.doubt(edit self, alternative: Str) {
   }
 
   @event = :unclear_alarm(UnclearAlarm { could_be: [describe(meaning), alternative], text })
+}
+
+fn search_all(text: [u8], known: [Interruption]) -> Search {
+  nesting.add_broken_alarms(interruptions.search(text, known), text, known)
 }
 
 // The interruptions in text[..end].

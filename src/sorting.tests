@@ -127,8 +127,9 @@ test "stray text is never dropped, whatever is around it" (pieces: List<Piece>) 
 }
 
 test "a clearing that another alarm breaks into doesn't clear a shorter id" {
-  expect unasked("~1<3 LOW>\n7")
-    == "Fault 1 cleared or part of a message that another broke into | +Alarm 3 | unknown 7"
+  expect unasked("~1<3 LOW>\n7") == "Fault 1 cleared or Fault 17 cleared or Alarm 3 raised"
+  expect unasked("~1(pump 1)7")
+    == "Fault 1 cleared or part of a message that another broke into | unknown 7"
 }
 
 test "wherever another message breaks into an alarm, no alarm is made up" {
@@ -177,4 +178,16 @@ test "two alarms stay certain if the reply needs the text between them" {
   (text, question) = ("level\n[1 LOW]=[2 LOW]4\n$ ", plant.readings[0].question)
   verdict = answers.judge(text, question, plant.interruptions)
   expect summary(text, sort_answer(text, question, verdict, plant)) == "+Fault 1 | +Fault 2"
+}
+
+test "a message is found around several others, and around one that holds a third" {
+  expect unasked("<3 L<4 HI>\nO<5 OK>\n>\n")
+    == "Alarm 3 raised or Alarm 4 raised or Alarm 5 cleared"
+  expect unasked("<<<5 OK>\n4 HI>\n3 LOW>\n")
+    == "Alarm 3 raised or Alarm 4 raised or Alarm 5 cleared"
+}
+
+test "alarms that only follow each other stay certain, whatever is around them" {
+  expect unasked("!17!18<3 LOW>\n~19", true) == "+Fault 17 | +Fault 18 | +Alarm 3 | -Fault 19"
+  expect unasked("<<3 LOW>\n<4 OK>\nx", true) == `unknown <<3 LOW>\n<4 OK>\nx | +Alarm 3 | -Alarm 4`
 }
