@@ -24,7 +24,7 @@ The spec names no console, so a profile describes one. The owner accepts that th
 2. **It has a command that repeats a word:** an `ECHO`, or an error that quotes an unknown command. Without one, nothing tells a late reply from a prompt one, so a profile has to name it.
 3. **An alarm that begins or ends with digits of no fixed width isn't printed in these two ways,** which look just like good text and would break rules 1 and 4. Otherwise any alarm may land anywhere and hesitate, and one inside another never changes a reading.
    - If the echo or the reply goes on inside the alarm, its last digits can join the reading: `!F1`, the echo, `7` and `4.5` read as 74.5.
-   - `!R17` clears fault 1 if it stops after the 1 for the whole timeout. An id can also be misread if another alarm breaks into it, and either a pause follows or that one has digits at its edge too.
+   - `!R17` clears fault 1 if it stops after the 1 for the whole timeout. An id can also be misread if another alarm breaks into it, and either a pause of the whole timeout follows or that one has digits at its edge too.
 4. **All of its alarms are in the profile.** One that isn't spoils the reply that it lands in, which is asked for again. But bare digits with nothing around them, or a digit lost on the line, can't be told from a real reading, unless they change a width that the shape fixes.
 5. **It doesn't print a reading's digits inside an alarm's id,** even one of a fixed width. With the demo's profile, `LT101 = `, `!F1`, `4`, `7` and `.5 %` are the very same text as fault 14 and a level of 7.5. It would show if the id had fixed text on both sides as well.
 
@@ -39,7 +39,7 @@ The spec names no console, so a profile describes one. The owner accepts that th
 - A message that holds another whole alarm message is unclear, with both among its meanings, even if they mean the same or the inner one landed in its fixed text. It doesn't hold one that its own shape spells out, as `CLEARED ALARM {id}` does `ALARM {id}`, or it could never count.
 - An unclear message could have raised an alarm if one of its listed meanings says "raised". Its last day is then that of the first certain clearing, later in the journal, of any such alarm, unless it has ended by hand before that. An unclear clearing doesn't end it, nor does a raising, an outage or a restart. Any other unclear message is listed on its own day alone.
 - Unclear messages with the same text and meanings are one entry, whose times and count cover just those that are listed that day. Entries are in the journal's order of their first listed message.
-- An alarm that overlaps what may be the start of another isn't recorded until that's settled, or until 64 KB are waiting.
+- An alarm that overlaps what may be the start of another isn't recorded until that's settled, or until 64 KB are waiting. One that may have landed inside another waits about one timeout for the rest of that.
 - A repeated alarm is one line with a count, until it clears. One that cleared while nothing was listening stays open, with a note, until a clearing is heard or the operator closes it.
 - An alarm that's dated by a wrong clock is still shown on each day when it was raised again, or was open at a reading. So is an outage, on each day when something was recorded during it. Each unclear message that could have raised an alarm is on the same days as an alarm with its two ends would be.
 - A blank fits at most 256 bytes. An alarm with a longer one, or one that pauses for the whole timeout, may be kept as unknown text.

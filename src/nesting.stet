@@ -43,7 +43,15 @@ pub fn candidates(text: [u8], known: [Interruption]) -> Candidates? {
 
 // Adds the alarms that other alarms may have broken into. Each has some text that no whole message
 // accounts for, so alarms that just follow each other aren't taken for one.
-pub fn add_broken_alarms(take search: Search, text: [u8], known: [Interruption]) -> Search {
+//
+// One that may still be arriving is added too, unless that would hold back an alarm in the first
+// `overdue` bytes.
+pub fn add_broken_alarms(
+  take search: Search,
+  text: [u8],
+  known: [Interruption],
+  overdue: Size,
+) -> Search {
   from search, known
 
   is_covered = covered_by_plain_messages(search.sightings, text)
@@ -51,6 +59,8 @@ pub fn add_broken_alarms(take search: Search, text: [u8], known: [Interruption])
   for each in search.sightings {
     if each.meaning is not :chatter { nests.by_start[each.start].ends.push(each.end) }
   }
+
+  for start in search.candidates.open_starts { nests.by_start[start].is_open = true }
 
   var broken = List<Sighting>(), next_uncovered = text.size
   for start in reverse 0..text.size {
@@ -71,6 +81,16 @@ pub fn add_broken_alarms(take search: Search, text: [u8], known: [Interruption])
     }
   }
 
+  earliest = search.sightings.last_where(each => each.end <= overdue)?.start else 0
+  line_ending = last_line_ending(text, is_covered)
+  for start in earliest..text.size {
+    if nests.by_start[start].is_open and line_ending != start {
+      search.candidates.open_starts.push(start)
+    }
+  }
+
+  search.candidates.open_starts.sort()
+  search.candidates.open_starts.dedup()
   search.sightings.append(broken)
   search.sightings.sort_by_int(each => each.start)
   search
@@ -87,6 +107,17 @@ fn covered_by_plain_messages(sightings: [Sighting], text: [u8]) -> List<Bool> {
   }
 
   is_covered
+}
+
+// Where the last line of other text ends. Many alarms begin with a line ending, but that's no
+// reason to hold back each one that follows a line.
+fn last_line_ending(text: [u8], is_covered: [Bool]) -> Size? {
+  for at in reverse 0..text.size {
+    if is_covered[at] or text[at].is_space() { continue }
+    return if text.get(at + 1) is some('\r' | '\n') { at + 1 } else { none }
+  }
+
+  none
 }
 
 // A whole message can be the start of a longer one only if it ends in a blank, as "!2" does. The

@@ -272,3 +272,14 @@ test "an id isn't cut short to make a reply of what came before the question" {
   hear(Make { code: :trailing, has_echo: false, has_label: false }, :after_an_answer, steps)
   expect accounts_for(meanings(), ["Fault 17 cleared", "Fault 18 raised"])
 }
+
+test "alarms that keep coming don't wait long for one that's never finished" {
+  var session = Session.new(install(Make { code: each(Code.fixed, Code.trailing) }), "data")
+  expect session.get_in_step()
+  Wire.perform([:print(each("\r\n", "\r\n*** AL", "!"))])
+  for _ in 0..60 { Wire.perform([:print("!F23"), :pause(1s)]) }
+
+  end = Clock.now() + 7s
+  while Clock.now() < end { session.listen(1s) }
+  expect meanings().first() is some(first) and first.has("Fault 23 raised")
+}

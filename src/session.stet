@@ -216,9 +216,16 @@ pub fn Session.listen(edit self, wait: Duration) {
   @link = :out_of_step
   is_open = @gather(wait)
   is_quiet = Clock.monotonic() - @last_arrival >= @plant.timeout
-  @record_sorted(sorting.sort_unasked(@heard, is_quiet, @plant))
+  @record_sorted(sorting.sort_unasked(@heard, is_quiet, @plant, @overdue()))
   if @heard.size >= max_held_bytes { @record_held() }
   if not is_open { @notice_closing() }
+}
+
+// How much of the text didn't come within the last timeout. In a flood, none of it can wait.
+fn Session.overdue(self) -> Size {
+  if @heard.size >= flood_bytes { return @heard.size }
+  now = Clock.now()
+  @arrivals.find_where(at => now - @plant.timeout < at <= now) else @heard.size
 }
 
 fn Session.connect(edit self) {

@@ -107,17 +107,18 @@ fn locate_in_answer(
 }
 
 // Sorts text that came while no question was waiting. If `is_complete`, it holds none of it back.
-pub fn sort_unasked(text: [u8], is_complete: Bool, plant: Profile) -> Sorted {
-  claim if locate_in_unasked(text, is_complete, plant) returns located {
+// An alarm in the first `overdue` bytes has waited long enough for one that it may have landed in.
+pub fn sort_unasked(text: [u8], is_complete: Bool, plant: Profile, overdue: Size = 0) -> Sorted {
+  claim if locate_in_unasked(text, is_complete, plant, overdue) returns located {
     result.end == located.end and loses_no_text(result.findings, text, located, plant)
   }
 
-  located = locate_in_unasked(text, is_complete, plant)
+  located = locate_in_unasked(text, is_complete, plant, overdue)
   with_alarms(sort_leftovers(text, located, plant), text, located)
 }
 
-fn locate_in_unasked(text: [u8], is_complete: Bool, plant: Profile) -> Located {
-  var search = search_all(text, plant.interruptions)
+fn locate_in_unasked(text: [u8], is_complete: Bool, plant: Profile, overdue: Size) -> Located {
+  var search = search_all(text, plant.interruptions, overdue)
   if is_complete { search.candidates.open_starts.clear() }
   var located = locate(text, search, [Shape.empty()], text.size)
   located.hold_whole_line(text)
@@ -128,7 +129,7 @@ fn locate_in_unasked(text: [u8], is_complete: Bool, plant: Profile) -> Located {
 // Sorts the last text before the connection ended. An alarm that could have gone on is unclear,
 // since it may have lost the end of its id.
 pub fn sort_last(text: [u8], plant: Profile) -> Sorted {
-  settled_end = sort_unasked(text, false, plant).end
+  settled_end = sort_unasked(text, false, plant, overdue: text.size).end
   var sorted = sort_unasked(text, true, plant)
   for edit finding in sorted.findings {
     if finding.start >= settled_end { finding.doubt("the start of a longer message") }
@@ -164,8 +165,8 @@ fn Finding.doubt(edit self, alternative: Str) {
   @event = :unclear_alarm(UnclearAlarm { could_be: [describe(meaning), alternative], text })
 }
 
-fn search_all(text: [u8], known: [Interruption]) -> Search {
-  nesting.add_broken_alarms(interruptions.search(text, known), text, known)
+fn search_all(text: [u8], known: [Interruption], overdue: Size = 0) -> Search {
+  nesting.add_broken_alarms(interruptions.search(text, known), text, known, overdue)
 }
 
 // The interruptions in text[..end].

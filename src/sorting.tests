@@ -43,7 +43,7 @@ test "alarms are still found in a garbled answer, and the rest is kept" {
 
 test "half a reply is kept, and an echo alone isn't" {
   expect after_asking("level\n=4") == "unknown =4"
-  expect after_asking("level\n!17<3 LOW>\n") == "+Fault 17 | +Alarm 3"
+  expect after_asking("level!17<3 LOW>\n\n") == "+Fault 17 | +Alarm 3"
 }
 
 test "a late reply is kept as one" {
@@ -57,6 +57,7 @@ test "a late marker is routine, but a word as long as a token isn't" {
 
 test "an alarm that may still be arriving is held back" {
   expect after_asking("level\n=42\n$ !1") == "held !1"
+  expect after_asking("level\n!17<3 LOW>\n") == "held !17<3 LOW>\n"
   expect unasked("<3 LOW>\n<4 HI") == "+Alarm 3 | held <4 HI"
   expect unasked("HELLO\n<4 HI") == `unknown HELLO\n | held <4 HI`
 }
@@ -127,7 +128,7 @@ test "stray text is never dropped, whatever is around it" (pieces: List<Piece>) 
 }
 
 test "a clearing that another alarm breaks into doesn't clear a shorter id" {
-  expect unasked("~1<3 LOW>\n7") == "Fault 1 cleared or Fault 17 cleared or Alarm 3 raised"
+  expect unasked("~1<3 LOW>\n7", true) == "Fault 1 cleared or Fault 17 cleared or Alarm 3 raised"
   expect unasked("~1(pump 1)7")
     == "Fault 1 cleared or part of a message that another broke into | unknown 7"
 }
@@ -190,4 +191,10 @@ test "a message is found around several others, and around one that holds a thir
 test "alarms that only follow each other stay certain, whatever is around them" {
   expect unasked("!17!18<3 LOW>\n~19", true) == "+Fault 17 | +Fault 18 | +Alarm 3 | -Fault 19"
   expect unasked("<<3 LOW>\n<4 OK>\nx", true) == `unknown <<3 LOW>\n<4 OK>\nx | +Alarm 3 | -Alarm 4`
+}
+
+test "an alarm waits for one that it may have landed in, but not for a line's ending" {
+  plant = sample_with(`"<{id:digits} {text}>`, `"\n<{id:digits} {text}>`)
+  expect unasked("HELLO\n<3 L<4 OK>\n", plant: plant) == "held HELLO\n<3 L<4 OK>\n"
+  expect unasked("HELLO\n\n<4 LOW>\n", plant: plant) == `unknown HELLO\n | +Alarm 4`
 }
