@@ -283,3 +283,22 @@ test "alarms that keep coming don't wait long for one that's never finished" {
   while Clock.now() < end { session.listen(1s) }
   expect meanings().first() is some(first) and first.has("Fault 23 raised")
 }
+
+fn kept() -> List<Text> {
+  recorded().filter_map(entry => if entry.event is :kept(each) { some(each.text) } else { none })
+}
+
+test "three lines that pause before their results are each kept whole" {
+  var steps = List<Step>()
+  for (pump, outcome) in [(1, "FAILED"), (2, "FAILED"), (1, "PASSED")] {
+    steps.append([
+      :print("PUMP {pump} TEST: "),
+      :pause(300ms),
+      :print("{outcome}\r\n"),
+      :pause(12s),
+    ])
+  }
+
+  listen_to(Make {}, steps)
+  expect kept() == [`PUMP 1 TEST: FAILED\r\n`, `PUMP 2 TEST: FAILED\r\n`, `PUMP 1 TEST: PASSED\r\n`]
+}
