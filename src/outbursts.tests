@@ -302,3 +302,42 @@ test "three lines that pause before their results are each kept whole" {
   listen_to(Make {}, steps)
   expect kept() == [`PUMP 1 TEST: FAILED\r\n`, `PUMP 2 TEST: FAILED\r\n`, `PUMP 1 TEST: PASSED\r\n`]
 }
+
+// Alone, some of these would pass for routine text, a reply or the start of an alarm.
+table Words       | text: Str   | times: Size {
+  plain           | "CL2 LEAK " | 1
+  number          | "1100"      | 1
+  degrees         | "°C"        | 1
+  prompt          | "WTP> "     | 1
+  reply           | "LT = 4"    | 1
+  fault_start     | "! "        | 1
+  carriage_return | "\r"        | 1
+  many            | "PUMP "     | 60
+}
+
+type Line = List<Words> where it.size <= 4
+type Lines = List<Line> where 1 <= it.size <= 3
+
+// The timeout is five seconds.
+type Hesitation = Int where 0 <= it < 5000
+
+test "no pause shorter than the timeout splits a line, and an unfinished one is kept at a stop" (
+  make: Make,
+  lines: Lines,
+  hesitations: [Hesitation; 3],
+  is_finished: Bool,
+) {
+  var text =
+    lines.map(line => "x{line.map(each => each.text.repeat(each.times)).join("")}").join("\r\n")
+  if is_finished { text.add("\r\n") }
+
+  var steps = List<Step>()
+  for at, char in text.char_list() {
+    steps.append([:pause(Duration.from_ms(hesitations[at % 3])), :print("{char}")])
+  }
+
+  listen_to(make, steps, stop_after: each(1s, 1m))
+  pieces = kept()
+  expect pieces.join("") == text.replace("\r", `\r`).replace("\n", `\n`)
+  expect pieces[..pieces.size - 1].all(piece => piece.ends_with(`\n`))
+}
