@@ -8,7 +8,7 @@
 2. A late reply is never credited to a later question.
 3. A missing reading stays blank, with a reason. It's never filled from another time.
 4. Each alarm is shown from its first appearance to its clearing, heard or by hand, and is never cleared by a guess. One that may have been raised stays on every day's sheet until one of its meanings is heard to clear, or the operator has closed them all.
-5. Text that fits no known shape is kept for the operator.
+5. Text that fits no known shape is kept for the operator, even an unfinished line at a stop or a hang-up. A pause shorter than the timeout never splits a line of it.
 6. What has been recorded survives a crash or a power cut.
 7. A closing never hides an alarm that was heard after the operator looked, even one that comes while the command runs.
 8. A value entered by hand never passes for the console's, and never fills or changes a round.

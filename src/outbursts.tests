@@ -341,3 +341,15 @@ test "no pause shorter than the timeout splits a line, and an unfinished one is 
   expect pieces.join("") == text.replace("\r", `\r`).replace("\n", `\n`)
   expect pieces[..pieces.size - 1].all(piece => piece.ends_with(`\n`))
 }
+
+test "an unfinished line doesn't hold up an alarm, or put it in doubt" {
+  var session = Session.new(install(Make { code: :trailing }), "data")
+  expect session.get_in_step()
+  Wire.perform([:print("TEST: "), :pause(1s), :print("\r\n*** ALARM 17 LOW ***\r\n")])
+  for _ in 0..2 { session.listen(2s) }
+  expect meanings() == [["Alarm 17 raised"]] and kept() == ["TEST: "]
+
+  Wire.perform([:print("WTP> "), :pause(1s), :print("!F23")])
+  for _ in 0..3 { session.listen(5s) }
+  expect meanings() == [["Alarm 17 raised"], ["Fault 23 raised"]]
+}

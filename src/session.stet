@@ -12,7 +12,7 @@ import ./journal
 import ./printable { printable }
 import ./profile { Profile, Question }
 import ./shapes
-import ./sorting { Sorted }
+import ./sorting { Sorted, Waiting }
 import ./wire { Wire }
 
 // Text is gathered until the console pauses, so that a message is seldom looked at in halves.
@@ -35,6 +35,8 @@ pub type Session {
   heard: List<u8> = [],
   arrivals: List<Moment> = [],
   last_arrival: MonotonicTime,
+  // This much of it is only waiting for its line to end.
+  unfinished: Size = 0,
   // That text may begin in the middle of a message, as it does on a new connection. An alarm or a
   // clean answer ends the doubt.
   may_begin_midway: Bool = true,
@@ -111,13 +113,17 @@ pub fn Session.get_in_step(edit self) -> Bool {
 }
 
 // Waits for a flood to pass, and for text that was held back to be finished or given up on, since
-// either would spoil the marker's answer.
+// either would spoil the marker's answer. An unfinished line would too, but it isn't waited for.
 fn Session.settle(edit self) {
   deadline = Clock.monotonic() + @plant.timeout
   while @link is :out_of_step and Clock.monotonic() < deadline and not tasks.is_canceled() {
-    if @heard.is_empty() and Clock.monotonic() - @last_arrival >= pause { return }
+    if @heard.size == @unfinished and Clock.monotonic() - @last_arrival >= pause { break }
     @listen(pause)
   }
+
+  if @unfinished == 0 { return }
+  waiting = Waiting { ..@waiting(), for_line_end: false }
+  @record_sorted(sorting.sort_unasked(@heard, false, @plant, waiting))
 }
 
 type Asking = marker | reading(read Question)
@@ -216,16 +222,20 @@ pub fn Session.listen(edit self, wait: Duration) {
   @link = :out_of_step
   is_open = @gather(wait)
   is_quiet = Clock.monotonic() - @last_arrival >= @plant.timeout
-  @record_sorted(sorting.sort_unasked(@heard, is_quiet, @plant, @overdue()))
+  @record_sorted(sorting.sort_unasked(@heard, is_quiet, @plant, @waiting()))
   if @heard.size >= max_held_bytes { @record_held() }
   if not is_open { @notice_closing() }
 }
 
-// How much of the text didn't come within the last timeout. In a flood, none of it can wait.
-fn Session.overdue(self) -> Size {
-  if @heard.size >= flood_bytes { return @heard.size }
+// Text is overdue unless it came within the last timeout. A flood has no room for either wait.
+fn Session.waiting(self) -> Waiting {
+  if @heard.size >= flood_bytes {
+    return Waiting { unfinished: @unfinished, overdue: @heard.size }
+  }
+
   now = Clock.now()
-  @arrivals.find_where(at => now - @plant.timeout < at <= now) else @heard.size
+  overdue = @arrivals.find_where(at => now - @plant.timeout < at <= now) else @heard.size
+  Waiting { unfinished: @unfinished, overdue, for_line_end: true }
 }
 
 fn Session.connect(edit self) {
@@ -274,7 +284,7 @@ fn Session.set_status(edit self, status: Event, at: Moment) {
 
 // Stops waiting for the rest of what was held back.
 fn Session.record_held(edit self) {
-  @record_sorted(sorting.sort_last(@heard, @plant))
+  @record_sorted(sorting.sort_last(@heard, @plant, @unfinished))
   @may_begin_midway = true
 }
 
@@ -290,6 +300,7 @@ fn Session.record_sorted(edit self, take sorted: Sorted) {
   journal.add(@folder, entries)
   @heard.remove_range(0, sorted.end)
   @arrivals.remove_range(0, sorted.end)
+  @unfinished = sorted.unfinished
 
   // If the outage goes on, it's recorded again, to show that this alarm's clearing may be missed.
   if @status is some(:not_listening(_)) and entries.any(entry => entry.event is :raised(_)) {

@@ -103,6 +103,39 @@ test "half an alarm is kept when the console goes quiet or exits" {
   expect story().starts_with("listening | unknown <17 CL")
 }
 
+test "an unfinished line is kept at a question, a silence, an exit or a stop" {
+  var session = session_with([])
+  _ = session.read()
+  Wire.print_at(Clock.now(), "PUMP TEST: ")
+  session.listen(1s)
+
+  began = Clock.now()
+  match each(0..4) {
+    0 => expect session.read() == :value("2.5") and Clock.now() - began < 1s
+    1 => session.listen(6s)
+    2 => {
+      Wire.is_open = false
+      session.listen(1s)
+    }
+    else => session.hang_up("stopped", Clock.now())
+  }
+
+  expect story().starts_with("listening | unknown PUMP TEST: ")
+}
+
+test "a line isn't split where the last try runs out" {
+  var session = session_with([:ignore, :ignore, :ignore])
+  expect session.get_in_step()
+  start = Clock.now()
+  for at, letter in "PUMP 2 FAILED\n".char_list() {
+    Wire.print_at(start + 13s + 1s * at, "{letter}")
+  }
+
+  expect session.read() == :missing(:garbled)
+  while Clock.now() < start + 1m { session.listen(5s) }
+  expect story() == `listening | unknown PUMP 2 FAILED\n`
+}
+
 test "a clearing that may have been cut off clears nothing" {
   var session = session_with([:followed_by("<3 OK>\n~1")])
   _ = session.read()

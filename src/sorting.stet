@@ -12,9 +12,17 @@ import ./untangling { could_be_arriving }
 // The event is about text[start..end].
 pub data Finding { start: Size, end: Size, event: Event }
 
-// The findings are all from text[..end]. The rest may be the start of an alarm, so it has to be
-// sorted again along with what comes next.
-pub data Sorted { findings: List<Finding>, end: Size }
+// The findings are all from text[..end]. The rest has to be sorted again along with what comes
+// next. Its first `unfinished` bytes only wait for their line to end, and the others may be an
+// alarm's.
+pub data Sorted { findings: List<Finding>, end: Size, unfinished: Size }
+
+// What has been waiting at the front of a text, and what may go on waiting.
+pub data Waiting {
+  unfinished: Size = 0,  // As the last sorting found. No alarm is looked for there again.
+  overdue: Size = 0,  // An alarm in these bytes no longer waits for one that it may have landed in.
+  for_line_end: Bool = false,
+}
 
 // Whether each byte before `located.end` is kept, is in an interruption, or is routine.
 spec fn loses_no_text(findings: [Finding], text: [u8], located: Located, plant: Profile) -> Bool {
@@ -98,7 +106,11 @@ fn locate_in_answer(
   }
 
   var located = locate(text, search_all(text, known), question.expected(), limit, asked_at)
-  if verdict is :garbled | :unfinished { located.hold_whole_line(text) }
+  if verdict is :garbled | :unfinished {
+    located.hold_whole_line(text)
+    located.hold_unfinished_line(text)
+  }
+
   if verdict is not :answered(_) {
     interruptions.mark_broken(edit located.clusters, text, known)
   }
@@ -107,30 +119,38 @@ fn locate_in_answer(
 }
 
 // Sorts text that came while no question was waiting. If `is_complete`, it holds none of it back.
-// An alarm in the first `overdue` bytes has waited long enough for one that it may have landed in.
-pub fn sort_unasked(text: [u8], is_complete: Bool, plant: Profile, overdue: Size = 0) -> Sorted {
-  claim if locate_in_unasked(text, is_complete, plant, overdue) returns located {
+pub fn sort_unasked(
+  text: [u8],
+  is_complete: Bool,
+  plant: Profile,
+  waiting: Waiting = Waiting {},
+) -> Sorted {
+  claim if locate_in_unasked(text, is_complete, plant, waiting) returns located {
     result.end == located.end and loses_no_text(result.findings, text, located, plant)
   }
 
-  located = locate_in_unasked(text, is_complete, plant, overdue)
+  located = locate_in_unasked(text, is_complete, plant, waiting)
   with_alarms(sort_leftovers(text, located, plant), text, located)
 }
 
-fn locate_in_unasked(text: [u8], is_complete: Bool, plant: Profile, overdue: Size) -> Located {
-  var search = search_all(text, plant.interruptions, overdue)
+fn locate_in_unasked(text: [u8], is_complete: Bool, plant: Profile, waiting: Waiting) -> Located {
+  rest = text[waiting.unfinished..]
+  var search = search_all(rest, plant.interruptions, max(waiting.overdue - waiting.unfinished, 0))
   if is_complete { search.candidates.open_starts.clear() }
-  var located = locate(text, search, [Shape.empty()], text.size)
-  located.hold_whole_line(text)
-  interruptions.mark_broken(edit located.clusters, text, plant.interruptions)
+  var located = locate(rest, search, [Shape.empty()], rest.size)
+  located.hold_whole_line(rest)
+  interruptions.mark_broken(edit located.clusters, rest, plant.interruptions)
+  located.move_by(waiting.unfinished)
+  if waiting.for_line_end and not is_complete { located.hold_unfinished_line(text) }
   located
 }
 
 // Sorts the last text before the connection ended. An alarm that could have gone on is unclear,
 // since it may have lost the end of its id.
-pub fn sort_last(text: [u8], plant: Profile) -> Sorted {
-  settled_end = sort_unasked(text, false, plant, overdue: text.size).end
-  var sorted = sort_unasked(text, true, plant)
+pub fn sort_last(text: [u8], plant: Profile, unfinished: Size = 0) -> Sorted {
+  waiting = Waiting { unfinished, overdue: text.size }
+  settled_end = sort_unasked(text, false, plant, waiting).end
+  var sorted = sort_unasked(text, true, plant, waiting)
   for edit finding in sorted.findings {
     if finding.start >= settled_end { finding.doubt("the start of a longer message") }
   }
@@ -169,8 +189,16 @@ fn search_all(text: [u8], known: [Interruption], overdue: Size = 0) -> Search {
   nesting.add_broken_alarms(interruptions.search(text, known), text, known, overdue)
 }
 
-// The interruptions in text[..end].
-data Located { clusters: List<Cluster>, end: Size }
+// The interruptions in text[..end]. `unfinished` is as in Sorted.
+data Located { clusters: List<Cluster>, end: Size, unfinished: Size = 0 }
+
+fn Located.move_by(edit self, bytes: Size) {
+  @end += bytes
+  for edit cluster in @clusters {
+    cluster.start += bytes
+    cluster.end += bytes
+  }
+}
 
 // If the text can be read as one of the expected shapes, begun no sooner than `asked_at`, that
 // narrows down where the interruptions are. If it can't, everything that looks like one counts.
@@ -221,6 +249,15 @@ fn Located.hold_whole_line(edit self, text: [u8]) {
   while @end > earliest and text[@end - 1] != '\n' { @end -= 1 }
 }
 
+// The sheet merges repeats, so the pieces of several lines could read as something else.
+fn Located.hold_unfinished_line(edit self, text: [u8]) {
+  earliest = @clusters.last()?.end else 0
+  while @end > earliest and text[@end - 1] != '\n' {
+    @end -= 1
+    @unfinished += 1
+  }
+}
+
 fn with_alarms(take findings: List<Finding>, text: [u8], located: Located) -> Sorted {
   claim result.end == located.end
   claim every finding in old findings { result.findings.has(finding) }
@@ -243,7 +280,7 @@ fn with_alarms(take findings: List<Finding>, text: [u8], located: Located) -> So
   }
 
   findings.sort_by(finding => finding.start)
-  Sorted { findings, end: located.end }
+  Sorted { findings, end: located.end, unfinished: located.unfinished }
 }
 
 fn alarm_event(meanings: [Meaning], text: Str) -> Event? {

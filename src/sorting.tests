@@ -38,16 +38,17 @@ test "an ambiguous answer is kept whole, and its alarm isn't guessed" {
 
 test "alarms are still found in a garbled answer, and the rest is kept" {
   expect after_asking("level\n=4<3 LOW>\n2PAPER 7\n.5\n$ ")
-    == `unknown =4<3 LOW>\n2PAPER 7\n.5\n | +Alarm 3`
+    == `unknown =4<3 LOW>\n2PAPER 7\n.5\n | +Alarm 3 | held $ `
 }
 
 test "half a reply is kept, and an echo alone isn't" {
-  expect after_asking("level\n=4") == "unknown =4"
+  expect after_asking("level\n=4") == "held =4" and unasked("=4") == "unknown =4"
   expect after_asking("level!17<3 LOW>\n\n") == "+Fault 17 | +Alarm 3"
 }
 
 test "a late reply is kept as one" {
-  expect after_asking("level\n=41\n$ =42\n$ ") == `unused_reply =41\n | unused_reply =42\n`
+  expect after_asking("level\n=41\n$ =42\n$ ")
+    == `unused_reply =41\n | unused_reply =42\n | held $ `
   expect unasked("=4<3 LOW>\n1\n$ ") == `unused_reply =4<3 LOW>\n1\n | +Alarm 3`
 }
 
