@@ -8,8 +8,8 @@ import server/scenarios {
 import ./events { Column, Entry, Outage, Outcome }
 import ./history { entry, started }
 import ./plant_in_may {
-  columns, lines_of, expect_entry, expect_refusal, journal_file, may_journal, round, sheet_on,
-  start,
+  columns, lines_of, expect_entry, expect_refusal, fault_23, journal_file, may_journal, round,
+  sheet_on, start,
 }
 import ./samples { sample_json }
 
@@ -297,6 +297,32 @@ test "an alarm is closed only while it's open, and not before its latest raising
     )
     expect_entry(1, "{close_23} --at 2026-05-05T07:00")
     expect_refusal(close_23, "Fault 23 isn't open")
+  })
+}
+
+test "a closing doesn't hide a raising that was heard later, with the clock behind" with scenarios {
+  with_tool(() => {
+    tank: List<Outcome> = [:value("72.4")]
+    write_journal([
+      start("2026-05-05 00:00", 360),
+      round("2026-05-05 00:00", tank),
+      round("2099-01-01 00:00", tank),
+      round("2026-05-05 06:00", tank),
+      [fault_23("2026-05-05 08:00")],
+      round("2026-05-05 12:00", tank),
+      round("2026-05-05 18:00", tank),
+      round("2026-05-06 00:00", tank),
+      start("1970-01-01 00:00", 360),
+      round("1970-01-01 00:00", tank),
+      [fault_23("1970-01-01 00:01")],
+      round("2026-05-06 06:00", tank),
+    ])
+    expect_refusal(
+      "{close_23} --at 2026-05-05T09:00",
+      "Fault 23 can't be closed before its latest raising, recorded after 2026-05-06T00:00:01",
+    )
+    expect sheet_on("2026-05-06").contains("NOT YET")
+    expect_entry(1, "{close_23} --at 2026-05-06T07:00")
   })
 }
 
