@@ -2,6 +2,7 @@
 // days after the time that's given. Plain models say what's accepted, and what the sheets show.
 import io
 import system { FakeDisk }
+import tasks
 import ./drawn_journal { Journal, Landmark, central, date_of, dates, moment, section_of }
 import ./events { AlarmMessage, Column, Entry, Event, Outage, Result, Strike, UnclearAlarm }
 import ./history { started }
@@ -34,6 +35,7 @@ data Plant { done: List<Done> = [], collected: Journal = Journal {}, times: List
 
 fn Plant.start() -> Plant {
   io.make_folders("d")
+  _ = tasks.sleep(moment("2027-12-01T00:00:00Z") - Clock.now())  // Only a wrong clock is past this.
   var plant = Plant {}
   plant.record(moment(Landmark.years_behind.text), started("00:00", 720, ["Level"]).event)
   plant
@@ -110,13 +112,20 @@ fn Step.closes(self, alarm: Alarm) -> Bool { self is :close(closed, _) and close
 
 fn Step.clears_any(self, alarms: [Alarm]) -> Bool { self is :clear(alarm) and alarms.has(alarm) }
 
+// Whether the journal shows that this step came after that time, by its date or by its place.
+fn Plant.is_later(self, index: Size, than: Moment) -> Bool {
+  @done[index].at > than or @done[..index].any(earlier => {
+    earlier.step is not :close(_, _) | :enter(_) | :strike(_) and than < earlier.at <= Clock.now()
+  })
+}
+
 fn Plant.may_close(self, alarm: Alarm, at: Moment) -> Bool {
   standing = @standing()
   var is_open = false
-  for index, done in standing {
-    (alarms, later) = (done.step.could_raise(), standing[index..])
+  for index, done in @done {
+    (alarms, later) = (done.step.could_raise(), @done[index..].filter(next => standing.has(next)))
     if not alarms.has(alarm) or later.any(next => next.step == :clear(alarm)) { continue }
-    if at < done.at { return false }
+    if @is_later(index, at) { return false }
     if not later.any(next => next.step.closes(alarm) or next.step.clears_any(alarms)) {
       is_open = true
     }
@@ -220,7 +229,7 @@ test "however the clock is set, no closing hides what was dated or recorded afte
   for index, done in plant.done {
     (alarms, later, date) = (done.step.could_raise(), plant.done[index..], date_of(done.at))
     is_seen_off = alarms.all(alarm => later.any(next => {
-      next.step.closes(alarm) and next.at >= done.at and plant.standing().has(next)
+      next.step.closes(alarm) and not plant.is_later(index, next.at) and plant.standing().has(next)
     }))
 
     if is_seen_off or later.any(next => next.step.clears_any(alarms)) { continue }
@@ -232,4 +241,18 @@ test "however the clock is set, no closing hides what was dated or recorded afte
       expect printed(max(date, "2027-11-08"), "UNCLEAR").contains("<{index}>")
     }
   }
+}
+
+test "a closing is refused just when the journal shows a raising to be later" (
+  steps: List<(Landmark, Step)>,
+  last_raising: Landmark,
+  is_certain: Bool,
+  looked: Landmark,
+) {
+  var plant = Plant.start()
+  for (landmark, step) in steps { plant.take_step(moment(landmark.text), step) }
+  plant.take_step(moment(last_raising.text), if is_certain { :raise(:a) } else { :unclear(:a, :b) })
+
+  at = moment(looked.text)
+  plant.write(at, :close(:a, 0), :closing(Watch.new("a"), "off"), plant.may_close(:a, at))
 }
