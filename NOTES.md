@@ -10,7 +10,7 @@
 4. Each alarm is shown from its first appearance to its clearing, heard or by hand, and is never cleared by a guess. One that may have been raised stays on every day's sheet until one of its meanings is heard to clear, or the operator has closed them all.
 5. Text that fits no known shape is kept for the operator, even an unfinished line at a stop or a hang-up. A pause shorter than the timeout never splits a line of it.
 6. What has been recorded survives a crash or a power cut.
-7. A closing never hides an alarm that was heard after the operator looked, even one that comes while the command runs.
+7. A closing never hides a raising that the journal shows to be later, by its date or by its place, even one that comes while the command runs.
 8. A value entered by hand never passes for the console's, and never fills or changes a round.
 9. An entry whose number was printed is never lost, even if it's struck or the power fails.
 10. Each low and high is a value that the same sheet shows for that reading, and none there is lower than the low or higher than the high.
@@ -52,7 +52,7 @@ The spec names no console, so a profile describes one. The owner accepts that th
 - `--at` has to be written just as `2026-05-05T08:15` is. Without it, the time is the very moment when the command began. The collector's first start is the earliest that its starts and rounds show.
 - Rows and entries are put in order to the second, so a round that began a few milliseconds after 08:00 ties with an entry at 08:00, and comes first.
 - A reading by hand has the unit that its profile gave it. If none of the day's rounds has that column, it's added at the right, and makes no gaps.
-- An alarm can be closed if it's open, or if an open unclear message could have raised it and it hasn't been closed since. The closing can't be earlier than any raising, certain or possible, since the alarm was last heard to clear.
+- An alarm can be closed if it's open, or if an open unclear message could have raised it and it hasn't been closed since. The closing can't be earlier than any raising, certain or possible, since the alarm was last heard to clear. Nor can it be earlier than a date that the collector gave any line or round ahead of such a raising in the journal, unless that date is still in the future.
 - Closing an alarm that only may have been raised gives it a line under ALARMS, as a heard clearing would: first seen `not heard`, cleared `09:00 by hand`, and no message.
 - An alarm that a wrong clock dated in the future can't be closed until then. A heard clearing still ends it.
 - An alarm that's closed between a crash and the next start doesn't say "not listening for part of this". NOT LISTENING still shows the whole period.

@@ -326,6 +326,19 @@ test "a closing doesn't hide a raising that was heard later, with the clock behi
   })
 }
 
+test "a round's own time holds a closing back, if the clock was set back during it" with scenarios {
+  in_may(() => {
+    var late = round("2026-05-06 12:00", [:value("72.4")]) + [fault_23("1970-01-01 00:01")]
+    late[0].at = Moment.epoch()
+    write_file(journal_file, may_journal() + lines_of(late))
+    expect_refusal(
+      "{close_23} --at 2026-05-06T11:59",
+      "Fault 23 can't be closed before its latest raising, recorded after 2026-05-06T12:00:00",
+    )
+    expect_entry(1, "{close_23} --at 2026-05-06T12:00")
+  })
+}
+
 fn close_fault(id: Int, when: Str) -> Text {
   "close --by Op1 --text off --alarm 'Fault {id}' --at 2026-05-{when}"
 }

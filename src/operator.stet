@@ -65,20 +65,21 @@ type Draft {
   numbers: Numbers = Numbers {},
 }
 
-fn Draft.learn(edit self, entry: Entry) {
-  claim if old @request is :closing(_, _) { Watch.add(entry: entry) called }
+fn Draft.learn(edit self, entry: Entry, now: Moment) {
+  claim if old @request is :closing(_, _) { Watch.add(entry: entry, now: now) called }
 
   @rounds.add(entry, @day)
-  if edit @request is :closing(watch, _) { watch.add(entry) }
+  if edit @request is :closing(watch, _) { watch.add(entry, now) }
   @numbers.learn(entry)
 }
 
 fn Draft.act(self) -> Act {
-  // No closing is dated before a raising.
+  // No closing is dated before a raising, or before what the journal has ahead of one.
   claim if succeeds and result is :closing(closing) {
     @request is :closing(watch, _)
       and watch.alarm == closing.alarm
       and (watch.latest_raising else @at) <= @at
+      and (watch.raised_after else @at) <= @at
   }
 
   time = @day.here.format("%Y-%m-%dT%H:%M", @at)
@@ -96,6 +97,11 @@ fn Draft.act(self) -> Act {
       if watch.latest_raising is some(raised) and @at < raised {
         when = @day.here.format("%Y-%m-%dT%H:%M:%S", raised)
         refuse("{watch.alarm} can't be closed before its latest raising, at {when}")
+      }
+
+      if watch.raised_after is some(date) and @at < date {
+        when = @day.here.format("%Y-%m-%dT%H:%M:%S", date)
+        refuse("{watch.alarm} can't be closed before its latest raising, recorded after {when}")
       }
 
       :closing(Closing { alarm: watch.alarm, why })
@@ -118,7 +124,10 @@ pub fn write(folder: Path, by: Str, at: Moment, here: Zone, take request: Reques
 
   day = Day.of(here.to_local(at).date, here) else panic("the clock is before the year 10000")
   var draft = Draft { request, at, day }
-  turn = journal.take_turn(folder, edit draft, (edit known, entry) => known.learn(entry))
+
+  // What the collector adds while this runs is later than the command, but isn't in the future.
+  turn =
+    journal.take_turn(folder, edit draft, (edit known, entry) => known.learn(entry, Clock.now()))
   number = draft.numbers.next()
   turn.add(Entry { at, event: :logged(Logged { number, by, act: draft.act() }) })
   number
