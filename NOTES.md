@@ -39,7 +39,7 @@ The spec names no console, so a profile describes one. The owner accepts that th
 - A message that holds another whole alarm message is unclear, with both among its meanings, even if they mean the same or the inner one landed in its fixed text. It doesn't hold one that its own shape spells out, as `CLEARED ALARM {id}` does `ALARM {id}`, or it could never count.
 - An unclear message could have raised an alarm if one of its listed meanings says "raised". Its last day is then that of the first certain clearing, later in the journal, of any such alarm, unless it has ended by hand before that. An unclear clearing doesn't end it, nor does a raising, an outage or a restart. Any other unclear message is listed on its own day alone.
 - Unclear messages with the same text and meanings are one entry, whose times and count cover just those that are listed that day. Entries are in the journal's order of their first listed message.
-- An alarm that overlaps what may be the start of another isn't recorded until that's settled, or until 64 KB are waiting. One that may have landed inside another waits about one timeout for the rest of that.
+- An alarm that overlaps what may be the start of another isn't recorded until that's settled, or until 64 KB are waiting. One that may have landed inside another waits about one timeout for the rest of that, or until 1 KB has come since that began.
 - A repeated alarm is one line with a count, until it clears. One that cleared while nothing was listening stays open, with a note, until a clearing is heard or the operator closes it.
 - An alarm that's dated by a wrong clock is still shown on each day when it was raised again, or was open at a reading. So is an outage, on each day when something was recorded during it. Each unclear message that could have raised an alarm is on the same days as an alarm with its two ends would be.
 - A blank fits at most 256 bytes. An alarm with a longer one, or one that pauses for the whole timeout, may be kept as unknown text.

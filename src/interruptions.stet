@@ -95,16 +95,14 @@ pub fn Sighting.holds_any(self, all: [Sighting], text: [u8]) -> Bool {
   starting_in(all, @start, @end).any(inner => @holds(inner, text))
 }
 
-// This leaves out the same message with an earlier end, as "[17 TANK [2]" is of "[17 TANK [2]
-// LOW]".
+// "[17 TANK [2] LOW]" holds "[17 TANK [2]", but that's the same message with an earlier end.
 fn Sighting.holds_another(self, all: [Sighting], text: [u8]) -> Bool {
   starting_in(all, @start + 1, @end).any(inner => @holds(inner, text))
 }
 
-pub fn starting_in(all: [Sighting], start: Size, end: Size) -> [Sighting] {
-  all[
-    all.partition_point(each => each.start < start)..all.partition_point(each => each.start < end)
-  ]
+fn starting_in(all: [Sighting], start: Size, end: Size) -> [Sighting] {
+  first = all.partition_point(each => each.start < start)
+  all[first..all.partition_point(each => each.start < end)]
 }
 
 // A stretch of text that's covered by overlapping sightings, and all that it may mean.

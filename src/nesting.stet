@@ -13,6 +13,9 @@ const max_ways = 100_000
 // Text has to be sorted however tangled it is, so there each alarm's search gives up by itself.
 const max_ways_for_one_alarm = 64
 
+// Nor is the rest of an alarm waited for once this much has come since it began.
+const max_waiting_bytes = 4 * shapes.max_blank_bytes
+
 // An interruption has printed `so_far` by the time that the text reaches `at`.
 data Way { at: Size, so_far: List<u8> }
 
@@ -44,7 +47,7 @@ pub fn candidates(text: [u8], known: [Interruption]) -> Candidates? {
 // Adds the alarms that other alarms may have broken into. Each has some text that no whole message
 // accounts for, so alarms that just follow each other aren't taken for one.
 //
-// One that may still be arriving is added too, unless that would hold back an alarm in the first
+// One that may still be arriving is added too, unless a message inside it ended within the first
 // `overdue` bytes.
 pub fn add_broken_alarms(
   take search: Search,
@@ -55,45 +58,42 @@ pub fn add_broken_alarms(
   from search, known
 
   is_covered = covered_by_plain_messages(search.sightings, text)
-  var nests = Nests { by_start: List.filled(text.size, Endings {}) }
-  for each in search.sightings {
-    if each.meaning is not :chatter { nests.by_start[each.start].ends.push(each.end) }
-  }
-
-  for start in search.candidates.open_starts { nests.by_start[start].is_open = true }
-
-  var broken = List<Sighting>(), next_uncovered = text.size
+  var nests = Nests.of_whole_alarms(search, text.size), next_uncovered = text.size
+  last_overdue = search.sightings.last_where(each => each.end <= overdue)?.start else 0
   for start in reverse 0..text.size {
-    if not is_covered[start] {
-      next_uncovered = start
-    } else if nests.by_start[start].ends.is_empty() {
-      continue
-    }
-
+    if is_covered[start] and nests.by_start[start].ends.is_empty() { continue }
+    if not is_covered[start] { next_uncovered = start }
     for kind in known {
       if kind.meaning is :chatter { continue }
       first = nests.first_way(kind.shape, text, start, next_uncovered) else continue
       nests.ways_left = max_ways_for_one_alarm
       for way in nests.follow(kind.shape, text, start, first) {
-        broken.push(Sighting { ..Sighting.of(kind, start, way), is_broken: true })
+        search.sightings.push(Sighting { ..Sighting.of(kind, start, way), is_broken: true })
         search.candidates.starts_by_end[way.end].push_unique(start)
       }
     }
   }
 
-  earliest = search.sightings.last_where(each => each.end <= overdue)?.start else 0
   line_ending = last_line_ending(text, is_covered)
-  for start in earliest..text.size {
+  for start in max(last_overdue, text.size - max_waiting_bytes)..text.size {
     if nests.by_start[start].is_open and line_ending != start {
-      search.candidates.open_starts.push(start)
+      search.candidates.open_starts.push_unique(start)
     }
   }
 
   search.candidates.open_starts.sort()
-  search.candidates.open_starts.dedup()
-  search.sightings.append(broken)
   search.sightings.sort_by_int(each => each.start)
   search
+}
+
+fn Nests.of_whole_alarms(search: Search, text_size: Size) -> Nests {
+  var nests = Nests { by_start: List.filled(text_size, Endings {}) }
+  for each in search.sightings {
+    if each.meaning is not :chatter { nests.by_start[each.start].ends.push(each.end) }
+  }
+
+  for start in search.candidates.open_starts { nests.by_start[start].is_open = true }
+  nests
 }
 
 // For each byte, whether it's in a whole message that holds no alarm.

@@ -284,6 +284,22 @@ test "alarms that keep coming don't wait long for one that's never finished" {
   expect meanings().first() is some(first) and first.has("Fault 23 raised")
 }
 
+test "a flood of alarms inside each other loses none, wherever it's cut into pieces" {
+  var flood = ""
+  for id in 0..2000 {
+    alarm = "\r\n*** ALARM {id} CL2 LOW ***\r\n"
+    cut = 1 + id % (alarm.size - 1)
+    flood.add("{alarm[..cut]}!F23{alarm[cut..]}")
+  }
+
+  listen_to(
+    Make {},
+    flood.bytes.chunks(each(4090..4096)).map(piece => Step.print(piece.utf8_lossy())),
+  )
+  expect kept().is_empty() and meanings().size == 2000
+  for id, could_be in meanings() { expect could_be == ["Alarm {id} raised", "Fault 23 raised"] }
+}
+
 fn kept() -> List<Text> {
   recorded().filter_map(entry => if entry.event is :kept(each) { some(each.text) } else { none })
 }

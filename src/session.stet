@@ -227,15 +227,11 @@ pub fn Session.listen(edit self, wait: Duration) {
   if not is_open { @notice_closing() }
 }
 
-// Text is overdue unless it came within the last timeout. A flood has no room for either wait.
+// Text is overdue unless it came within the last timeout.
 fn Session.waiting(self) -> Waiting {
-  if @heard.size >= flood_bytes {
-    return Waiting { unfinished: @unfinished, overdue: @heard.size }
-  }
-
   now = Clock.now()
   overdue = @arrivals.find_where(at => now - @plant.timeout < at <= now) else @heard.size
-  Waiting { unfinished: @unfinished, overdue, for_line_end: true }
+  Waiting { unfinished: @unfinished, overdue, for_line_end: @heard.size < flood_bytes }
 }
 
 fn Session.connect(edit self) {
