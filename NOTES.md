@@ -1,7 +1,7 @@
 # Notes
 
 ## Open questions about the spec
-1. **Should At say `by hand` when a low or a high was entered by hand?** It does, as `08:15 by hand`. The ticket gives At as just the hour and minute, but the value would then pass for the console's, which rule 8 forbids.
+1. **Is a message unclear if its own shape spells out another alarm's,** as `CLEARED ALARM {id}` does `ALARM {id}`? It isn't. The ticket says that a message which holds another is unclear, but such a console could then never clear anything.
 
 ## Rules that must always hold
 1. Digits from an alarm never become a reading or part of one, or push a reply on to the next question, whatever bytes the shapes name. That holds for alarms inside each other, however long they pause, if the console finishes them before it prints anything else. If a reply can be read in more than one way, none of them is used.
@@ -27,6 +27,7 @@ The spec names no console, so a profile describes one. The owner accepts that th
    - `!R17` clears fault 1 if it stops after the 1 for the whole timeout. An id can also be misread if another alarm breaks into it, and either a pause of the whole timeout follows or that one has digits at its edge too.
 4. **All of its alarms are in the profile.** One that isn't spoils the reply that it lands in, which is asked for again. But bare digits with nothing around them, or a digit lost on the line, can't be told from a real reading, unless they change a width that the shape fixes.
 5. **It doesn't print a reading's digits inside an alarm's id,** even one of a fixed width. With the demo's profile, `LT101 = `, `!F1`, `4`, `7` and `.5 %` are the very same text as fault 14 and a level of 7.5. It would show if the id had fixed text on both sides as well.
+6. **One alarm inside another doesn't give the very text of two whole ones.** `CLEARED `, `ALARM 18\r\n` and `ALARM 17\r\n` read as clearing 18 and raising 17.
 
 ## Other rules
 - A question is also asked again after a timeout, a refusal or unknown text, a reply that began before the question, or one with too many alarms in a row to untangle: some hundreds, or about a dozen that end in digits. If the tries run out, the gap gives the last one's reason.
@@ -36,7 +37,7 @@ The spec names no console, so a profile describes one. The owner accepts that th
 - When the clocks go back, a repeated time has two rounds. When they go forward, a skipped one is taken once they've changed, unless that's the next day.
 - Each sheet goes by the profile that was in use that day, as the collector's starts and rounds show. The time before its very first start isn't listed as missed or as not listening.
 - If two shapes fit the same alarm, the one with more fixed text wins. Any other alarm message with several meanings, or one that a hang-up may have cut short, or that another seems to have broken into, or whose id may have begun before the connection did or in text that was kept, is listed as unclear, and neither raises nor clears anything.
-- A message that holds another whole alarm message is unclear, with both among its meanings, even if they mean the same or the inner one landed in its fixed text. It doesn't hold one that its own shape spells out, as `CLEARED ALARM {id}` does `ALARM {id}`, or it could never count.
+- A message that holds another whole alarm message is unclear, with both among its meanings, even if they mean the same or the inner one landed in its fixed text.
 - An unclear message could have raised an alarm if one of its listed meanings says "raised". Its last day is then that of the first certain clearing, later in the journal, of any such alarm, unless it has ended by hand before that. An unclear clearing doesn't end it, nor does a raising, an outage or a restart. Any other unclear message is listed on its own day alone.
 - Unclear messages with the same text and meanings are one entry, whose times and count cover just those that are listed that day. Entries are in the journal's order of their first listed message.
 - An alarm that overlaps what may be the start of another isn't recorded until that's settled, or until 64 KB are waiting. One that may have landed inside another waits about one timeout for the rest of that, or until 1 KB has come since that began.
@@ -62,6 +63,6 @@ The spec names no console, so a profile describes one. The owner accepts that th
 - An entry is no sign that the collector was running or listening, and doesn't date a damaged line.
 
 ### Lows and highs
-- A reading by hand counts like any other value in its column, unless it's struck.
+- A reading by hand counts like any other value in its column, unless it's struck. If it's the low or the high, At says so, as `08:15 by hand`.
 - A name that has two units that day has two columns, and so two lines. Zero is equal to -0.0.
 - A cell that isn't a decimal number can't be compared, so it's never a low or a high. Only a damaged or edited journal has one, and READINGS still shows it.
