@@ -98,25 +98,34 @@ fn console_text(event: Event) -> Text? {
 
 // Checks that each text in the journal was printed at the time that it says, and that nothing was
 // kept twice. Returns the rest of what was printed.
+//
+// An unclear message may end with a line ending for each alarm in it, which the journal doesn't
+// show. So those that may be its own are returned as "\r".
 fn unrecorded() -> Text {
   var is_recorded = List.filled(Wire.printed.size, false), kept_until = 0
+  var printed = copy Wire.printed
   for entry in recorded() {
     var text = console_text(entry.event) else continue
     start = Wire.times.find(entry.at) else panic("an entry has the time of its first byte")
     if entry.event is :kept(_) {
       expect start >= kept_until
       kept_until = start + text.size
-    } else if Wire.printed[start] == '\n' {
-      text.insert(0, "\n")
+    } else {
+      text.insert(0, "\n".repeat(Wire.printed.skip(start, "\n") - start))
     }
 
     expect Wire.printed.utf8_lossy()[start..].starts_with(text)
-    for at in start..start + text.size { is_recorded[at] = true }
+    end = start + text.size
+    for at in start..end { is_recorded[at] = true }
+    if entry.event is :unclear_alarm(_) {
+      others = text.trim_suffix(">\n").count(">")
+      for at in end..min(end + others, Wire.printed.skip(end, "\n")) { printed[at] = '\r' }
+    }
   }
 
   var rest = List<u8>()
   for at, is_there in is_recorded {
-    if not is_there { rest.push(Wire.printed[at]) }
+    if not is_there { rest.push(printed[at]) }
   }
 
   rest.utf8_lossy()
@@ -136,9 +145,16 @@ fn without_chatter(text: Str) -> Text {
 // Apart from chatter, prompts, echoes and markers, all that's missing from the journal is one reply
 // for each value.
 fn expect_all_accounted_for(values: [Value]) {
-  rest = without_chatter(unrecorded()).replace("$ ", "")
-  replies = rest.split('\n').filter(line => not is_routine(line)).join("\n")
-  expect replies == values.map(value => "={value.text}\n").join("")
+  expect possible_replies(unrecorded()).has(values.map(value => "={value.text}\n").join(""))
+}
+
+fn possible_replies(text: Str) -> List<Text> {
+  if text.cut('\r') is (before, some(after)) {
+    return possible_replies(before + after) + possible_replies("{before}\n{after}")
+  }
+
+  rest = without_chatter(text).replace("$ ", "")
+  [rest.split('\n').filter(line => not is_routine(line)).join("\n")]
 }
 
 type Distance = Int where 0 <= it <= 40
@@ -161,6 +177,12 @@ test "every byte is in the journal, or is routine, or is part of a reply that wa
 test "unknown text may land at any byte of a round, and be cut by a pause or an exit" {
   cut = each(Mishap.hesitate, Mishap.stall, Mishap.go_silent, Mishap.exit)
   expect_all_accounted_for(converse([(each(0..54), :print(Piece.lines.text)), (22, cut.act())]))
+}
+
+test "an alarm may land just inside either line ending of another" {
+  plant = sample_with(`"<{id:digits} {text}`, `"\n<{id:digits} {text}`)
+  text = each("\n\n<3 LOW>\n<3 LOW>\n", "\n<3 LOW>!17\n", "<<3 OK>\n3 OK>\n<3 OK>\n<3 OK>\n")
+  expect_all_accounted_for(converse([(each(0..54), :print(text))], plant))
 }
 
 test "unknown text inside a refusal is kept, though the next try succeeds" {
