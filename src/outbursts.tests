@@ -4,12 +4,20 @@ import io
 import sim
 import system { FakeDisk, FakeLog }
 import tasks
+import time
 import zone { Zone }
 import ./collector
+import ./day { Day }
+import ./drawn_journal { under }
 import ./fake_console { recorded }
+import ./history { started }
+import ./journal
+import ./operator { Refusal }
 import ./profile { Profile }
 import ./scripted_console { Code, Make, Message, Outburst, ScriptedConsole, Step, Wording }
 import ./session { Session }
+import ./sheet { Sheet }
+import ./watch { Watch }
 import ./wire { Wire }
 
 with Wire = ScriptedConsole {}, Log = FakeLog.new()
@@ -368,4 +376,79 @@ test "an unfinished line doesn't hold up an alarm, or put it in doubt" {
   Wire.perform([:print("WTP> "), :pause(1s), :print("!F23")])
   for _ in 0..3 { session.listen(5s) }
   expect meanings() == [["Alarm 17 raised"], ["Fault 23 raised"]]
+}
+
+// Begins a journal in which the operator may write.
+fn start_at_noon() {
+  _ = tasks.sleep(history.at("2030-05-05 12:00") - Clock.now())
+  io.make_folders("data")
+  journal.add("data", [started("2030-05-05 12:00", 60, [])])
+}
+
+fn next_day() { _ = tasks.sleep(24h) }
+
+fn todays(title: Str) -> Text {
+  today = Day.of(time.date(Clock.now()), Zone.new_utc()) else panic("that's a day")
+  var daily = Sheet.new(today)
+  journal.each_line("data", line => daily.add(line))
+  under(title, daily.text(Clock.now()))
+}
+
+// Returns the entry's number, or none if the alarm isn't open.
+fn close(alarm: Str) -> Int? {
+  operator.write(
+    "data",
+    "Op",
+    Clock.now(),
+    Zone.new_utc(),
+    :closing(Watch.new(alarm), "off"),
+  ) catch Refusal { message } {
+    expect message == "{alarm} isn't open"
+    return none
+  }
+}
+
+test "one alarm's clearing leaves the other on the sheet, until that's closed" {
+  (wording, first, second, clearing, other) = each(
+    (
+      Wording.starred,
+      "\r\n*** AL!F23ARM 17 FREE CL2 LOW ***\r\n",
+      "",
+      "\r\n*** ALARM 17 CLEARED ***\r\n",
+      "Fault 23",
+    ),
+    (
+      Wording.brackets,
+      "[ALARM 17 CL2 LOW]",
+      " [ALARM 18 TANK LOW]",
+      "[CLEARED 17 CL2 OK]",
+      "Alarm 18",
+    ),
+  )
+  start_at_noon()
+  hear(Make { wording }, each(Place.all), [:print(first), :pause(each(0s, 1s)), :print(second)])
+  listen_to(Make { wording }, [:print(clearing)])
+
+  next_day()
+  listed = todays("UNCLEAR")
+  expect listed.contains("Alarm 17 raised, or {other} raised:")
+  expect close("Alarm 17") is none
+  expect close(other) == 1
+  expect close(other) is none
+  expect todays("UNCLEAR") == listed
+
+  next_day()
+  expect todays("UNCLEAR") == "none"
+}
+
+test "a single message with several meanings ends when any of them clears" {
+  make = Make { code: :trailing }
+  start_at_noon()
+  hear(make, :in_a_number, [:print("!F23")])
+  expect todays("UNCLEAR").contains("Fault 2 raised, or Fault 23 raised")
+  listen_to(make, [:print("!R23")])
+  expect close("Fault 2") is none
+
+  next_day()
+  expect todays("UNCLEAR") == "none"
 }
