@@ -9,12 +9,13 @@ import zone { Zone }
 import ./collector
 import ./day { Day }
 import ./drawn_journal { under }
+import ./events { Strike }
 import ./fake_console { recorded }
 import ./history { started }
 import ./journal
 import ./operator { Refusal }
 import ./profile { Profile }
-import ./scripted_console { Code, Make, Message, Outburst, ScriptedConsole, Step, Wording }
+import ./scripted_console { Code, Id, Make, Message, Outburst, ScriptedConsole, Step, Wording }
 import ./session { Session }
 import ./sheet { Sheet }
 import ./watch { Watch }
@@ -451,4 +452,90 @@ test "a single message with several meanings ends when any of them clears" {
 
   next_day()
   expect todays("UNCLEAR") == "none"
+}
+
+// An alarm is on the sheet if it's open under ALARMS, or if a listed message could have raised it.
+fn is_shown(alarm: Str) -> Bool {
+  todays("ALARMS").lines().any(line => line.starts_with("{alarm} ") and line.contains("NOT YET"))
+    or todays("UNCLEAR").contains("{alarm} raised")
+}
+
+table Alarm | is_fault: Bool | id: Id | title: Str {
+  alarm_17  | false          | 17     | "Alarm 17"
+  alarm_18  | false          | 18     | "Alarm 18"
+  fault_17  | true           | 17     | "Fault 17"
+  fault_18  | true           | 18     | "Fault 18"
+}
+
+fn Alarm.text(self, make: Make, is_clearing: Bool = false) -> Text {
+  make.text_of(Message { is_fault: @is_fault, is_clearing, id: @id })
+}
+
+// Where an alarm comes: at some byte of the one before it, or after that one and some other text.
+type Landing = inside(u8) | after(Between)
+
+type Followers = List<(Landing, Alarm)> where 1 <= it.size <= 2
+
+// Only alarms go inside an alarm. With other text there it fits no shape, and is kept as text.
+fn raisings(
+  make: Make,
+  first: Alarm,
+  followers: [(Landing, Alarm)],
+  is_inside: Bool = false,
+) -> Text {
+  text = first.text(make)
+  (landing, next) = followers.first() else return text
+  rest = raisings(make, next, followers[1..], is_inside or landing is :inside(_))
+  cut = match landing {
+    :inside(position) => 1 + Int(position) % (text.size - 1)
+    :after(between) => return text + (if is_inside { "" } else { between.text }) + rest
+  }
+
+  // Ids of no fixed width run together, and pass for others (NOTES.md, limit 3).
+  if first.is_fault and make.code is not :fixed and text[cut - 1].is_digit() { return text + rest }
+  text[..cut] + rest + text[cut..]
+}
+
+type Ending = heard | closed | closed_and_struck
+
+// Each day, one of the alarms that are still on is chosen.
+type Days = List<(u8, Ending)> where 1 <= it.size <= 4
+
+test "however alarms come together, each stays on the sheets until it ends, and then none does" (
+  make: Make,
+  place: Place,
+  first: Alarm,
+  followers: Followers,
+  days: Days,
+) {
+  start_at_noon()
+  hear(make, place, [:print(raisings(make, first, followers))], has_strays: true)
+
+  var on = Set.of([first] + followers.map(follower => follower.1))
+  for (choice, ending) in days {
+    if on.is_empty() { break }
+    alarm = on.keys()[Int(choice) % on.size]
+    if ending is :heard {
+      listen_to(make, [:print(alarm.text(make, is_clearing: true))])
+    } else {
+      number = close(alarm.title) else panic("{alarm.title} is on, so it can be closed")
+      if ending is :closed_and_struck {
+        operator.strike("data", Strike { number, by: "Op", why: "wrong" }, Clock.now())
+      }
+    }
+
+    if ending is not :closed_and_struck {
+      _ = on.swap_remove(alarm)
+      expect close(alarm.title) is none
+    }
+
+    next_day()
+    for other in on { expect is_shown(other.title) }
+  }
+
+  // An id of no fixed width may also have given meanings that the console didn't have.
+  for alarm in on { expect close(alarm.title) is not none }
+  for meaning in meanings().join([]) { _ = close(meaning.strip_suffix(" raised") else continue) }
+  next_day()
+  expect todays("ALARMS") == "none" and todays("UNCLEAR") == "none"
 }

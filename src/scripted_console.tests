@@ -62,7 +62,7 @@ pub fn Make.profile(self) -> Profile {
     """)
 }
 
-type Id = Int where 17 <= it <= 18
+pub type Id = Int where 17 <= it <= 18
 
 pub data Message { is_fault: Bool, is_clearing: Bool, id: Id }
 

@@ -1,3 +1,4 @@
+import ./drawn_journal { Journal }
 import ./samples { sample, sample_with }
 
 fn summary(text: Str, sorted: Sorted) -> Text {
@@ -198,4 +199,52 @@ test "an alarm waits for one that it may have landed in, but not for a line's en
   plant = sample_with(`"<{id:digits} {text}>`, `"\n<{id:digits} {text}>`)
   expect unasked("HELLO\n<3 L<4 OK>\n", plant: plant) == "held HELLO\n<3 L<4 OK>\n"
   expect unasked("HELLO\n\n<4 LOW>\n", plant: plant) == `unknown HELLO\n | +Alarm 4`
+}
+
+// Ways to word an alarm. Most have no clear edge, so two may run together.
+table Kind        | raised: Str             | before: Str | after: Str {
+  brackets        | `[A{id:digits} {text}]` | "[A"        | " LOW]"
+  line            | `B{id:digits} {text}\n` | "B"         | " LOW\n"
+  fixed           | `C{id:digits:2}`        | "C"         | ""
+  trailing_digits | `D{id:digits}`          | "D"         | ""
+  trailing_word   | `E{id:word}`            | "E"         | ""
+  leading_digits  | `{id:digits}F`          | ""          | "F"
+  leading_word    | `{id:word}G`            | ""          | "G"
+}
+
+fn Kind.raising(self, id: Int) -> Text { "{@before}{id}{@after}" }
+
+fn findings_with(kinds: [Kind], text: Str) -> List<Finding> {
+  alarms = Set.of(kinds).map(
+    kind => `{ "name": "` + kind.name + `", "raised": "` + kind.raised + `", "cleared": "#{id}" },`
+  )
+  sort_unasked(text, true, sample_with(`"alarms": [`, `"alarms": [` + alarms.join(""))).findings
+}
+
+// Whether the next day's sheet has the message, if one alarm was heard to clear straight after it.
+fn outlasts(message: Event, alarm: Str) -> Bool {
+  var written = Journal {}
+  written.write(message)
+  written.write(:cleared(AlarmMessage { alarm, text: "OFF" }))
+  written.printed("2027-11-07", "UNCLEAR") != "none"
+}
+
+test "whatever their shapes, two alarms that are listed as one outlast either's clearing" {
+  (first, second) = (each(Kind.all), each(Kind.all))
+  real: List<Text> = ["{first.name} 17", "{second.name} 23"]
+  outer = first.raising(17)
+  cut = each(1..=outer.size)
+  for finding in findings_with([first, second], outer[..cut] + second.raising(23) + outer[cut..]) {
+    :unclear_alarm(heard) = finding.event else continue
+    if heard.could_have_raised().has(real[0]) and heard.could_have_raised().has(real[1]) {
+      expect outlasts(finding.event, each(real))
+    }
+  }
+}
+
+test "whatever its shape, one alarm that's listed as unclear ends with its own clearing" {
+  kind = each(Kind.all)
+  for finding in findings_with([kind], "x {kind.raising(17)} x") {
+    expect not outlasts(finding.event, "{kind.name} 17")
+  }
 }
