@@ -62,7 +62,12 @@ pub fn Gap.reason(self) -> Text {
 pub data AlarmMessage { alarm: Text, text: Text }
 
 // An alarm message that can be read in more than one way. It neither raises nor clears anything.
-pub data UnclearAlarm { could_be: List<Text>, text: Text }
+pub data UnclearAlarm {
+  could_be: List<Text>,
+  text: Text,
+  // More than one of its meanings may have happened. Older journals don't say.
+  may_be_several: Bool = false,
+}
 
 // In every journal, a raising is worded as "Fault 2 raised", and no other meaning ends so.
 pub fn UnclearAlarm.could_have_raised(self) -> List<Text> {

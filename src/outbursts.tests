@@ -171,6 +171,7 @@ fn meanings() -> List<List<Text>> {
 
 fn expect_one_unclear(outer: Str, inner: Str) {
   expect meanings() is [only] and only.size > 1 and only.has(outer) and only.has(inner)
+  expect recorded().any(entry => entry.event is :unclear_alarm(heard) and heard.may_be_several)
 }
 
 test "an alarm inside another's words makes it unclear, with both meanings" {

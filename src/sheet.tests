@@ -331,7 +331,7 @@ fn model_of_unclear(doubts: [Doubt], steps: [Step], times: [Moment], date: Str) 
     }
 
     if not is_listed { continue }
-    UnclearAlarm { could_be, text } = doubts[kind].recorded()
+    UnclearAlarm { could_be, text, .. } = doubts[kind].recorded()
     listed.push(Noted { at: times[first], description: could_be.join(", or "), text })
   }
 

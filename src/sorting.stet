@@ -275,6 +275,10 @@ fn with_alarms(take findings: List<Finding>, text: [u8], located: Located) -> So
       var finding = Finding { start: cluster.start, end: cluster.end, event }
       if cluster.may_be_several { finding.doubt("more than one message") }
       if cluster.may_be_broken { finding.doubt("part of a message that another broke into") }
+      if edit finding.event is :unclear_alarm(heard) {
+        heard.may_be_several = cluster.may_be_several
+      }
+
       findings.push(finding)
     }
   }
