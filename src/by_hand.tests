@@ -21,6 +21,7 @@ type Step =
   | raise(Alarm)
   | clear(Alarm)
   | unclear(Alarm, Alarm)
+  | several(Alarm, Alarm)  // An unclear message that may have raised both.
   | reading
   | outage
   | listening
@@ -51,9 +52,10 @@ fn Plant.take_step(edit self, now: Moment, step: Step) {
   event: Event = match step {
     :raise(alarm) => :raised(AlarmMessage { alarm: alarm.name, text: "ON" })
     :clear(alarm) => :cleared(AlarmMessage { alarm: alarm.name, text: "OFF" })
-    :unclear(one, other) => :unclear_alarm(UnclearAlarm {
+    :unclear(one, other) | :several(one, other) => :unclear_alarm(UnclearAlarm {
       could_be: ["{one.name} raised", "{other.name} raised", "b cleared"],
       text: "<{@done.size}>",
+      may_be_several: step is :several(_, _),
     })
     :reading => :reading(Result { round: now, column: level(), outcome: :value("1") })
     :outage => :not_listening(Outage { reason: "silent" })
@@ -103,7 +105,7 @@ fn Plant.standing(self) -> List<Done> {
 fn Step.could_raise(self) -> List<Alarm> {
   match self {
     :raise(alarm) => [alarm]
-    :unclear(one, other) => [one, other]
+    :unclear(one, other) | :several(one, other) => [one, other]
     else => []
   }
 }
@@ -111,6 +113,12 @@ fn Step.could_raise(self) -> List<Alarm> {
 fn Step.closes(self, alarm: Alarm) -> Bool { self is :close(closed, _) and closed == alarm }
 
 fn Step.clears_any(self, alarms: [Alarm]) -> Bool { self is :clear(alarm) and alarms.has(alarm) }
+
+// Whether this step ends a raising, or a possible one, as far as that alarm goes.
+fn Step.ends(self, alarm: Alarm, raising: Step) -> Bool {
+  @closes(alarm)
+    or @clears_any(if raising is :unclear(one, other) { [one, other] } else { [alarm] })
+}
 
 // Whether the journal shows that this step came after that time, by its date or by its place.
 fn Plant.is_later(self, index: Size, than: Moment) -> Bool {
@@ -126,9 +134,7 @@ fn Plant.may_close(self, alarm: Alarm, at: Moment) -> Bool {
     (alarms, later) = (done.step.could_raise(), @done[index..].filter(next => standing.has(next)))
     if not alarms.has(alarm) or later.any(next => next.step == :clear(alarm)) { continue }
     if @is_later(index, at) { return false }
-    if not later.any(next => next.step.closes(alarm) or next.step.clears_any(alarms)) {
-      is_open = true
-    }
+    if not later.any(next => next.step.ends(alarm, done.step)) { is_open = true }
   }
 
   is_open
@@ -171,11 +177,15 @@ fn Plant.model_of_alarms(self, date: Str) -> List<Text> {
 fn Plant.model_of_unclear(self, date: Str) -> List<Text> {
   var listed = List<Text>()
   for index, done in @done {
-    :unclear(one, other) = done.step else continue
+    :unclear(one, other) | :several(one, other) = done.step else continue
     later = @standing().filter(next => next.at > done.at)
-    var ends = later.filter(next => next.step.clears_any([one, other])).map(next => next.at)
-    if later.first_where(next => next.step.closes(one)) is some(first)
-        and later.first_where(next => next.step.closes(other)) is some(second) {
+    var ends = List<Moment>()
+    if done.step is :unclear(_, _) {
+      ends = later.filter(next => next.step.clears_any([one, other])).map(next => next.at)
+    }
+
+    if later.first_where(next => next.step.ends(one, done.step)) is some(first)
+        and later.first_where(next => next.step.ends(other, done.step)) is some(second) {
       ends.push(max(first.at, second.at))
     }
 
@@ -228,11 +238,12 @@ test "however the clock is set, no closing hides what was dated or recorded afte
 
   for index, done in plant.done {
     (alarms, later, date) = (done.step.could_raise(), plant.done[index..], date_of(done.at))
-    is_seen_off = alarms.all(alarm => later.any(next => {
-      next.step.closes(alarm) and not plant.is_later(index, next.at) and plant.standing().has(next)
+    is_over = alarms.all(alarm => later.any(next => {
+      is_too_early = next.step.closes(alarm) and plant.is_later(index, next.at)
+      next.step.ends(alarm, done.step) and not is_too_early and plant.standing().has(next)
     }))
 
-    if is_seen_off or later.any(next => next.step.clears_any(alarms)) { continue }
+    if is_over { continue }
     if done.step is :raise(alarm) {
       expect printed(date, "ALARMS")
         .lines()
@@ -246,12 +257,14 @@ test "however the clock is set, no closing hides what was dated or recorded afte
 test "a closing is refused just when the journal shows a raising to be later" (
   steps: List<(Landmark, Step)>,
   last_raising: Landmark,
-  is_certain: Bool,
   looked: Landmark,
 ) {
   var plant = Plant.start()
   for (landmark, step) in steps { plant.take_step(moment(landmark.text), step) }
-  plant.take_step(moment(last_raising.text), if is_certain { :raise(:a) } else { :unclear(:a, :b) })
+  plant.take_step(
+    moment(last_raising.text),
+    each(Step.raise(:a), Step.unclear(:a, :b), Step.several(:a, :b)),
+  )
 
   at = moment(looked.text)
   plant.write(at, :close(:a, 0), :closing(Watch.new("a"), "off"), plant.may_close(:a, at))

@@ -206,6 +206,57 @@ test "a message that was closed while the clock was ahead is listed only if it w
   expect not lists_unclear_alarm(heard + closings + reading)
 }
 
+fn both_faults(when: Str) -> Entry {
+  could_be: List<Text> = ["Fault 17 raised", "Fault 23 raised"]
+  entry(when, :unclear_alarm(UnclearAlarm { could_be, text: "!F1!F237", may_be_several: true }))
+}
+
+// The entries are in the order that they were written.
+fn days_in_may_with_both(entries: [Entry]) -> List<Int> {
+  var days = List<Int>()
+  for day in 4..=9 {
+    var sheet = Sheet.new(the_day("2026-05-0{day} 00:00"))
+    for each in entries { sheet.add(:entry(each)) }
+    if sheet.text(at("00:00")).contains("Fault 17 raised, or Fault 23 raised") { days.push(day) }
+  }
+
+  days
+}
+
+fn fault_ended(when: Str, id: Str) -> Entry {
+  each(fault_cleared(when, id), fault_closed(when, id))
+}
+
+test "what may be two alarms lasts to the latest of their first clearings or closings" {
+  entries = [
+    fault_ended("2026-05-04 08:00", "23"),
+    both_faults("2026-05-05 08:00"),
+    fault_ended("2026-05-05 09:00", "17"),
+    fault_ended("2026-05-07 09:00", "23"),
+    fault_ended("2026-05-08 09:00", "17"),
+  ]
+  expect days_in_may_with_both(entries[..3]) == [5, 6, 7, 8, 9]
+  expect days_in_may_with_both(entries) == [5, 6, 7]
+}
+
+test "a closing that's written last needn't be the latest" {
+  expect days_in_may_with_both([
+    both_faults("2026-05-05 08:00"),
+    fault_ended("2026-05-07 09:00", "17"),
+    taken("2026-05-08 00:00", "Tank", :value("1")),
+    fault_closed("2026-05-06 09:00", "23"),
+  ]) == [5, 6, 7]
+}
+
+test "what may be two alarms isn't listed after they end, though the clock was ahead when it came" {
+  expect days_in_may_with_both([
+    both_faults("2031-01-01 08:00"),
+    taken("2026-05-06 00:00", "Tank", :value("1")),
+    fault_cleared("2026-05-06 09:00", "17"),
+    fault_cleared("2026-05-07 09:00", "23"),
+  ]) == [6, 7]
+}
+
 // Few enough to repeat, and so alike that any shortening or tidying would make two into one.
 type Wording = plain | lower_case | spaced | other_digit | long | long_other_end | long_other_start
 
@@ -286,10 +337,14 @@ fn Guess.written(self) -> Text {
   }
 }
 
-data Doubt { guesses: [Guess; 3], wording: Wording }
+data Doubt { guesses: [Guess; 3], wording: Wording, may_be_several: Bool }
 
 fn Doubt.recorded(self) -> UnclearAlarm {
-  UnclearAlarm { could_be: @guesses.map(guess => guess.written()), text: @wording.written() }
+  UnclearAlarm {
+    could_be: @guesses.map(guess => guess.written()),
+    text: @wording.written(),
+    may_be_several: @may_be_several,
+  }
 }
 
 // A journal has only three kinds of unclear message, so that they repeat.
@@ -309,6 +364,18 @@ fn Step.event(self, doubts: [Doubt]) -> Event {
   }
 }
 
+// Whether this meaning of the first step, which may be several messages, may be on that day.
+fn keeps_listed(guess: Guess, steps: [Step], times: [Moment], date: Str) -> Bool {
+  :raised(alarm) = guess else return false
+  clearing = steps.find(:clear(alarm))
+  last_date = clearing.map(at => date_of(times[at])) else "9999"
+  for at in 0..(clearing else steps.size) {
+    if steps[at] is :reading and date_of(times[at]) == date { return true }
+  }
+
+  date == last_date or date_of(times[0]) <= date <= last_date
+}
+
 // Each step wrote the entry with the same index.
 fn model_of_unclear(doubts: [Doubt], steps: [Step], times: [Moment], date: Str) -> Text {
   var listed = List<Noted>()
@@ -316,7 +383,11 @@ fn model_of_unclear(doubts: [Doubt], steps: [Step], times: [Moment], date: Str) 
     :unclear(kind) = step else continue
     guesses = doubts[kind].guesses
     var is_listed = date_of(times[first]) == date
-    if guesses.any(guess => guess is :raised(_)) {
+    if doubts[kind].may_be_several {
+      if guesses.any(guess => keeps_listed(guess, steps[first..], times[first..], date)) {
+        is_listed = true
+      }
+    } else if guesses.any(guess => guess is :raised(_)) {
       var last_date = "9999"
       for at in first..steps.size {
         if steps[at] is :reading and date_of(times[at]) == date { is_listed = true }
@@ -338,7 +409,7 @@ fn model_of_unclear(doubts: [Doubt], steps: [Step], times: [Moment], date: Str) 
   model_of_texts(listed, date)
 }
 
-test "an alarm that may have been raised is printed each day until one of its meanings clears" (
+test "an alarm that may have been raised is printed each day until its message ends" (
   doubts: [Doubt; 3],
   drawn: List<(Landmark?, Step)>,
 ) {

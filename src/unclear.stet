@@ -1,5 +1,6 @@
-// Follows each unclear alarm message. One that could have raised an alarm is *open* until any alarm
-// that it could have raised is heard to clear. The others end at once.
+// Follows each unclear alarm message that the several module doesn't. One that could have raised an
+// alarm is *open* until any alarm that it could have raised is heard to clear. The others end at
+// once.
 //
 // Closing all of those alarms by hand ends it too. A closing may be written days after its time,
 // and even after such a clearing, so that's worked out last, when the day's messages are chosen.
@@ -53,7 +54,9 @@ spec fn was_seen_off(
 pub fn UnclearMessages.new() -> UnclearMessages { UnclearMessages {} }
 
 pub fn UnclearMessages.add(edit self, entry: Entry, day: Day) {
-  claim if entry.event is :unclear_alarm(heard) and not heard.could_have_raised().is_empty() {
+  claim if entry.event is :unclear_alarm(heard)
+      and not heard.could_have_raised().is_empty()
+      and not heard.may_be_several {
     @open.get(old @count) is some(message) and message.at == entry.at and message.heard == heard
   }
 
@@ -83,6 +86,7 @@ pub fn UnclearMessages.add(edit self, entry: Entry, day: Day) {
   }
 
   match entry.event {
+    :unclear_alarm(heard) if heard.waits_for_each() => @count += 1
     :unclear_alarm(heard) => @begin(heard, entry.at, day)
     :cleared(clearing) => @clear(clearing.alarm, entry.at, day)
     :reading(_) => if day.has(entry.at) { @count_at_reading = @count }
@@ -149,7 +153,7 @@ fn UnclearMessages.is_closed_for(self, day: Day, message: Message) -> Bool {
   not alarms.is_empty() and (is_before_day or is_after_day)
 }
 
-// The messages that touch the day, in the journal's order.
+// The messages that touch the day, in no order.
 pub fn UnclearMessages.on(self, day: Day) -> List<Message> {
   // None that was kept for the day is left out, nor any that came by then and is still open,
   // unless it was closed by hand.
@@ -164,6 +168,5 @@ pub fn UnclearMessages.on(self, day: Day) -> List<Message> {
     .filter(message => message.number < @count_at_reading or day.is_between(message.at, none))
   var listed = @ended + still_open
   listed.retain(message => not @is_closed_for(day, message))
-  listed.sort_by(message => message.number)
   listed
 }

@@ -11,7 +11,8 @@ pub type Watch {
   pub readonly raised_after: Moment? = none,
   // The rest are positions in the journal, which a wrong clock can't change.
   position: Int = 0,
-  // The last message that could have raised it, for each list of the alarms that one could have.
+  // The last message that could have raised it, for each list of the alarms whose clearing would
+  // rule that out.
   raisings: Map<List<Text>, Int> = Map(),
   last_clearings: Map<Text, Int> = Map(),
   closings_by_number: Map<Int, Int> = Map(),
@@ -54,7 +55,11 @@ pub fn Watch.add(edit self, entry: Entry, now: Moment) {
   @position += 1
   match entry.event {
     :raised(message) => @note_raising([message.alarm], entry.at)
-    :unclear_alarm(heard) => @note_raising(heard.could_have_raised(), entry.at)
+    :unclear_alarm(heard) => {
+      var alarms = heard.could_have_raised()
+      if heard.may_be_several { alarms.retain(alarm => alarm == @alarm) }
+      @note_raising(alarms, entry.at)
+    }
     :cleared(message) => {
       @last_clearings[message.alarm] = @position
       if message.alarm == @alarm {
@@ -84,7 +89,7 @@ fn Watch.note_raising(edit self, take alarms: List<Text>, at: Moment) {
   @raised_after = @latest_date
 }
 
-// Whether some raising has been followed by no closing, and by no clearing of any of its meanings.
+// Whether some raising has been followed by no closing, and by no clearing that rules it out.
 pub fn Watch.may_be_on(self) -> Bool {
   last_closing = @closings_by_number.values().max() else 0
   @raisings.any((alarms, raised) => {
