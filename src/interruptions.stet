@@ -110,7 +110,7 @@ pub data Cluster {
   start: Size,
   end: Size,
   meanings: List<Meaning>,
-  may_be_several: Bool,         // One message holds or overlaps another, which may mean the same.
+  may_be_several: Bool,         // It may be two messages or more, which may mean the same.
   may_be_broken: Bool = false,  // It may be only a part of a message, with another meaning.
 }
 
@@ -135,11 +135,19 @@ pub fn Search.clusters(self, sightings: [Sighting], text: [u8]) -> List<Cluster>
 
     may_be_several = rivals.any(rival => rival.holds_another(@sightings, text))
       or not rivals.any(rival => (rival.start, rival.end) == (start, end))
+      or (meanings.size > 1 and has_two_alarms_apart(rivals))
     found.push(Cluster { start, end, meanings, may_be_several })
     first = next
   }
 
   found
+}
+
+// Two alarms can pass for one that holds neither, as "F1" and "F2" do for "F{id:word}".
+fn has_two_alarms_apart(rivals: [Sighting]) -> Bool {
+  alarms = rivals.filter(rival => rival.meaning is not :chatter)
+  first_end = alarms.map(alarm => alarm.end).min() else return false
+  alarms.any(alarm => alarm.start >= first_end)
 }
 
 fn meanings_of(rivals: [Sighting], text: [u8]) -> List<Meaning> {
