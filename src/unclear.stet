@@ -35,7 +35,7 @@ pub type UnclearMessages {
   // No closing counts for a message that's still to come.
   claim every _, closings in @closings_by_alarm { closings.all(closed => closed.count <= @count) }
 
-spec fn is_filed(numbers_by_alarm: Map<Text, List<Int>>, alarm: Str, number: Int) -> Bool {
+pub spec fn is_filed(numbers_by_alarm: Map<Text, List<Int>>, alarm: Str, number: Int) -> Bool {
   numbers_by_alarm.get(alarm) is some(numbers) and numbers.has(number)
 }
 
