@@ -219,6 +219,13 @@ test "a message that holds another is unclear wherever it lands, and though it p
   expect_unclear_at_each_byte(make, place, outer, inner, each(0s, 300ms))
 }
 
+test "an alarm isn't lost around one that another broke into just before its line ending" {
+  text = "!\r\n*** ALARM 17 CL2 LOW ***\r\n*** ALARM 18 TANK LOW ***\r\n\r\nF23"
+  hear(Make {}, each(Place.all), [:print(text)])
+  expect_one_unclear("Fault 23 raised", "Alarm 17 raised")
+  expect_one_unclear("Fault 23 raised", "Alarm 18 raised")
+}
+
 test "two whole alarms with a prompt or a space between them are both among the meanings" {
   (wording, first, second, first_meaning, second_meaning) = each(
     (Wording.brackets, "[CLEARED 17 CL2 OK]", "[ALARM 18 TANK LOW]", "17 cleared", "18 raised"),
