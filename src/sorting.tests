@@ -1,5 +1,6 @@
 import ./drawn_journal { Journal }
 import ./samples { sample, sample_with }
+import ./scripted_console { Make, Message, Wording }
 
 fn summary(text: Str, sorted: Sorted) -> Text {
   var lines = List<Text>()
@@ -240,6 +241,22 @@ test "whatever their shapes, two alarms that are listed as one outlast either's 
       expect outlasts(finding.event, each(real))
     }
   }
+}
+
+test "at whatever bytes three alarms are inside each other, all are among one message's meanings" {
+  make = Make { wording: each(Wording.all) }
+  var text = "", real = List<Text>()
+  for id in ["21", "22", "23"] {
+    message = Message { is_fault: each(true, false), is_clearing: false, id: 17 }
+    around = make.text_of(message).replace("17", id)
+    cut = if text.is_empty() { 0 } else { each(1..around.size) }
+    text = around[..cut] + text + around[cut..]
+    real.push(message.meaning().replace("17", id))
+  }
+
+  expect sort_unasked(text, true, make.profile()).findings.any(finding => {
+    finding.event is :unclear_alarm(heard) and real.all(meaning => heard.could_be.has(meaning))
+  })
 }
 
 test "whatever its shape, one alarm that's listed as unclear ends with its own clearing" {
