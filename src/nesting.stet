@@ -60,14 +60,22 @@ pub fn add_broken_alarms(
   is_covered = covered_by_plain_messages(search.sightings, text)
   var nests = Nests.of_whole_alarms(search, text.size), next_uncovered = text.size
   last_overdue = search.sightings.last_where(each => each.end <= overdue)?.start else 0
+  ending_left = fixed_endings(search.sightings, text.size)
   for start in reverse 0..text.size {
-    if is_covered[start] and nests.by_start[start].ends.is_empty() { continue }
+    is_midway = is_covered[start] and nests.by_start[start].ends.is_empty()
+    if is_midway and not (0 < ending_left[start] <= next_uncovered - start) { continue }
     if not is_covered[start] { next_uncovered = start }
     for kind in known {
       if kind.meaning is :chatter { continue }
-      first = nests.first_way(kind.shape, text, start, next_uncovered) else continue
+      first = (if is_midway {
+        way_from_ending(kind.shape, text[start..start + ending_left[start]], text, next_uncovered)
+      } else {
+        nests.first_way(kind.shape, text, start, next_uncovered)
+      }) else continue
+
       nests.ways_left = max_ways_for_one_alarm
       for way in nests.follow(kind.shape, text, start, first) {
+        if way.end <= next_uncovered { continue }
         search.sightings.push(Sighting { ..Sighting.of(kind, start, way), is_broken: true })
         search.candidates.starts_by_end[way.end].push_unique(start)
       }
@@ -109,6 +117,17 @@ fn covered_by_plain_messages(sightings: [Sighting], text: [u8]) -> List<Bool> {
   is_covered
 }
 
+// For each byte in the fixed ending of a whole message, how much of that ending is left.
+fn fixed_endings(sightings: [Sighting], text_size: Size) -> List<Size> {
+  var left = List.filled(text_size, Size(0))
+  for each in sightings {
+    ending = each.shape.fixed_ending() else continue
+    for size in 1..=ending.size { left[each.end - size] = size }
+  }
+
+  left
+}
+
 // Where the last line of other text ends. Many alarms begin with a line ending, but that's no
 // reason to hold back each one that follows a line.
 fn last_line_ending(text: [u8], is_covered: [Bool]) -> Size? {
@@ -120,15 +139,33 @@ fn last_line_ending(text: [u8], is_covered: [Bool]) -> Size? {
   none
 }
 
-// A whole message can be the start of a longer one only if it ends in a blank, as "!2" does. The
-// rest of it would come after the alarms that follow it.
+// A whole message can be the start of a longer one if it ends in a blank, as "!2" does. The rest of
+// it would come after the alarms that follow it. One with a fixed ending may only look whole, if
+// that's really the start of an alarm that broke into it.
 fn Nests.first_way(self, shape: Shape, text: [u8], start: Size, next_uncovered: Size) -> Way? {
   if start == next_uncovered { return Way { at: start, so_far: [] } }
-  if shape.fixed_ending() is not none { return none }
+  if shape.fixed_ending() is not none {
+    return if @is_overlapped(start) { Way { at: start, so_far: [] } } else { none }
+  }
+
   end = try shape.longest_end(text, start)
   if end > next_uncovered or not shape.fit(text[..end], start).is_open { return none }
   if end < next_uncovered and @by_start[end].ends.is_empty() { return none }
   Way { at: next_uncovered, so_far: text[start..end] }
+}
+
+// The alarm that began in such an ending may have been broken into in turn. That shows if the next
+// stray text goes on with it.
+fn way_from_ending(shape: Shape, ending: [u8], text: [u8], next_uncovered: Size) -> Way? {
+  next = try text.slice(next_uncovered, next_uncovered + 1)
+  if not shape.may_begin_with(concat([ending, next])) { return none }
+  Way { at: next_uncovered, so_far: ending }
+}
+
+// Whether an alarm begins inside the one at `start`, and goes on past its end.
+fn Nests.is_overlapped(self, start: Size) -> Bool {
+  end = @by_start[start].ends.min() else return false
+  @by_start[start + 1..end].any(inner => inner.ends.any(inner_end => inner_end > end))
 }
 
 // Follows one shape from `start`, both through and over each later interruption, until the ways run

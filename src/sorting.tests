@@ -243,7 +243,7 @@ test "whatever their shapes, two alarms that are listed as one outlast either's 
   }
 }
 
-test "at whatever bytes three alarms are inside each other, all are among one message's meanings" {
+test "at whatever bytes three alarms are inside each other, each is recorded or is a meaning" {
   make = Make { wording: each(Wording.all) }
   var text = "", real = List<Text>()
   for id in ["21", "22", "23"] {
@@ -251,12 +251,16 @@ test "at whatever bytes three alarms are inside each other, all are among one me
     around = make.text_of(message).replace("17", id)
     cut = if text.is_empty() { 0 } else { each(1..around.size) }
     text = around[..cut] + text + around[cut..]
-    real.push(message.meaning().replace("17", id))
+    real.push("{if message.is_fault { "Fault" } else { "Alarm" }} {id}")
   }
 
-  expect sort_unasked(text, true, make.profile()).findings.any(finding => {
-    finding.event is :unclear_alarm(heard) and real.all(meaning => heard.could_be.has(meaning))
-  })
+  found = sort_unasked(text, true, make.profile()).findings.map(finding => copy finding.event)
+  for alarm in real {
+    expect found.any(event => {
+      (event is :raised(message) and message.alarm == alarm)
+        or (event is :unclear_alarm(heard) and heard.could_have_raised().has(alarm))
+    })
+  }
 }
 
 test "whatever its shape, one alarm that's listed as unclear ends with its own clearing" {
