@@ -226,6 +226,12 @@ test "an alarm isn't lost around one that another broke into just before its lin
   expect_one_unclear("Fault 23 raised", "Alarm 18 raised")
 }
 
+test "an alarm isn't lost, or read as a number, when its start passes for another's words" {
+  make = Make { wording: :brackets }
+  hear(make, :in_a_number, [:print("[ALARM 17 CL2 LOW] !F[ALARM 18 TANK LOW]23")])
+  expect_one_unclear("Fault 23 raised", "Alarm 17 raised")
+}
+
 test "two whole alarms with a prompt or a space between them are both among the meanings" {
   (wording, first, second, first_meaning, second_meaning) = each(
     (Wording.brackets, "[CLEARED 17 CL2 OK]", "[ALARM 18 TANK LOW]", "17 cleared", "18 raised"),
