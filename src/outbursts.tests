@@ -510,6 +510,21 @@ fn raisings(
   text[..cut] + rest + text[cut..]
 }
 
+test "whatever is between a whole alarm and a broken one, none is lost or joins a reading" {
+  make = Make { wording: each(Wording.brackets, Wording.suffixed_brackets), code: each(Code.all) }
+  between = each(Between.all)
+  followers = [(Landing.after(between), Alarm.fault_17), (:inside(each(0, 1, 2)), :alarm_18)]
+  hear(
+    make,
+    each(Place.all),
+    [:print(raisings(make, :alarm_17, followers))],
+    has_strays: between is :reply | :line_end,
+  )
+  for alarm in ["Alarm 17", "Fault 17", "Alarm 18"] {
+    expect meanings().any(could_be => could_be.has("{alarm} raised"))
+  }
+}
+
 type Ending = heard | closed | closed_and_struck
 
 // Each day, one of the alarms that are still on is chosen.
