@@ -46,7 +46,13 @@ pub fn judge(text: [u8], question: Question, known: [Interruption], asked_at: Si
       verdict = judge_remainder(only, question)
       if verdict is not :answered(_) { return verdict }
       if tangle.first_uncut(text, candidates) < asked_at { return :garbled }
-      if survives_nesting(only, text, question, known) { verdict } else { :ambiguous }
+      if not survives_nesting(only, text, question, known) { return :ambiguous }
+      cuts = tangle.cuts(text, candidates)
+      if nesting.search_all(text, known).has_alarm_overlooked_by(cuts) {
+        :ambiguous
+      } else {
+        verdict
+      }
     }
     else => {
       is_over = tangle.remainders.any(kept => judge_remainder(kept, question) is not :unfinished)

@@ -105,6 +105,20 @@ fn starting_in(all: [Sighting], start: Size, end: Size) -> [Sighting] {
   all[first..all.partition_point(each => each.start < end)]
 }
 
+// Whether a tangle's cuts overlook a broken alarm, by taking out just its start, as part of another
+// message. In "[1 LOW] !F[2 LOW]23", that would leave the 23 for a reading.
+pub fn Search.has_alarm_overlooked_by(self, cuts: Set<(Size, Size)>) -> Bool {
+  @sightings.any(alarm => {
+    if not alarm.is_broken or cuts.has((alarm.start, alarm.end)) { return false }
+    for end in alarm.start + 1..alarm.end {
+      starts = @candidates.starts_by_end[end]
+      if starts.any(start => start < alarm.start and cuts.has((start, end))) { return true }
+    }
+
+    false
+  })
+}
+
 // A stretch of text that's covered by overlapping sightings, and all that it may mean.
 pub data Cluster {
   start: Size,

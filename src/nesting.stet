@@ -44,12 +44,17 @@ pub fn candidates(text: [u8], known: [Interruption]) -> Candidates? {
   found
 }
 
+// Finds the whole interruptions and the broken alarms.
+pub fn search_all(text: [u8], known: [Interruption], overdue: Size = 0) -> Search {
+  add_broken_alarms(interruptions.search(text, known), text, known, overdue)
+}
+
 // Adds the alarms that other alarms may have broken into. Each has some text that no whole message
 // accounts for, so alarms that just follow each other aren't taken for one.
 //
 // One that may still be arriving is added too, unless a message inside it ended within the first
 // `overdue` bytes.
-pub fn add_broken_alarms(
+fn add_broken_alarms(
   take search: Search,
   text: [u8],
   known: [Interruption],

@@ -3,7 +3,7 @@
 import ./answers { Verdict }
 import ./events { AlarmMessage, Event, KeptText, UnclearAlarm, WhyKept }
 import ./interruptions { Cluster, Search, Sighting }
-import ./nesting
+import ./nesting { search_all }
 import ./printable { printable }
 import ./profile { Interruption, Meaning, Profile, Question }
 import ./shapes { Shape }
@@ -185,10 +185,6 @@ fn Finding.doubt(edit self, alternative: Str) {
   @event = :unclear_alarm(UnclearAlarm { could_be: [describe(meaning), alternative], text })
 }
 
-fn search_all(text: [u8], known: [Interruption], overdue: Size = 0) -> Search {
-  nesting.add_broken_alarms(interruptions.search(text, known), text, known, overdue)
-}
-
 // The interruptions in text[..end]. `unfinished` is as in Sorted.
 data Located { clusters: List<Cluster>, end: Size, unfinished: Size = 0 }
 
@@ -218,11 +214,13 @@ fn locate(
       and (asked_at == 0
         or tangle.first_uncut(text, candidates) >= min(asked_at, tangle.settled_end())) {
     cuts = tangle.cuts(text, candidates)
-    starts = Set.of(cuts.map(((start, _)) => start))
-    widest = search.clusters(sightings.filter(each => starts.has(each.start)), text)
-    end = before_overlap(min(tangle.settled_end(), limit), widest)
-    real = sightings.filter(each => each.end <= end and cuts.has((each.start, each.end)))
-    return Located { clusters: search.clusters(real, text), end }
+    if not search.has_alarm_overlooked_by(cuts) {
+      starts = Set.of(cuts.map(((start, _)) => start))
+      widest = search.clusters(sightings.filter(each => starts.has(each.start)), text)
+      end = before_overlap(min(tangle.settled_end(), limit), widest)
+      real = sightings.filter(each => each.end <= end and cuts.has((each.start, each.end)))
+      return Located { clusters: search.clusters(real, text), end }
+    }
   }
 
   // The ending of the last interruption isn't taken for the start of another, until more follows.
