@@ -150,7 +150,8 @@ fn last_line_ending(text: [u8], is_covered: [Bool]) -> Size? {
 fn Nests.first_way(self, shape: Shape, text: [u8], start: Size, next_uncovered: Size) -> Way? {
   if start == next_uncovered { return Way { at: start, so_far: [] } }
   if shape.fixed_ending() is not none {
-    return if @is_overlapped(start) { Way { at: start, so_far: [] } } else { none }
+    is_rest_near = next_uncovered - start <= max_waiting_bytes
+    return if is_rest_near and @is_overlapped(start) { Way { at: start, so_far: [] } } else { none }
   }
 
   end = try shape.longest_end(text, start)
