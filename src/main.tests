@@ -6,7 +6,7 @@ import server/scenarios {
   start_command, wait, write_file,
 }
 import ./events { Column, Entry, Outage, Outcome }
-import ./history { entry, started }
+import ./history { entry, logged, started }
 import ./plant_in_may {
   columns, lines_of, expect_entry, expect_refusal, fault_23, journal_file, may_journal, round,
   sheet_on, start,
@@ -489,6 +489,14 @@ test "a struck entry's number isn't given again, even if its line is damaged" wi
     expect_strike(1, "a")
     write_file(journal_file, (read_file(journal_file) else "").replace("logged", "lo#ged"))
     expect_entry(2, "note --by Op1 --text a")
+  })
+}
+
+test "an entry is refused if a damaged line has left it no number" with scenarios {
+  in_may(() => {
+    damaged = entry("2026-05-06 08:00", logged(Int.max_value(), :note("a")))
+    write_file(journal_file, may_journal() + lines_of([damaged]))
+    expect_refusal("note --by Op1 --text a", "no entry can follow number {Int.max_value()}")
   })
 }
 
