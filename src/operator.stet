@@ -49,9 +49,10 @@ fn Numbers.learn(edit self, entry: Entry) {
 
 // If a struck entry's line has been damaged, a new one with its number would be struck too.
 fn Numbers.next(self) -> Int {
-  claim not @logged.has(result) and not @struck.has(result)
+  claim if succeeds { not @logged.has(result) and not @struck.has(result) }
 
-  max(@logged.keys().max() else 0, @struck.keys().max() else 0) + 1
+  highest = max(@logged.keys().max() else 0, @struck.keys().max() else 0)
+  highest.checked_add(1) else refuse("no entry can follow number {highest}")
 }
 
 pub type Request = reading(name: Text, value: Text) | note(Text) | closing(Watch, why: Text)
