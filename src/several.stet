@@ -21,7 +21,7 @@ pub type SeveralMessages {
   count: Int = 0,
   count_at_reading: Int = 0,
 }
-  claim every number, _ in @open { number < @count }
+  claim every number, followed in @open { number < @count and not followed.left.is_empty() }
   claim every _, numbers in @numbers_by_alarm { numbers.all(number => number < @count) }
   claim every number, followed in @open {
     every alarm: Text {
