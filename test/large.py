@@ -101,6 +101,24 @@ def five_years_of_journal_give_one_day():
     assert unclear == [hour for hour in range(midnight + 25) if hour % 2 == 0 or hour >= midnight]
 
 
+def years_of_alarms_in_pairs_each_last_until_both_have_cleared():
+    start = datetime.datetime(2020, 1, 1)
+    os.mkdir("pairs")
+    with open("pairs/journal.jsonl", "w") as journal:
+        for hour in range(5 * 365 * 24):
+            at = f"{start + datetime.timedelta(hours=hour):%Y-%m-%dT%H:%M:%SZ}"
+            could_be = ["Alarm 1 raised", f"Fault {hour} raised"]
+            events = [{"type": "unclear_alarm", "could_be": could_be, "text": f"!F{hour}", "may_be_several": True}]
+            events.append({"type": "cleared", "alarm": "Alarm 1", "text": "OK"})
+            if hour % 2:
+                events.append({"type": "cleared", "alarm": f"Fault {hour}", "text": f"!R{hour}"})
+            journal.writelines(json.dumps({"at": at, "event": event}) + "\n" for event in events)
+
+    midnight = (datetime.datetime(2024, 11, 3, 5) - start) // datetime.timedelta(hours=1)
+    unclear = [int(word[2:]) for word in sheet("pairs", "--date", "2024-11-03").split() if word.startswith("!F")]
+    assert unclear == [hour for hour in range(midnight + 25) if hour % 2 == 0 or hour >= midnight]
+
+
 def is_unlocked(path):
     with open(path) as file:
         try:
@@ -154,5 +172,6 @@ a_storm_spoils_no_reading_and_loses_no_alarm()
 noise_gives_no_reading_and_is_safe_to_print("noise", "{id:digits:2}")
 noise_gives_no_reading_and_is_safe_to_print("loose-noise", "{id:digits}")
 five_years_of_journal_give_one_day()
+years_of_alarms_in_pairs_each_last_until_both_have_cleared()
 a_closing_in_those_years_leaves_the_journal_free_while_it_reads()
 a_round_each_minute_of_the_longest_values_has_exact_lows_and_highs()
