@@ -1,5 +1,5 @@
 # Reviews
-Bugs 1, 3, 5, 6 and 8 have been fixed since these reviews, and gap 1's first example is now an unclear message. The rest are open, and README.md gives those that could mislead an operator as limits.
+Bugs 1, 3, 5, 6 and 8 have been fixed since these reviews, and gap 1's first example is now an unclear message. Gap 11's message now lasts until both of its alarms have ended. The rest are open, and README.md gives those that could mislead an operator as limits.
 
 ## 2027-01-07, at 8a6332e
 Everything below was seen with the built program, on a real pseudo-terminal or on journals written for the case. The profile is demo/plant.json unless it says otherwise.
