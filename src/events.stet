@@ -74,11 +74,6 @@ pub fn UnclearAlarm.could_have_raised(self) -> List<Text> {
   @could_be.filter_map(meaning => copy try meaning.strip_suffix(" raised"))
 }
 
-// Whether it lasts until each alarm that it could have raised has ended, and not just any one.
-pub fn UnclearAlarm.waits_for_each(self) -> Bool {
-  @may_be_several and not @could_have_raised().is_empty()
-}
-
 pub data KeptText { why: WhyKept, text: Text }
 
 pub table WhyKept | label: Str {

@@ -11,7 +11,6 @@ import ./number { is_number }
 import ./outages { Outages, Period }
 import ./printable { printable }
 import ./rounds { Rounds, Table }
-import ./several { SeveralMessages }
 import ./unclear { Message, UnclearMessages }
 
 const minutes = "%H:%M"
@@ -31,7 +30,6 @@ pub type Sheet {
   episodes: Episodes = Episodes.new(),
   outages: Outages = Outages.new(),
   unclear: UnclearMessages = UnclearMessages.new(),
-  several: SeveralMessages = SeveralMessages.new(),
   logbook: Logbook = Logbook.new(),
   kept: Texts = Map(),
   // A damaged line has no time, so it's shown on every day between its neighbors.
@@ -43,12 +41,11 @@ pub type Sheet {
 pub fn Sheet.new(take day: Day) -> Sheet { Sheet { day } }
 
 pub fn Sheet.add(edit self, line: Line) {
-  // Each entry reaches these four, whatever its date, so their claims apply to it.
+  // Each entry reaches these three, whatever its date, so their claims apply to it.
   claim if line is :entry(given) {
     Rounds.add(entry: given) called
       and Episodes.add(entry: given) called
       and UnclearMessages.add(entry: given) called
-      and SeveralMessages.add(entry: given) called
   }
 
   // A struck entry reaches the log, and nothing else.
@@ -86,7 +83,6 @@ fn Sheet.add_entry(edit self, entry: Entry) {
   @episodes.add(entry, @day)
   @outages.add(entry, @day)
   @unclear.add(entry, @day)
-  @several.add(entry, @day)
   if entry.event is :kept(kept) and @day.has(entry.at) {
     note(edit @kept, kept.why.label, kept.text, entry.at)
   }
@@ -121,7 +117,7 @@ pub fn Sheet.text(self, now: Moment, has_summary: Bool = false) -> Text {
     section("ALARMS", alarm_rows(@episodes.on(@day), @day)),
     section(
       "UNCLEAR ALARM MESSAGES (check these at the console)",
-      unclear_rows(@unclear.on(@day) + @several.on(@day), @day),
+      unclear_rows(@unclear.on(@day), @day),
     ),
     section(
       "NOT LISTENING (alarms may have been missed)",

@@ -1,5 +1,6 @@
 // Follows one alarm through the journal, to tell whether the operator may close it, and how early.
 import ./events { Entry }
+import ./unclear
 
 pub type Watch {
   pub readonly alarm: Text,
@@ -55,11 +56,7 @@ pub fn Watch.add(edit self, entry: Entry, now: Moment) {
   @position += 1
   match entry.event {
     :raised(message) => @note_raising([message.alarm], entry.at)
-    :unclear_alarm(heard) => {
-      var alarms = heard.could_have_raised()
-      if heard.may_be_several { alarms.retain(alarm => alarm == @alarm) }
-      @note_raising(alarms, entry.at)
-    }
+    :unclear_alarm(heard) => @note_raising(unclear.clearings_that_end(heard, @alarm), entry.at)
     :cleared(message) => {
       @last_clearings[message.alarm] = @position
       if message.alarm == @alarm {
