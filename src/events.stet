@@ -1,7 +1,7 @@
 // What the collector and the operator record. Console text in an event is in `printable`'s form,
 // and so are the operator's own names and texts.
 import json { Json }
-import ./profile { Minutes }
+import ./profile { Meaning, Minutes }
 
 pub data Entry { at: Moment, event: Event }
 
@@ -69,9 +69,44 @@ pub data UnclearAlarm {
   may_be_several: Bool = false,
 }
 
-// In every journal, a raising is worded as "Fault 2 raised", and no other meaning ends so.
+// What else a message with just one meaning may be.
+pub table Doubt | words: Str {
+  cut_short     | "the start of a longer message"
+  began_unheard | "the end of a longer message"
+  broken_into   | "part of a message that another broke into"
+  several       | "more than one message"
+}
+
+// The journal has an unclear message's meanings only as words. So in every journal, a raising is
+// worded as "Fault 2 raised", and nothing else ends so.
+const raised_suffix = " raised"
+
+pub fn UnclearAlarm.of(
+  meanings: [Meaning],
+  doubt: Doubt?,
+  text: Str,
+  may_be_several: Bool,
+) -> UnclearAlarm {
+  // The words give back just the alarms that the meanings raise.
+  claim every alarm: Text {
+    result.could_have_raised().has(alarm) == meanings.has(:raised(alarm))
+  }
+
+  var could_be = meanings.map(in_words)
+  if doubt is some(other) { could_be.push(other.words) }
+  UnclearAlarm { could_be, text, may_be_several }
+}
+
+fn in_words(meaning: Meaning) -> Text {
+  match meaning {
+    :raised(alarm) => "{alarm}{raised_suffix}"
+    :cleared(alarm) => "{alarm} cleared"
+    :chatter => "chatter"
+  }
+}
+
 pub fn UnclearAlarm.could_have_raised(self) -> List<Text> {
-  @could_be.filter_map(meaning => copy try meaning.strip_suffix(" raised"))
+  @could_be.filter_map(words => copy try words.strip_suffix(raised_suffix))
 }
 
 pub data KeptText { why: WhyKept, text: Text }

@@ -1,7 +1,7 @@
 // Sorts what the console printed into alarms, text to keep for the operator, and routine text.
 // Nothing here makes a reading. That's for the answers module alone.
 import ./answers { Verdict }
-import ./events { AlarmMessage, Event, KeptText, UnclearAlarm, WhyKept }
+import ./events { AlarmMessage, Doubt, Event, KeptText, UnclearAlarm, WhyKept }
 import ./interruptions { Cluster, Search, Sighting }
 import ./nesting { search_all }
 import ./printable { printable }
@@ -152,7 +152,7 @@ pub fn sort_last(text: [u8], plant: Profile, unfinished: Size = 0) -> Sorted {
   settled_end = sort_unasked(text, false, plant, waiting).end
   var sorted = sort_unasked(text, true, plant, waiting)
   for edit finding in sorted.findings {
-    if finding.start >= settled_end { finding.doubt("the start of a longer message") }
+    if finding.start >= settled_end { finding.doubt(:cut_short) }
   }
 
   sorted
@@ -165,9 +165,7 @@ pub fn Sorted.doubt_start(edit self, text: [u8], may_begin_midway: Bool, plant: 
     plant.interruptions.map(kind => copy kind.shape).filter(shape => shape.begins_with_field())
   if may_begin_midway {
     edit first = @findings.first_where(finding => finding.event is not :kept(_)) else return true
-    if longest_end(exposed, text, first.start) is not none {
-      first.doubt("the end of a longer message")
-    }
+    if longest_end(exposed, text, first.start) is not none { first.doubt(:began_unheard) }
   }
 
   // What was kept last may be the start of such an alarm, whose rest is still to come.
@@ -175,14 +173,14 @@ pub fn Sorted.doubt_start(edit self, text: [u8], may_begin_midway: Bool, plant: 
   exposed.any(shape => shape.may_begin_with(text[..last.end].last_items(1)))
 }
 
-fn Finding.doubt(edit self, alternative: Str) {
+fn Finding.doubt(edit self, doubt: Doubt) {
   (meaning, text) = match @event {
     :raised(message) => (Meaning.raised(message.alarm), copy message.text)
     :cleared(message) => (Meaning.cleared(message.alarm), copy message.text)
     else => return
   }
 
-  @event = :unclear_alarm(UnclearAlarm { could_be: [describe(meaning), alternative], text })
+  @event = :unclear_alarm(UnclearAlarm.of([meaning], doubt, text, may_be_several: false))
 }
 
 // The interruptions in text[..end]. `unfinished` is as in Sorted.
@@ -271,8 +269,8 @@ fn with_alarms(take findings: List<Finding>, text: [u8], located: Located) -> So
     if alarm_event(cluster.meanings, printable(text[cluster.start..cluster.end].trim()))
         is some(event) {
       var finding = Finding { start: cluster.start, end: cluster.end, event }
-      if cluster.may_be_several { finding.doubt("more than one message") }
-      if cluster.may_be_broken { finding.doubt("part of a message that another broke into") }
+      if cluster.may_be_several { finding.doubt(:several) }
+      if cluster.may_be_broken { finding.doubt(:broken_into) }
       if edit finding.event is :unclear_alarm(heard) {
         heard.may_be_several = cluster.may_be_several
       }
@@ -297,15 +295,7 @@ fn alarm_event(meanings: [Meaning], text: Str) -> Event? {
     [:raised(alarm)] => :raised(AlarmMessage { alarm, text })
     [:cleared(alarm)] => :cleared(AlarmMessage { alarm, text })
     [:chatter] => none
-    else => :unclear_alarm(UnclearAlarm { could_be: meanings.map(describe), text })
-  }
-}
-
-fn describe(meaning: Meaning) -> Text {
-  match meaning {
-    :raised(alarm) => "{alarm} raised"
-    :cleared(alarm) => "{alarm} cleared"
-    :chatter => "chatter"
+    else => :unclear_alarm(UnclearAlarm.of(meanings, none, text, may_be_several: false))
   }
 }
 
