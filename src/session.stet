@@ -7,6 +7,7 @@
 import system
 import tasks
 import ./answers { Verdict }
+import ./doubts
 import ./events { Entry, Event, Gap, Outage, Outcome }
 import ./journal
 import ./printable { printable }
@@ -291,7 +292,7 @@ fn Session.record_sorted(edit self, take sorted: Sorted) {
     last journal.add(_, entries) returned _ and entries.size == old sorted.findings.size
   }
 
-  @may_begin_midway = sorted.doubt_start(@heard, @may_begin_midway, @plant)
+  @may_begin_midway = doubts.doubt_start(edit sorted.findings, @heard, @may_begin_midway, @plant)
   entries = sorted.findings.map(found => Entry { at: @arrivals[found.start], event: found.event })
   journal.add(@folder, entries)
   @heard.remove_range(0, sorted.end)

@@ -266,3 +266,8 @@ pub fn Shape.fields_in(self, text: [u8]) -> List<List<u8>> {
 pub fn Shape.longest_end(self, text: [u8], start: Size) -> Size? {
   @fit(text, start).matches.map(way => way.end).max()
 }
+
+// The same for several shapes. An empty match, as of a console's missing echo, doesn't count.
+pub fn longest_end_of_any(known: [Shape], text: [u8], start: Size) -> Size? {
+  known.filter_map(shape => shape.longest_end(text, start)).filter(end => end > start).max()
+}

@@ -1,16 +1,14 @@
 // Sorts what the console printed into alarms, text to keep for the operator, and routine text.
 // Nothing here makes a reading. That's for the answers module alone.
 import ./answers { Verdict }
-import ./events { AlarmMessage, Doubt, Event, KeptText, UnclearAlarm, WhyKept }
+import ./doubts
+import ./findings { Finding }
 import ./interruptions { Cluster, Search, Sighting }
+import ./leftovers { loses_no_text }
 import ./nesting { search_all }
-import ./printable { printable }
-import ./profile { Interruption, Meaning, Profile, Question }
+import ./profile { Profile, Question }
 import ./shapes { Shape }
 import ./untangling { could_be_arriving }
-
-// The event is about text[start..end].
-pub data Finding { start: Size, end: Size, event: Event }
 
 // The findings are all from text[..end]. The rest has to be sorted again along with what comes
 // next. Its first `unfinished` bytes only wait for their line to end, and the others may be an
@@ -24,38 +22,6 @@ pub data Waiting {
   for_line_end: Bool = false,
 }
 
-// Whether each byte before `located.end` is kept, is in an interruption, or is routine.
-spec fn loses_no_text(findings: [Finding], text: [u8], located: Located, plant: Profile) -> Bool {
-  places = places_outside(located)
-  leftovers = bytes_at(places, text)
-  every index, place in places {
-    is_kept(findings, text, place) or is_routine(leftovers, index, plant)
-  }
-}
-
-spec fn is_kept(findings: [Finding], text: [u8], place: Int) -> Bool {
-  any finding in findings {
-    finding.start <= place < finding.end and is_whole(finding, text)
-  }
-}
-
-spec fn is_whole(finding: Finding, text: [u8]) -> Bool {
-  finding.start <= finding.end <= text.size
-    and finding.event is :kept(kept)
-    and kept.text == printable(text[finding.start..finding.end])
-}
-
-// Whether this byte is in a whole echo, prompt or marker's reply.
-spec fn is_routine(leftovers: [u8], index: Int, plant: Profile) -> Bool {
-  any start in 0..leftovers.size {
-    longest_end(plant.routine, leftovers, start) is some(end) and start <= index < end
-  }
-}
-
-spec fn is_inside(clusters: [Cluster], place: Int) -> Bool {
-  any cluster in clusters { cluster.start <= place < cluster.end }
-}
-
 // Sorts the text of an exchange. The bytes before `asked_at` came before its question.
 pub fn sort_answer(
   text: [u8],
@@ -67,7 +33,8 @@ pub fn sort_answer(
   // Unless it's a clean answer, each byte is held back, kept, in an interruption or routine.
   claim if verdict is not :answered(_)
       and locate_in_answer(text, question, verdict, plant, asked_at) returns located {
-    result.end == located.end and loses_no_text(result.findings, text, located, plant)
+    result.end == located.end
+      and loses_no_text(result.findings, text, located.clusters, located.end, plant)
   }
 
   // After a clean answer, the next question is typed at once. So an alarm that may still be
@@ -82,12 +49,16 @@ pub fn sort_answer(
   located = locate_in_answer(text, question, verdict, plant, asked_at)
   kept: List<Finding> = match verdict {
     :answered(_) => []
-    :ambiguous if located.end > 0 => [keep(text, 0, located.end, :ambiguous)]
+    :ambiguous if located.end > 0 => [Finding.kept(text, 0, located.end, :ambiguous)]
     // A refusal is kept too, since its free text may have swallowed an unknown alarm.
-    :refused(_) | :ambiguous | :garbled | :unfinished => sort_leftovers(text, located, plant)
+    :refused(_) | :ambiguous | :garbled | :unfinished =>
+      leftovers.to_keep(text, located.clusters, located.end, plant)
   }
 
-  prove if verdict is not :answered(_) { loses_no_text(kept, text, located, plant) }
+  prove if verdict is not :answered(_) {
+    loses_no_text(kept, text, located.clusters, located.end, plant)
+  }
+
   with_alarms(kept, text, located)
 }
 
@@ -126,11 +97,12 @@ pub fn sort_unasked(
   waiting: Waiting = Waiting {},
 ) -> Sorted {
   claim if locate_in_unasked(text, is_complete, plant, waiting) returns located {
-    result.end == located.end and loses_no_text(result.findings, text, located, plant)
+    result.end == located.end
+      and loses_no_text(result.findings, text, located.clusters, located.end, plant)
   }
 
   located = locate_in_unasked(text, is_complete, plant, waiting)
-  with_alarms(sort_leftovers(text, located, plant), text, located)
+  with_alarms(leftovers.to_keep(text, located.clusters, located.end, plant), text, located)
 }
 
 fn locate_in_unasked(text: [u8], is_complete: Bool, plant: Profile, waiting: Waiting) -> Located {
@@ -151,36 +123,8 @@ pub fn sort_last(text: [u8], plant: Profile, unfinished: Size = 0) -> Sorted {
   waiting = Waiting { unfinished, overdue: text.size }
   settled_end = sort_unasked(text, false, plant, waiting).end
   var sorted = sort_unasked(text, true, plant, waiting)
-  for edit finding in sorted.findings {
-    if finding.start >= settled_end { finding.doubt(:cut_short) }
-  }
-
+  doubts.doubt_end(edit sorted.findings, settled_end)
   sorted
-}
-
-// If the text may begin in the middle of a message, its first alarm may have lost the start of its
-// id, even after other text, such as picocom's greeting. Returns whether the next text may too.
-pub fn Sorted.doubt_start(edit self, text: [u8], may_begin_midway: Bool, plant: Profile) -> Bool {
-  exposed =
-    plant.interruptions.map(kind => copy kind.shape).filter(shape => shape.begins_with_field())
-  if may_begin_midway {
-    edit first = @findings.first_where(finding => finding.event is not :kept(_)) else return true
-    if longest_end(exposed, text, first.start) is not none { first.doubt(:began_unheard) }
-  }
-
-  // What was kept last may be the start of such an alarm, whose rest is still to come.
-  last = @findings.last_where(finding => finding.event is :kept(_)) else return false
-  exposed.any(shape => shape.may_begin_with(text[..last.end].last_items(1)))
-}
-
-fn Finding.doubt(edit self, doubt: Doubt) {
-  (meaning, text) = match @event {
-    :raised(message) => (Meaning.raised(message.alarm), copy message.text)
-    :cleared(message) => (Meaning.cleared(message.alarm), copy message.text)
-    else => return
-  }
-
-  @event = :unclear_alarm(UnclearAlarm.of([meaning], doubt, text, may_be_several: false))
 }
 
 // The interruptions in text[..end]. `unfinished` is as in Sorted.
@@ -266,104 +210,9 @@ fn with_alarms(take findings: List<Finding>, text: [u8], located: Located) -> So
   }
 
   for cluster in located.clusters {
-    if alarm_event(cluster.meanings, printable(text[cluster.start..cluster.end].trim()))
-        is some(event) {
-      var finding = Finding { start: cluster.start, end: cluster.end, event }
-      if cluster.may_be_several { finding.doubt(:several) }
-      if cluster.may_be_broken { finding.doubt(:broken_into) }
-      if edit finding.event is :unclear_alarm(heard) {
-        heard.may_be_several = cluster.may_be_several
-      }
-
-      findings.push(finding)
-    }
+    if Finding.alarm(text, cluster) is some(finding) { findings.push(finding) }
   }
 
   findings.sort_by(finding => finding.start)
   Sorted { findings, end: located.end, unfinished: located.unfinished }
-}
-
-fn alarm_event(meanings: [Meaning], text: Str) -> Event? {
-  // An alarm is cleared only by a message that can mean nothing else.
-  claim if result is some(:cleared(message)) {
-    meanings is [:cleared(alarm)] and alarm == message.alarm
-  }
-
-  claim (result is none) == (meanings is [:chatter])
-
-  match meanings {
-    [:raised(alarm)] => :raised(AlarmMessage { alarm, text })
-    [:cleared(alarm)] => :cleared(AlarmMessage { alarm, text })
-    [:chatter] => none
-    else => :unclear_alarm(UnclearAlarm.of(meanings, none, text, may_be_several: false))
-  }
-}
-
-// Goes through what's outside the interruptions. It drops routine text, and keeps the rest just as
-// the console printed it, along with any interruption inside it.
-fn sort_leftovers(text: [u8], located: Located, plant: Profile) -> List<Finding> {
-  claim loses_no_text(result, text, located, plant)
-
-  places = places_outside(located)
-  leftovers = bytes_at(places, text)
-  var findings = List<Finding>(), at = 0
-  while at < leftovers.size {
-    invariant every index, place in places {
-      index >= at or is_kept(findings, text, place) or is_routine(leftovers, index, plant)
-    }
-
-    if longest_end(plant.routine, leftovers, at) is some(end) {
-      at = end
-      continue
-    }
-
-    (end, why) = match longest_end(plant.replies, leftovers, at) {
-      some(reply_end) => (reply_end, WhyKept.unused_reply)
-      none => (end_of_unknown_lines(leftovers, at, plant), WhyKept.unknown)
-    }
-
-    findings.push(keep(text, places[at], places[end - 1] + 1, why))
-    at = end
-  }
-
-  findings
-}
-
-fn bytes_at(places: [Size], text: [u8]) -> List<u8> { places.map(place => text[place]) }
-
-fn places_outside(located: Located) -> List<Size> {
-  claim every place in 0..located.end { result.has(place) or is_inside(located.clusters, place) }
-  claim result.is_sorted() and result.all(place => place < located.end)
-
-  var places = List<Size>(), next = 0
-  for place in 0..located.end {
-    if located.clusters.get(next) is some(cluster) and cluster.start <= place < cluster.end {
-      if place + 1 == cluster.end { next += 1 }
-    } else {
-      places.push(place)
-    }
-  }
-
-  places
-}
-
-// An empty match, as of a console's missing echo, doesn't count.
-fn longest_end(known: [Shape], text: [u8], start: Size) -> Size? {
-  known.filter_map(shape => shape.longest_end(text, start)).filter(end => end > start).max()
-}
-
-fn end_of_unknown_lines(text: [u8], start: Size, plant: Profile) -> Size {
-  for end in start + 1..text.size {
-    if text[end - 1] != '\n' { continue }
-    if longest_end(plant.routine, text, end) is not none
-        or longest_end(plant.replies, text, end) is not none {
-      return end
-    }
-  }
-
-  text.size
-}
-
-fn keep(text: [u8], start: Size, end: Size, why: WhyKept) -> Finding {
-  Finding { start, end, event: :kept(KeptText { why, text: printable(text[start..end]) }) }
 }

@@ -1,4 +1,5 @@
 import ./drawn_journal { Journal }
+import ./events { AlarmMessage, Event }
 import ./samples { sample, sample_with }
 import ./scripted_console { Make, Message, Wording }
 
