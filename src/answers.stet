@@ -45,9 +45,9 @@ pub fn judge(text: [u8], question: Question, known: [Interruption], asked_at: Si
     [only] => {
       verdict = judge_remainder(only, question)
       if verdict is not :answered(_) { return verdict }
-      if tangle.first_uncut(text, candidates) < asked_at { return :garbled }
-      if not survives_nesting(only, text, question, known) { return :ambiguous }
       cuts = tangle.cuts(text, candidates)
+      if untangling.has_uncut_before(cuts, asked_at) { return :garbled }
+      if not survives_nesting(only, text, question, known) { return :ambiguous }
       if nesting.search_all(text, known).has_alarm_overlooked_by(cuts) {
         :ambiguous
       } else {

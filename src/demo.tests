@@ -12,7 +12,7 @@ fn verdict_on(text: Str, plant: Profile) -> Verdict {
 
 // What's raised or cleared if the console prints this, and is then quiet for the whole timeout.
 fn alarms_in(text: Str, plant: Profile) -> List<Text> {
-  sorting.sort_unasked(text, true, plant).findings.filter_map(finding => match finding.event {
+  sorting.sort_unasked(text, :nothing, plant).findings.filter_map(finding => match finding.event {
     :raised(message) => some("+{message.alarm}")
     :cleared(message) => some("-{message.alarm}")
     else => none

@@ -9,11 +9,12 @@ import tasks
 import ./answers { Verdict }
 import ./doubts
 import ./events { Entry, Event, Gap, Outage, Outcome }
+import ./holding { Hold }
 import ./journal
 import ./printable { printable }
 import ./profile { Profile, Question }
 import ./shapes
-import ./sorting { Sorted, Waiting }
+import ./sorting { Sorted }
 import ./wire { Wire }
 
 // Text is gathered until the console pauses, so that a message is seldom looked at in halves.
@@ -122,9 +123,7 @@ fn Session.settle(edit self) {
     @listen(pause)
   }
 
-  if @unfinished == 0 { return }
-  waiting = Waiting { ..@waiting(), for_line_end: false }
-  @record_sorted(sorting.sort_unasked(@heard, false, @plant, waiting))
+  if @unfinished > 0 { @record_unasked(:alarm_with_line) }
 }
 
 type Asking = marker | reading(read Question)
@@ -222,17 +221,22 @@ pub fn Session.listen(edit self, wait: Duration) {
 
   @link = :out_of_step
   is_open = @gather(wait)
-  is_quiet = Clock.monotonic() - @last_arrival >= @plant.timeout
-  @record_sorted(sorting.sort_unasked(@heard, is_quiet, @plant, @waiting()))
+  @record_unasked(@hold())
   if @heard.size >= max_held_bytes { @record_held() }
   if not is_open { @notice_closing() }
 }
 
-// Text is overdue unless it came within the last timeout.
-fn Session.waiting(self) -> Waiting {
+// Nothing is waited for after a whole timeout of silence, nor the end of a line in a flood.
+fn Session.hold(self) -> Hold {
+  if Clock.monotonic() - @last_arrival >= @plant.timeout { return :nothing }
+  if @heard.size < flood_bytes { :any_line } else { :alarm_with_line }
+}
+
+fn Session.record_unasked(edit self, hold: Hold) {
+  // Text is overdue unless it came within the last timeout.
   now = Clock.now()
   overdue = @arrivals.find_where(at => now - @plant.timeout < at <= now) else @heard.size
-  Waiting { unfinished: @unfinished, overdue, for_line_end: @heard.size < flood_bytes }
+  @record_sorted(sorting.sort_unasked(@heard, hold, @plant, @unfinished, overdue))
 }
 
 fn Session.connect(edit self) {

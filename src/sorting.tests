@@ -26,8 +26,8 @@ fn after_asking(text: Str) -> Text {
   summary(text, sort_answer(text, question, verdict, plant))
 }
 
-fn unasked(text: Str, is_complete: Bool = false, plant: Profile = sample()) -> Text {
-  summary(text, sort_unasked(text, is_complete, plant))
+fn unasked(text: Str, hold: Hold = :alarm_with_line, plant: Profile = sample()) -> Text {
+  summary(text, sort_unasked(text, hold, plant))
 }
 
 test "a clean answer leaves only its alarms" {
@@ -67,8 +67,8 @@ test "an alarm that may still be arriving is held back" {
 }
 
 test "nothing is held back once the console has gone quiet" {
-  expect unasked("!17", is_complete: true) == "+Fault 17"
-  expect unasked("<4 HI", is_complete: true) == "unknown <4 HI"
+  expect unasked("!17", :nothing) == "+Fault 17"
+  expect unasked("<4 HI", :nothing) == "unknown <4 HI"
 }
 
 test "at a hang-up, only an alarm that could have gone on is in doubt" {
@@ -111,7 +111,7 @@ table Piece   | text: Str {
 
 test "stray text is never dropped, whatever is around it" (pieces: List<Piece>) {
   text = pieces.map(piece => piece.text).join("")
-  sorted = sort_unasked(text, true, sample())
+  sorted = sort_unasked(text, :nothing, sample())
   expect sorted.end == text.size
 
   var is_shown = List.filled(text.size, false)
@@ -132,7 +132,8 @@ test "stray text is never dropped, whatever is around it" (pieces: List<Piece>) 
 }
 
 test "a clearing that another alarm breaks into doesn't clear a shorter id" {
-  expect unasked("~1<3 LOW>\n7", true) == "Fault 1 cleared or Fault 17 cleared or Alarm 3 raised"
+  expect unasked("~1<3 LOW>\n7", :nothing)
+    == "Fault 1 cleared or Fault 17 cleared or Alarm 3 raised"
   expect unasked("~1(pump 1)7")
     == "Fault 1 cleared or part of a message that another broke into | unknown 7"
 }
@@ -146,7 +147,7 @@ test "wherever another message breaks into an alarm, no alarm is made up" {
   question = plant.readings[0].question
   text = "level\n={broken}\n$ "
   sorted = each(
-    sort_unasked(broken, false, plant),
+    sort_unasked(broken, :alarm_with_line, plant),
     sort_last(broken, plant),
     sort_answer(text, question, answers.judge(text, question, plant.interruptions), plant),
   )
@@ -160,7 +161,7 @@ test "wherever another message breaks into an alarm, no alarm is made up" {
 test "a message isn't unclear for holding chatter, or its own ending" {
   expect unasked("<3 LO(pump 1)W>\n") == "+Alarm 3"
   plant = sample_with(`!{id:digits}`, `[{id:digits} {text}]`)
-  expect unasked("[3 TANK [B] LOW]", true, plant) == "+Fault 3"
+  expect unasked("[3 TANK [B] LOW]", :nothing, plant) == "+Fault 3"
 }
 
 test "a clearing isn't unclear for spelling out its raising" {
@@ -168,14 +169,14 @@ test "a clearing isn't unclear for spelling out its raising" {
     (`end <{id:digits} {text}>\n`, "end <3 LOW>\n"),
     (`<{id:digits} {text}>\nend\n`, "<3 LOW>\nend\n"),
   )
-  expect unasked(text, true, sample_with(`<{id:digits} OK>\n`, shape)) == "-Alarm 3"
+  expect unasked(text, :nothing, sample_with(`<{id:digits} OK>\n`, shape)) == "-Alarm 3"
 }
 
 test "an alarm that passes for part of a word isn't lost" {
   plant = profile.parse(
     samples.sample_json.replace(`!{id:digits}`, `F{id:digits:2}`).replace(`pump {digits}`, `{word}`)
   )
-  expect unasked("(puF23mp)", true, plant) == "chatter or Fault 23 raised"
+  expect unasked("(puF23mp)", :nothing, plant) == "chatter or Fault 23 raised"
 }
 
 test "two alarms stay certain if the reply needs the text between them" {
@@ -193,8 +194,9 @@ test "a message is found around several others, and around one that holds a thir
 }
 
 test "alarms that only follow each other stay certain, whatever is around them" {
-  expect unasked("!17!18<3 LOW>\n~19", true) == "+Fault 17 | +Fault 18 | +Alarm 3 | -Fault 19"
-  expect unasked("<<3 LOW>\n<4 OK>\nx", true) == `unknown <<3 LOW>\n<4 OK>\nx | +Alarm 3 | -Alarm 4`
+  expect unasked("!17!18<3 LOW>\n~19", :nothing) == "+Fault 17 | +Fault 18 | +Alarm 3 | -Fault 19"
+  expect unasked("<<3 LOW>\n<4 OK>\nx", :nothing)
+    == `unknown <<3 LOW>\n<4 OK>\nx | +Alarm 3 | -Alarm 4`
 }
 
 test "an alarm waits for one that it may have landed in, but not for a line's ending" {
@@ -220,7 +222,7 @@ fn findings_with(kinds: [Kind], text: Str) -> List<Finding> {
   alarms = Set.of(kinds).map(
     kind => `{ "name": "` + kind.name + `", "raised": "` + kind.raised + `", "cleared": "#{id}" },`
   )
-  sort_unasked(text, true, sample_with(`"alarms": [`, `"alarms": [` + alarms.join(""))).findings
+  sort_unasked(text, :nothing, sample_with(`"alarms": [`, `"alarms": [` + alarms.join(""))).findings
 }
 
 // Whether the next day's sheet has the message, if one alarm was heard to clear straight after it.
@@ -255,7 +257,7 @@ test "at whatever bytes three alarms are inside each other, each is recorded or 
     real.push("{if message.is_fault { "Fault" } else { "Alarm" }} {id}")
   }
 
-  found = sort_unasked(text, true, make.profile()).findings.map(finding => copy finding.event)
+  found = sort_unasked(text, :nothing, make.profile()).findings.map(finding => copy finding.event)
   for alarm in real {
     expect found.any(event => {
       (event is :raised(message) and message.alarm == alarm)

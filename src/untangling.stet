@@ -184,12 +184,12 @@ pub fn Tangle.cuts(self, text: [u8], candidates: Candidates) -> Set<(Size, Size)
   cuts
 }
 
-// The first position that no way of reading the text takes out.
-pub fn Tangle.first_uncut(self, text: [u8], candidates: Candidates) -> Size {
-  var first: Size = 0
-  for (start, end) in @cuts(text, candidates).keys().sorted() {
-    if start <= first { first = max(first, end) }
+// Whether some byte before `end` is taken out by none of the cuts.
+pub fn has_uncut_before(cuts: Set<(Size, Size)>, end: Size) -> Bool {
+  var first_uncut: Size = 0
+  for (start, cut_end) in cuts.filter(((start, _)) => start < end).keys().sorted() {
+    if start <= first_uncut { first_uncut = max(first_uncut, cut_end) }
   }
 
-  first
+  first_uncut < end
 }
