@@ -1,4 +1,5 @@
 // Decides whether what the console has printed since a question is a clean answer to it.
+import ./broken_alarms
 import ./interruptions
 import ./nesting
 import ./profile { Interruption, Question }
@@ -48,7 +49,7 @@ pub fn judge(text: [u8], question: Question, known: [Interruption], asked_at: Si
       cuts = tangle.cuts(text, candidates)
       if untangling.has_uncut_before(cuts, asked_at) { return :garbled }
       if not survives_nesting(only, text, question, known) { return :ambiguous }
-      if nesting.search_all(text, known).has_alarm_overlooked_by(cuts) {
+      if broken_alarms.search_all(text, known).has_alarm_overlooked_by(cuts) {
         :ambiguous
       } else {
         verdict

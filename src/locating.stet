@@ -1,7 +1,7 @@
 // Decides where the interruptions in a text are, as far as the first that may still be arriving.
+import ./broken_alarms
 import ./holding { Hold }
 import ./interruptions { Cluster, Search }
-import ./nesting
 import ./profile { Interruption, Question }
 import ./shapes { Shape }
 import ./untangling
@@ -26,7 +26,7 @@ pub fn in_clean_answer(
 ) -> Located {
   claim result.end <= settled_end
 
-  locate(text, nesting.search_all(text, known), expected, settled_end)
+  locate(text, broken_alarms.search_all(text, known), expected, settled_end)
 }
 
 // The first `unfinished` bytes have been searched before, and are skipped. An alarm in the first
@@ -40,7 +40,7 @@ pub fn in_other_text(
   overdue: Size = 0,
 ) -> Located {
   rest = text[unfinished..]
-  var search = nesting.search_all(rest, known, max(overdue - unfinished, 0))
+  var search = broken_alarms.search_all(rest, known, max(overdue - unfinished, 0))
   if hold is :nothing { search.candidates.open_starts.clear() }
 
   var located = locate(rest, search, expected, rest.size)
