@@ -4,7 +4,7 @@ import ./interruptions
 import ./nesting
 import ./profile { Interruption, Question }
 import ./shapes { Shape }
-import ./untangling { could_be_arriving, could_be_printing }
+import ./untangling { Candidates, could_be_arriving, could_be_printing }
 
 pub type Verdict =
   | answered(value: List<u8>)  // The value is empty if the question asks for none.
@@ -13,11 +13,28 @@ pub type Verdict =
   | garbled     // It can't be read in any way.
   | unfinished  // It's right so far, but it isn't all there.
 
+// Whatever follows `settled_end` may be an interruption that's still arriving. It's only worked out
+// for a clean answer.
+pub data Judgment { verdict: Verdict, settled_end: Size = 0 }
+
+// Whether no interruption that may still be arriving begins before `end`, even if others have
+// landed in it.
+pub spec fn is_settled(text: [u8], question: Question, nested: Candidates, end: Size) -> Bool {
+  every start in nested.open_starts {
+    if could_be_arriving(text, nested, question.expected(), start) { end <= start }
+  }
+}
+
 // Every byte of the text has to be part of the answer or of a known interruption. Those before
 // `asked_at` came before the question was typed, so they can't be part of the answer.
-pub fn judge(text: [u8], question: Question, known: [Interruption], asked_at: Size = 0) -> Verdict {
+pub fn judge(
+  text: [u8],
+  question: Question,
+  known: [Interruption],
+  asked_at: Size = 0,
+) -> Judgment {
   // Wherever the interruptions really were, the console's answer had this value and no other.
-  claim if result is :answered(value) {
+  claim if result.verdict is :answered(value) {
     every kept: List<u8> {
       if could_be_printing(
         text,
@@ -31,7 +48,7 @@ pub fn judge(text: [u8], question: Question, known: [Interruption], asked_at: Si
   }
 
   // The same holds if they landed inside each other.
-  claim if result is :answered(value) {
+  claim if result.verdict is :answered(value) {
     nesting.candidates(text, known) is some(nested) and every kept: List<u8> {
       if could_be_printing(text, nested, question.expected(), kept) {
         question.answer.fields_in(kept) == [value]
@@ -39,55 +56,52 @@ pub fn judge(text: [u8], question: Question, known: [Interruption], asked_at: Si
     }
   }
 
-  candidates = interruptions.search(text, known).candidates
-  tangle = untangling.untangle(text, candidates, question.expected()) else return :ambiguous
-  match tangle.remainders {
-    [] => :garbled
-    [only] => {
-      verdict = judge_remainder(only, question)
-      if verdict is not :answered(_) { return verdict }
-      cuts = tangle.cuts(text, candidates)
-      if untangling.has_uncut_before(cuts, asked_at) { return :garbled }
-      if not survives_nesting(only, text, question, known) { return :ambiguous }
-      if broken_alarms.search_all(text, known).has_alarm_overlooked_by(cuts) {
-        :ambiguous
-      } else {
-        verdict
+  claim if result.verdict is :answered(_) {
+    nesting.candidates(text, known) is some(nested)
+      and is_settled(text, question, nested, result.settled_end)
+  }
+
+  ambiguous = Judgment { verdict: :ambiguous }
+  search = interruptions.search(text, known)
+  tangle = untangling.untangle(text, search.candidates, question.expected()) else return ambiguous
+  [only] = tangle.remainders
+    else return Judgment { verdict: why_not_clean(tangle.remainders, question) }
+  verdict = judge_remainder(only, question)
+  if verdict is not :answered(_) { return Judgment { verdict } }
+
+  cuts = tangle.cuts(text, search.candidates)
+  if untangling.has_uncut_before(cuts, asked_at) { return Judgment { verdict: :garbled } }
+
+  // Only an answer that's clean so far is worth searching for alarms inside each other.
+  settled_end = settled_end_if_nested(only, text, question, known) else return ambiguous
+  if broken_alarms.add_to(search, text, known).has_alarm_overlooked_by(cuts) { return ambiguous }
+  Judgment { verdict, settled_end }
+}
+
+// Returns none unless this is still the only remainder if interruptions land inside each other.
+fn settled_end_if_nested(
+  only: [u8],
+  text: [u8],
+  question: Question,
+  known: [Interruption],
+) -> Size? {
+  claim if result is some(end) {
+    nesting.candidates(text, known) is some(nested)
+      and is_settled(text, question, nested, end)
+      and every kept: List<u8> {
+        if could_be_printing(text, nested, question.expected(), kept) { kept == only }
       }
-    }
-    else => {
-      is_over = tangle.remainders.any(kept => judge_remainder(kept, question) is not :unfinished)
-      if is_over { :ambiguous } else { :unfinished }
-    }
   }
+
+  tangle = try untangling.untangle(text, try nesting.candidates(text, known), question.expected())
+  if tangle.remainders.all(kept => kept == only) { tangle.settled_end() } else { none }
 }
 
-// Whether this is still the only remainder if interruptions may land inside each other.
-fn survives_nesting(only: [u8], text: [u8], question: Question, known: [Interruption]) -> Bool {
-  claim if result {
-    nesting.candidates(text, known) is some(nested) and every kept: List<u8> {
-      if could_be_printing(text, nested, question.expected(), kept) { kept == only }
-    }
-  }
-
-  candidates = nesting.candidates(text, known) else return false
-  tangle = untangling.untangle(text, candidates, question.expected()) else return false
-  tangle.remainders.all(kept => kept == only)
-}
-
-// Where the text of a clean answer stops being settled, if interruptions may land inside each
-// other.
-pub fn settled_end(text: [u8], question: Question, known: [Interruption]) -> Size {
-  claim if nesting.candidates(text, known) is some(nested) {
-    every start in nested.open_starts {
-      if could_be_arriving(text, nested, question.expected(), start) { result <= start }
-    }
-  }
-
-  candidates = nesting.candidates(text, known) else panic("a clean answer has few enough ways")
-  tangle = untangling.untangle(text, candidates, question.expected())
-    else panic("a clean answer has one remainder")
-  tangle.settled_end()
+// For a text with no remainder, or with several.
+fn why_not_clean(remainders: [List<u8>], question: Question) -> Verdict {
+  if remainders.is_empty() { return :garbled }
+  is_over = remainders.any(kept => judge_remainder(kept, question) is not :unfinished)
+  if is_over { :ambiguous } else { :unfinished }
 }
 
 fn judge_remainder(kept: [u8], question: Question) -> Verdict {

@@ -2,7 +2,7 @@ import ./profile { Profile }
 import ./samples { sample, sample_json, sample_with }
 
 fn verdict_on(text: Str, plant: Profile = sample()) -> Verdict {
-  judge(text, plant.readings[0].question, plant.interruptions)
+  judge(text, plant.readings[0].question, plant.interruptions).verdict
 }
 
 fn answered(value: Str) -> Verdict { :answered(value.bytes) }
@@ -65,8 +65,9 @@ test "a refusal is passed on in the console's words" {
 test "only the marker's own token answers it" {
   plant = sample()
   marker = plant.marker.with_token("BCDFGHJKLM")
-  expect judge("say BCDFGHJKLM\nBCDFGHJKLM\n$ ", marker, plant.interruptions) == answered("")
-  expect judge("say BCDFGHJKLM\nZZZZZZZZZZ\n$ ", marker, plant.interruptions) == :garbled
+  expect judge("say BCDFGHJKLM\nBCDFGHJKLM\n$ ", marker, plant.interruptions).verdict
+    == answered("")
+  expect judge("say BCDFGHJKLM\nZZZZZZZZZZ\n$ ", marker, plant.interruptions).verdict == :garbled
 }
 
 // These alarms are as like a reading as they can be.
@@ -225,7 +226,7 @@ test "whatever bytes the shapes name, and wherever the alarm lands, a value is t
   alarm = if is_leading { concat([[edge], "18"]) } else { concat(["18", [edge]]) }
   for at in 0..=answer.size {
     text = concat([answer[..at], alarm, answer[at..]])
-    verdict = judge(text, plant.readings[0].question, plant.interruptions)
+    verdict = judge(text, plant.readings[0].question, plant.interruptions).verdict
 
     // If a point is the alarm's only fixed text, the reading's own ".5" or "42." may be that alarm.
     may_be_unclear = at > "level".size or edge == '.'

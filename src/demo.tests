@@ -7,7 +7,7 @@ import ./sorting
 const demo_json: [u8] = embed "../demo/plant.json"
 
 fn verdict_on(text: Str, plant: Profile) -> Verdict {
-  answers.judge(text, plant.readings[0].question, plant.interruptions)
+  answers.judge(text, plant.readings[0].question, plant.interruptions).verdict
 }
 
 // What's raised or cleared if the console prints this, and is then quiet for the whole timeout.

@@ -6,7 +6,7 @@
 // marker, whose answer repeats a fresh token, brings it back.
 import system
 import tasks
-import ./answers { Verdict }
+import ./answers { Judgment, Verdict }
 import ./doubts
 import ./events { Entry, Event, Gap, Outage, Outcome }
 import ./holding { Hold }
@@ -141,7 +141,7 @@ fn Session.exchange(edit self, asking: Asking) -> Verdict {
   claim Wire.send.calls.size <= 1
   claim if succeeds and result is :answered(_) {
     last answers.judge(_, _, known, earlier_bytes) returned judged
-      and judged == result
+      and judged.verdict == result
       and known == @plant.interruptions
       and earlier_bytes == old @heard.size
   }
@@ -154,20 +154,23 @@ fn Session.exchange(edit self, asking: Asking) -> Verdict {
 
   @link = :out_of_step
   typed = question.typed.only_text() else panic("the profile allows an ask no blank but its token")
-  var is_open = Wire.send(typed, @plant.timeout) is not :closed, verdict = Verdict.unfinished
+  var is_open = Wire.send(typed, @plant.timeout) is not :closed
+  var judgment = Judgment { verdict: :unfinished }
   (deadline, asked_at) = (Clock.monotonic() + @plant.timeout, @heard.size)
   while is_open
       and Clock.monotonic() < deadline
       and @heard.size < asked_at + flood_bytes
       and not tasks.is_canceled() {
     is_open = @gather(deadline - Clock.monotonic())
-    verdict = answers.judge(@heard, question, @plant.interruptions, asked_at)
+    judgment = answers.judge(@heard, question, @plant.interruptions, asked_at)
 
     // Out of step, a refusal may be an earlier question's, with this one's answer still to come.
-    if verdict is :answered(_) or (verdict is :refused(_) and asking is :reading(_)) { break }
+    if judgment.verdict is :refused(_) and asking is :reading(_) { break }
+    if judgment.verdict is :answered(_) { break }
   }
 
-  @record_sorted(sorting.sort_answer(@heard, question, verdict, @plant, asked_at))
+  @record_sorted(sorting.sort_answer(@heard, question, judgment, @plant, asked_at))
+  verdict = judgment.verdict
   if verdict is :answered(_) { @may_begin_midway = false }
   if not is_open { @notice_closing() } else if verdict is :answered(_) { @link = :in_step }
 

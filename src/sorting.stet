@@ -1,6 +1,6 @@
 // Sorts what the console printed into alarms, text to keep for the operator, and routine text.
 // Nothing here makes a reading. That's for the answers module alone.
-import ./answers { Verdict }
+import ./answers { Judgment, Verdict, is_settled }
 import ./doubts
 import ./findings { Finding }
 import ./holding { Hold }
@@ -32,33 +32,39 @@ spec fn Sorted.accounts_for(
 pub fn sort_answer(
   text: [u8],
   question: Question,
-  verdict: Verdict,
+  judgment: Judgment,
   plant: Profile,
   asked_at: Size = 0,
 ) -> Sorted {
-  claim if verdict is not :answered(_)
+  // A clean answer's judgment has to be the one for this text.
+  proved require if judgment.verdict is :answered(_) {
+    nesting.candidates(text, plant.interruptions) is some(nested)
+      and is_settled(text, question, nested, judgment.settled_end)
+  }
+
+  claim if judgment.verdict is not :answered(_)
       and locating.in_other_text(
         text,
         plant.interruptions,
         Expected.answer(question, asked_at),
-        hold_after(verdict),
+        hold_after(judgment.verdict),
       ) returns located {
-    result.accounts_for(text, located, hold_after(verdict), plant)
+    result.accounts_for(text, located, hold_after(judgment.verdict), plant)
   }
 
   // After a clean answer, the next question is typed at once. So an alarm that may still be
   // arriving is held back from its first byte, even if others have landed in it.
-  claim if verdict is :answered(_)
+  claim if judgment.verdict is :answered(_)
       and nesting.candidates(text, plant.interruptions) is some(nested) {
     every start in nested.open_starts {
       if could_be_arriving(text, nested, question.expected(), start) { result.end <= start }
     }
   }
 
+  Judgment { verdict, settled_end } = judgment
   known = plant.interruptions
   expected = Expected.answer(question, asked_at)
   if verdict is :answered(_) {
-    settled_end = answers.settled_end(text, question, known)
     Located { clusters, end } = locating.in_clean_answer(text, known, expected, settled_end)
     return Sorted { findings: with_alarms([], text, clusters), end }
   }

@@ -22,8 +22,8 @@ fn summary(text: Str, sorted: Sorted) -> Text {
 fn after_asking(text: Str) -> Text {
   plant = sample()
   question = plant.readings[0].question
-  verdict = answers.judge(text, question, plant.interruptions)
-  summary(text, sort_answer(text, question, verdict, plant))
+  judgment = answers.judge(text, question, plant.interruptions)
+  summary(text, sort_answer(text, question, judgment, plant))
 }
 
 fn unasked(text: Str, hold: Hold = :alarm_with_line, plant: Profile = sample()) -> Text {
@@ -182,8 +182,8 @@ test "an alarm that passes for part of a word isn't lost" {
 test "two alarms stay certain if the reply needs the text between them" {
   plant = sample_with(`!{id:digits}`, `[{id:digits} {text}]`)
   (text, question) = ("level\n[1 LOW]=[2 LOW]4\n$ ", plant.readings[0].question)
-  verdict = answers.judge(text, question, plant.interruptions)
-  expect summary(text, sort_answer(text, question, verdict, plant)) == "+Fault 1 | +Fault 2"
+  judgment = answers.judge(text, question, plant.interruptions)
+  expect summary(text, sort_answer(text, question, judgment, plant)) == "+Fault 1 | +Fault 2"
 }
 
 test "a message is found around several others, and around one that holds a third" {
