@@ -131,7 +131,7 @@ fn stray_bytes(sightings: [Sighting], text: [u8]) -> List<Bool> {
   var is_stray = List.filled(text.size, true)
   for same_start in sightings.chunks_by(each => each.start) {
     for each in same_start.sorted_by(each => each.end) {
-      if each.holds_any(sightings, text) { break }
+      if each.holds_alarm(sightings, text) { break }
       for at in each.start..each.end { is_stray[at] = false }
     }
   }

@@ -35,5 +35,5 @@ pub fn Finding.alarm(text: [u8], cluster: Cluster) -> Finding? {
 fn doubt_about(cluster: Cluster) -> Doubt? {
   if cluster.meanings.size != 1 { return none }
   if cluster.may_be_several { return :several }
-  if cluster.may_be_broken { :broken_into } else { none }
+  if cluster.may_be_fragment { :broken_into } else { none }
 }

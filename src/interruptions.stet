@@ -91,12 +91,13 @@ fn Sighting.holds(self, inner: Sighting, text: [u8]) -> Bool {
     or (not before.is_empty() and not after.is_empty() and @shape.fits(concat([before, after])))
 }
 
-pub fn Sighting.holds_any(self, all: [Sighting], text: [u8]) -> Bool {
+pub fn Sighting.holds_alarm(self, all: [Sighting], text: [u8]) -> Bool {
   starting_in(all, @start, @end).any(inner => @holds(inner, text))
 }
 
-// "[17 TANK [2] LOW]" holds "[17 TANK [2]", but that's the same message with an earlier end.
-fn Sighting.holds_another(self, all: [Sighting], text: [u8]) -> Bool {
+// Only such an alarm can be a second message. "[17 TANK [2] LOW]" holds "[17 TANK [2]", but that's
+// the same one with an earlier end.
+fn Sighting.holds_alarm_past_its_start(self, all: [Sighting], text: [u8]) -> Bool {
   starting_in(all, @start + 1, @end).any(inner => @holds(inner, text))
 }
 
@@ -124,8 +125,8 @@ pub data Cluster {
   start: Size,
   end: Size,
   meanings: List<Meaning>,
-  may_be_several: Bool,         // It may be two messages or more, which may mean the same.
-  may_be_broken: Bool = false,  // It may be only a part of a message, with another meaning.
+  may_be_several: Bool,           // It may be two messages or more, which may mean the same.
+  may_be_fragment: Bool = false,  // It may be only a part of a message, with another meaning.
 }
 
 // `sightings` are some or all of the search's. Where one of them holds an alarm, nothing there can
@@ -141,13 +142,13 @@ pub fn Search.clusters(self, sightings: [Sighting], text: [u8]) -> List<Cluster>
     }
 
     rivals = sightings[first..next]
-    meanings = if rivals.any(rival => rival.holds_any(@sightings, text)) {
+    meanings = if rivals.any(rival => rival.holds_alarm(@sightings, text)) {
       meanings_of(starting_in(@sightings, start, end).filter(each => each.end <= end), text)
     } else {
       meanings_of(rivals, text)
     }
 
-    may_be_several = rivals.any(rival => rival.holds_another(@sightings, text))
+    may_be_several = rivals.any(rival => rival.holds_alarm_past_its_start(@sightings, text))
       or not rivals.any(rival => (rival.start, rival.end) == (start, end))
       or (meanings.size > 1 and has_two_alarms_apart(rivals))
     found.push(Cluster { start, end, meanings, may_be_several })
@@ -182,7 +183,7 @@ fn meanings_of(rivals: [Sighting], text: [u8]) -> List<Meaning> {
 // "CLEARED ALARM 17" does "ALARM 17", unless that could be one of two messages side by side. It
 // never wins over a message that holds an alarm, since its "CLEARED" may be that alarm's.
 fn Sighting.is_overruled(self, rivals: [Sighting], text: [u8]) -> Bool {
-  if @holds_any(rivals, text) { return false }
+  if @holds_alarm(rivals, text) { return false }
   has_neighbor = rivals.any(rival => rival.end <= @start or rival.start >= @end)
   rivals.any(rival => {
     if rival.fixed_size <= @fixed_size or @start < rival.start or @end > rival.end { return false }
@@ -200,7 +201,7 @@ fn are_same_alarm(a: Meaning, b: Meaning) -> Bool {
 
 // Where interruptions touch, one may have landed in another and cut off part of its id. That shows
 // if a cluster would mean something else with the bytes on each side of the whole run.
-pub fn mark_broken(edit found: [Cluster], text: [u8], known: [Interruption]) {
+pub fn mark_fragments(edit found: [Cluster], text: [u8], known: [Interruption]) {
   var first = 0
   while first < found.size {
     var last = first
@@ -210,7 +211,7 @@ pub fn mark_broken(edit found: [Cluster], text: [u8], known: [Interruption]) {
       after = text[found[last].end..].first_items(1)
       for edit cluster in found[first..=last] {
         joined = concat([before, text[cluster.start..cluster.end], after])
-        cluster.may_be_broken = search(joined, known).sightings.any(
+        cluster.may_be_fragment = search(joined, known).sightings.any(
           wider => wider.end - wider.start > cluster.end - cluster.start
             and not cluster.meanings.has(wider.meaning)
         )

@@ -45,7 +45,7 @@ pub fn in_other_text(
 
   var located = locate(rest, search, expected, rest.size)
   located.end = hold.before_alarms_line(rest, located.clusters, located.end)
-  interruptions.mark_broken(edit located.clusters, rest, known)
+  interruptions.mark_fragments(edit located.clusters, rest, known)
   located.move_by(unfinished)
   located
 }
