@@ -4,8 +4,8 @@ import io
 import system { FakeDisk }
 import tasks
 import ./drawn_journal { Journal, Landmark, central, date_of, dates, moment, section_of }
-import ./events { AlarmMessage, Column, Entry, Event, Outage, Result, Strike, UnclearAlarm }
-import ./history { started }
+import ./events { AlarmMessage, Entry, Event, Outage, Result, Strike, UnclearAlarm }
+import ./history { column_of, started }
 import ./journal { Line }
 import ./operator { Refusal, Request }
 import ./watch { Watch }
@@ -57,7 +57,7 @@ fn Plant.take_step(edit self, now: Moment, step: Step) {
       text: "<{@done.size}>",
       may_be_several: step is :several(_, _),
     })
-    :reading => :reading(Result { round: now, column: level(), outcome: :value("1") })
+    :reading => :reading(Result { round: now, column: column_of("Level"), outcome: :value("1") })
     :outage => :not_listening(Outage { reason: "silent" })
     :listening => :listening
     :close(alarm, back) => {
@@ -71,8 +71,6 @@ fn Plant.take_step(edit self, now: Moment, step: Step) {
   @record(now, event)
   @done.push(Done { at: now, step })
 }
-
-fn level() -> Column { Column { name: "Level", unit: "%" } }
 
 // Only the operator's times have five seconds.
 fn Plant.time_back(self, steps: Small) -> Moment { @times[max(@times.size - 1 - steps, 0)] + 5s }

@@ -1,13 +1,7 @@
 import ./drawn_journal { Journal, Landmark, date_of, dates, shown_on, table_of }
-import ./events { AlarmMessage, Closing, Event, Outage, UnclearAlarm }
-import ./history { entry, logged, started, taken, the_day }
-
-fn raised(when: Str, alarm: Str) -> Entry {
-  entry(when, :raised(AlarmMessage { alarm, text: "raised {when}" }))
-}
-
-fn cleared(when: Str, alarm: Str) -> Entry {
-  entry(when, :cleared(AlarmMessage { alarm, text: "cleared" }))
+import ./events { AlarmMessage, Event, Outage, UnclearAlarm }
+import ./history {
+  cleared, closed, down, listening, raised, started, taken, the_day, unclear_message,
 }
 
 fn episodes_of(entries: [Entry]) -> List<Episode> {
@@ -27,15 +21,14 @@ fn spans(entries: [Entry]) -> List<Text> {
 
 test "a repeat doesn't move the first appearance, and a return is a new episode" {
   entries = [
-    raised("01:00", "A"),
+    raised("01:00", "A", "first words"),
     raised("02:00", "B"),
     raised("03:00", "A"),
     cleared("04:00", "A"),
     raised("05:00", "A"),
   ]
   expect spans(entries) == ["A 01:00 to 04:00", "B 02:00 to ?", "A 05:00 to ?"]
-  expect episodes_of(entries)[0].times_raised == 2
-    and episodes_of(entries)[0].text == "raised 01:00"
+  expect episodes_of(entries)[0].times_raised == 2 and episodes_of(entries)[0].text == "first words"
 }
 
 test "an alarm is on the sheet of each day that it touches, and no other" {
@@ -60,9 +53,9 @@ test "an alarm isn't lost if the clock is set back before it clears" {
 test "neither an unclear message nor an outage clears an alarm" {
   episodes = episodes_of([
     raised("01:00", "A"),
-    entry("02:00", :unclear_alarm(UnclearAlarm { could_be: ["A cleared", "B cleared"], text: "" })),
-    entry("03:00", :not_listening(Outage { reason: "" })),
-    entry("04:00", :listening),
+    unclear_message("02:00", ["A cleared", "B cleared"], ""),
+    down("03:00", ""),
+    listening("04:00"),
     raised("05:00", "B"),
   ])
   expect episodes.map(episode => (episode.cleared is none, episode.has_gap()))
@@ -72,10 +65,6 @@ test "neither an unclear message nor an outage clears an alarm" {
 test "an alarm that began while the clock was years ahead is shown once the clock is right" {
   later = each(raised("01:00", "A"), taken("01:00", "Level", :value("1")))
   expect spans([raised("2031-01-01 00:00", "A"), later]) == ["A 2031-01-01 00:00 to ?"]
-}
-
-fn closed(when: Str, alarm: Str) -> Entry {
-  entry(when, logged(1, :closing(Closing { alarm, why: "off" })))
 }
 
 test "a closing ends its own alarm, and a raising that's recorded after it is a new episode" {
@@ -98,7 +87,7 @@ test "an alarm isn't shown after its closing's day, though the closing was writt
 
 test "an outage that began after a closing's time is no part of the alarm" {
   (when, has_gap) = each(("01:59", false), ("02:01", true))
-  outage = entry("02:00", :not_listening(Outage { reason: "" }))
+  outage = down("02:00", "")
   episodes =
     episodes_of([raised("01:00", "A"), outage, started("03:00", 60, []), closed(when, "A")])
   expect episodes.map(episode => episode.has_gap()) == [has_gap]

@@ -5,11 +5,10 @@ import server/scenarios {
   CommandResult, check_concurrent, power_loss, read_file, read_file_bytes, run_command,
   start_command, wait, write_file,
 }
-import ./events { Column, Entry, Outage, Outcome }
-import ./history { entry, logged, started }
+import ./events { Entry }
+import ./history { down, listening, logged, raised, round, started }
 import ./plant_in_may {
-  columns, lines_of, expect_entry, expect_refusal, fault_23, journal_file, may_journal, round,
-  sheet_on, start,
+  expect_entry, expect_refusal, journal_file, lines_of, may_journal, sheet_on, tank_and_chlorine,
 }
 import ./samples { sample_json }
 
@@ -302,20 +301,19 @@ test "an alarm is closed only while it's open, and not before its latest raising
 
 test "a closing doesn't hide a raising that was heard later, with the clock behind" with scenarios {
   with_tool(() => {
-    tank: List<Outcome> = [:value("72.4")]
     write_journal([
-      start("2026-05-05 00:00", 360),
-      round("2026-05-05 00:00", tank),
-      round("2099-01-01 00:00", tank),
-      round("2026-05-05 06:00", tank),
-      [fault_23("2026-05-05 08:00")],
-      round("2026-05-05 12:00", tank),
-      round("2026-05-05 18:00", tank),
-      round("2026-05-06 00:00", tank),
-      start("1970-01-01 00:00", 360),
-      round("1970-01-01 00:00", tank),
-      [fault_23("1970-01-01 00:01")],
-      round("2026-05-06 06:00", tank),
+      [started("2026-05-05 00:00", 360, tank_and_chlorine), listening("2026-05-05 00:00")],
+      round("2026-05-05 00:00", ["Tank"], "72.4"),
+      round("2099-01-01 00:00", ["Tank"], "72.4"),
+      round("2026-05-05 06:00", ["Tank"], "72.4"),
+      [raised("2026-05-05 08:00", "Fault 23")],
+      round("2026-05-05 12:00", ["Tank"], "72.4"),
+      round("2026-05-05 18:00", ["Tank"], "72.4"),
+      round("2026-05-06 00:00", ["Tank"], "72.4"),
+      [started("1970-01-01 00:00", 360, tank_and_chlorine), listening("1970-01-01 00:00")],
+      round("1970-01-01 00:00", ["Tank"], "72.4"),
+      [raised("1970-01-01 00:01", "Fault 23")],
+      round("2026-05-06 06:00", ["Tank"], "72.4"),
     ])
     expect_refusal(
       "{close_23} --at 2026-05-05T09:00",
@@ -328,7 +326,8 @@ test "a closing doesn't hide a raising that was heard later, with the clock behi
 
 test "a round's own time holds a closing back, if the clock was set back during it" with scenarios {
   in_may(() => {
-    var late = round("2026-05-06 12:00", [:value("72.4")]) + [fault_23("1970-01-01 00:01")]
+    var late =
+      round("2026-05-06 12:00", ["Tank"], "72.4") + [raised("1970-01-01 00:01", "Fault 23")]
     late[0].at = Moment.epoch()
     write_file(journal_file, may_journal() + lines_of(late))
     expect_refusal(
@@ -494,7 +493,7 @@ test "a struck entry's number isn't given again, even if its line is damaged" wi
 
 test "an entry is refused if a damaged line has left it no number" with scenarios {
   in_may(() => {
-    damaged = entry("2026-05-06 08:00", logged(Int.max_value(), :note("a")))
+    damaged = logged("2026-05-06 08:00", :note("a"), Int.max_value())
     write_file(journal_file, may_journal() + lines_of([damaged]))
     expect_refusal("note --by Op1 --text a", "no entry can follow number {Int.max_value()}")
   })
@@ -582,27 +581,20 @@ fn expect_summary(date: Str, summary: Str) {
     == CommandResult { stdout: "{top}\nLOWS AND HIGHS\n{summary}\n\nGAPS\n{rest}" }
 }
 
-// Each word is a value, or _ for a gap.
-fn round_of(when: Str, words: Str, asked: List<Column> = columns()) -> List<Entry> {
-  outcomes =
-    words.words().map(word => if word == "_" { Outcome.missing(:no_reply) } else { :value(word) })
-  round("2026-05-{when}", outcomes, asked)
-}
-
 fn write_journal(parts: [List<Entry>]) { write_file(journal_file, lines_of(parts.join([]))) }
 
 test "the summary has each reading's low and high, from that day's values alone" with scenarios {
   with_tool(() => {
     write_journal([
-      start("2026-05-04 00:00", 360),
-      round_of("04 00:00", "72.4 0.62"),
-      round_of("04 06:00", "9.5 _"),
-      round_of("04 12:00", "10.2 0.05"),
-      round_of("04 18:00", "100.0 0.41"),
-      round_of("05 00:00", "70.0 _"),
-      round_of("05 12:00", "68.0 _"),
-      round_of("05 18:00", "70.0 _"),
-      round_of("06 00:00", "5.0 0.70"),
+      [started("2026-05-04 00:00", 360, tank_and_chlorine), listening("2026-05-04 00:00")],
+      round("2026-05-04 00:00", tank_and_chlorine, "72.4 0.62"),
+      round("2026-05-04 06:00", tank_and_chlorine, "9.5 _"),
+      round("2026-05-04 12:00", tank_and_chlorine, "10.2 0.05"),
+      round("2026-05-04 18:00", tank_and_chlorine, "100.0 0.41"),
+      round("2026-05-05 00:00", tank_and_chlorine, "70.0 _"),
+      round("2026-05-05 12:00", tank_and_chlorine, "68.0 _"),
+      round("2026-05-05 18:00", tank_and_chlorine, "70.0 _"),
+      round("2026-05-06 00:00", tank_and_chlorine, "5.0 0.70"),
     ])
     expect sheet_on("2026-05-04") == """
       Plant
@@ -664,19 +656,15 @@ test "the summary has each reading's low and high, from that day's values alone"
 }
 
 test "the summary compares values exactly, and prints them as they're written" with scenarios {
-  asked: List<Column> = [
-    Column { name: "Air", unit: "C" },
-    Column { name: "Free chlorine", unit: "mg/L" },
-    Column { name: "Meter", unit: "L" },
-  ]
+  asked: [Str] = ["Air (C)", "Free chlorine (mg/L)", "Meter (L)"]
   with_tool(() => {
     write_journal([
-      start("2026-05-04 00:00", 360, asked),
-      round_of("04 00:00", "-2.5 0.50 100000000000000000000.2", asked),
-      round_of("04 06:00", "-10.0 +0.5 100000000000000000000.1", asked),
-      round_of("04 12:00", "-0.0 0.5 100000000000000000000.25", asked),
-      round_of("04 18:00", "0 00.500 100000000000000000000.3", asked),
-      round_of("05 00:00", "1 1 1", asked),
+      [started("2026-05-04 00:00", 360, asked), listening("2026-05-04 00:00")],
+      round("2026-05-04 00:00", asked, "-2.5 0.50 100000000000000000000.2"),
+      round("2026-05-04 06:00", asked, "-10.0 +0.5 100000000000000000000.1"),
+      round("2026-05-04 12:00", asked, "-0.0 0.5 100000000000000000000.25"),
+      round("2026-05-04 18:00", asked, "0 00.500 100000000000000000000.3"),
+      round("2026-05-05 00:00", asked, "1 1 1"),
     ])
     expect_summary(
       "2026-05-04",
@@ -692,19 +680,15 @@ test "the summary compares values exactly, and prints them as they're written" w
 
 test "the summary has a line for each column, when the profile changes during the day"
     with scenarios {
-  asked: List<Column> = [
-    Column { name: "Tank", unit: "m" },
-    Column { name: "Free chlorine", unit: "mg/L" },
-    Column { name: "pH", unit: "" },
-  ]
+  asked: [Str] = ["Tank (m)", "Free chlorine (mg/L)", "pH ()"]
   with_tool(() => {
     write_journal([
-      start("2026-05-04 00:00", 720),
-      round_of("04 00:00", "72.4 0.62"),
-      [entry("2026-05-04 11:59", :not_listening(Outage { reason: "the collector was stopped" }))],
-      start("2026-05-04 12:00", 720, asked),
-      round_of("04 12:00", "3.10 0.58 7.2", asked),
-      round_of("05 00:00", "3.00 0.55 7.1", asked),
+      [started("2026-05-04 00:00", 720, tank_and_chlorine), listening("2026-05-04 00:00")],
+      round("2026-05-04 00:00", tank_and_chlorine, "72.4 0.62"),
+      [down("2026-05-04 11:59", "the collector was stopped")],
+      [started("2026-05-04 12:00", 720, asked), listening("2026-05-04 12:00")],
+      round("2026-05-04 12:00", asked, "3.10 0.58 7.2"),
+      round("2026-05-05 00:00", asked, "3.00 0.55 7.1"),
     ])
     expect_summary(
       "2026-05-04",

@@ -1,13 +1,10 @@
 import ./drawn_journal { Journal, Landmark, date_of, dates }
 import ./events { Outage }
-import ./history { at, entry, started, taken, the_day }
-
-fn down(when: Str, reason: Str) -> Entry { entry(when, :not_listening(Outage { reason })) }
+import ./history { at, down, listening, started, taken, the_day }
 
 fn periods(entries: [Entry], now: Str) -> List<Period> {
   var outages = Outages.new()
-  for each in [started("2027-01-06 08:00", 60, ["A"]), entry("2027-01-06 08:00", :listening)]
-      + entries {
+  for each in [started("2027-01-06 08:00", 60, ["A"]), listening("2027-01-06 08:00")] + entries {
     outages.add(each, the_day())
   }
 
@@ -17,11 +14,11 @@ fn periods(entries: [Entry], now: Str) -> List<Period> {
 test "an outage lasts until the console answers again, whatever its reasons" {
   entries = [
     down("2027-01-06 09:00", "yesterday's"),
-    entry("2027-01-06 10:00", :listening),
+    listening("2027-01-06 10:00"),
     down("2027-01-06 23:00", "stopped"),
     started("01:00", 60, ["A"]),
     down("01:01", "silent"),
-    entry("02:00", :listening),
+    listening("02:00"),
     down("03:00", "silent"),
   ]
   expect periods(entries, "03:30") == [
@@ -31,11 +28,7 @@ test "an outage lasts until the console answers again, whatever its reasons" {
 }
 
 test "a start with no stop before it shows a crash" {
-  entries = [
-    taken("01:00", "A", :value("1")),
-    started("03:00", 60, ["A"]),
-    entry("03:01", :listening),
-  ]
+  entries = [taken("01:00", "A", :value("1")), started("03:00", 60, ["A"]), listening("03:01")]
   expect periods(entries, "03:30")
     == [Period { start: at("01:00"), end: at("03:01"), reasons: [died] }]
 }
@@ -47,13 +40,13 @@ test "a collector that died and never came back shows once a round is overdue" {
 }
 
 test "an outage isn't lost if the machine comes back with its clock behind" {
-  entries = [down("03:00", "stopped"), entry("1970-01-01 00:00", :listening)]
+  entries = [down("03:00", "stopped"), listening("1970-01-01 00:00")]
   expect periods(entries, "03:30")
     .has(Period { start: at("03:00"), end: at("1970-01-01 00:00"), reasons: ["stopped"] })
 }
 
 test "an outage is shown on a day that it covers, and not on one before it" {
-  covering = [down("2027-01-06 09:00", "silent"), entry("2027-01-08 09:00", :listening)]
+  covering = [down("2027-01-06 09:00", "silent"), listening("2027-01-08 09:00")]
   expect periods(covering + [down("2027-01-08 10:00", "stopped")], "2027-01-09 00:00")
     == [Period { start: at("2027-01-06 09:00"), end: at("2027-01-08 09:00"), reasons: ["silent"] }]
 }

@@ -2,54 +2,32 @@
 // Its journal is of 4 to 6 May 2026, in UTC.
 import json
 import server/scenarios { CommandResult, read_file, run_command }
-import ./events { AlarmMessage, Column, Entry, Event, Outcome, Plan, Result, UnclearAlarm }
-import ./history { at, entry }
-import ./profile { Minutes }
+import ./events { Entry }
+import ./history { listening, raised, round, started, unclear_232, unclear_message }
 
 pub const journal_file = "d/journal.jsonl"
 
 pub fn lines_of(entries: [Entry]) -> Text { entries.map(each => "{json.encode(each)}\n").join("") }
 
-pub fn fault_23(when: Str) -> Entry {
-  entry(when, :raised(AlarmMessage { alarm: "Fault 23", text: "!F23" }))
-}
-
-fn unclear(when: Str, text: Str, could_be: List<Text>) -> Entry {
-  entry(when, :unclear_alarm(UnclearAlarm { could_be, text }))
-}
-
-pub fn columns() -> List<Column> {
-  [Column { name: "Tank", unit: "%" }, Column { name: "Free chlorine", unit: "mg/L" }]
-}
-
-pub fn round(when: Str, outcomes: [Outcome], asked: List<Column> = columns()) -> List<Entry> {
-  List.filled_by(outcomes.size, index => Entry {
-    at: at(when) + 1s * (index + 1),
-    event: :reading(Result { round: at(when), column: asked[index], outcome: outcomes[index] }),
-  })
-}
-
-pub fn start(when: Str, every_minutes: Minutes, asked: List<Column> = columns()) -> List<Entry> {
-  plan = Plan { plant: "Plant", every_minutes, columns: asked }
-  [entry(when, :started(plan)), entry(when, :listening)]
-}
+pub const tank_and_chlorine: [Str] = ["Tank", "Free chlorine (mg/L)"]
 
 pub fn may_journal() -> Text {
-  lines_of(start("2026-05-04 00:00", 720))
-    + lines_of(round("2026-05-04 00:00", [:value("72.4"), :value("0.62")]))
+  lines_of([started("2026-05-04 00:00", 720, tank_and_chlorine), listening("2026-05-04 00:00")])
+    + lines_of(round("2026-05-04 00:00", tank_and_chlorine, "72.4 0.62"))
     + lines_of([
-      fault_23("2026-05-04 08:00"),
-      unclear("2026-05-04 09:00", "!F232", ["2", "23", "232"].map(id => "Fault {id} raised")),
-      unclear("2026-05-04 10:00", "!F23", ["Fault 23 raised", "the start of a longer message"]),
+      raised("2026-05-04 08:00", "Fault 23", "!F23"),
+      unclear_232("2026-05-04 09:00"),
+      unclear_message(
+        "2026-05-04 10:00",
+        ["Fault 23 raised", "the start of a longer message"],
+        "!F23",
+      ),
     ])
-    + lines_of(round("2026-05-04 12:00", [:value("70.1"), :value("0.60")]))
-    + lines_of(round("2026-05-05 00:00", [
-      :value("68.0"),
-      :missing(:refused("ERROR: IN CALIBRATION")),
-    ]))
-    + lines_of([fault_23("2026-05-05 07:00")])
-    + lines_of(round("2026-05-05 12:00", [:value("71.5"), :value("0.61")]))
-    + lines_of(round("2026-05-06 00:00", [:value("73.2"), :value("0.64")]))
+    + lines_of(round("2026-05-04 12:00", tank_and_chlorine, "70.1 0.60"))
+    + lines_of(round("2026-05-05 00:00", tank_and_chlorine, "68.0 ?"))
+    + lines_of([raised("2026-05-05 07:00", "Fault 23", "!F23")])
+    + lines_of(round("2026-05-05 12:00", tank_and_chlorine, "71.5 0.61"))
+    + lines_of(round("2026-05-06 00:00", tank_and_chlorine, "73.2 0.64"))
 }
 
 pub fn sheet_on(date: Str) -> Text {

@@ -1,6 +1,9 @@
 import ./drawn_journal { Journal, Landmark, date_of, dates, shown_on, table_of }
-import ./events { AlarmMessage, Closing, Event, KeptText, Outage, UnclearAlarm, WhyKept }
-import ./history { at, entry, logged, started, taken, the_day }
+import ./events { AlarmMessage, Event, KeptText, Outage, UnclearAlarm, WhyKept }
+import ./history {
+  at, cleared, closed, column_of, down, entered, kept_text, listening, raised, started, taken,
+  the_day, unclear_232, unclear_message,
+}
 
 fn sheet_of(lines: [Line]) -> Text {
   var sheet = Sheet.new(the_day())
@@ -8,33 +11,26 @@ fn sheet_of(lines: [Line]) -> Text {
   sheet.text(at("2027-01-08 00:00"))
 }
 
-fn paper(when: Str) -> Entry {
-  entry(when, :kept(KeptText { why: :unknown, text: `PAPER 7\n` }))
-}
-
 test "a whole sheet" {
   entries = [
     started("2027-01-06 20:00", 480, ["Level", "Tower"]),
-    entry("2027-01-06 20:00", :listening),
-    entry("2027-01-06 21:00", :raised(AlarmMessage { alarm: "Alarm 3", text: "<3 LOW>" })),
-    paper("2027-01-06 23:59"),
+    listening("2027-01-06 20:00"),
+    raised("2027-01-06 21:00", "Alarm 3", "<3 LOW>"),
+    kept_text("2027-01-06 23:59", `PAPER 7\n`),
     taken("00:00", "Level", :value("72.40")),
     taken("00:00", "Tower", :value("-1")),
-    entry("01:00", :raised(AlarmMessage { alarm: "Alarm 3", text: "<3 LOW>" })),
-    entry("02:00", :cleared(AlarmMessage { alarm: "Alarm 3", text: "<3 OK>" })),
-    entry("03:00", :raised(AlarmMessage { alarm: "Alarm 4", text: "<4 HIGH>" })),
-    paper("04:00"),
-    paper("05:00"),
-    entry("06:00", :unclear_alarm(UnclearAlarm {
-      could_be: ["F 1 raised", "F 17 raised"],
-      text: "!17",
-    })),
+    raised("01:00", "Alarm 3", "<3 LOW>"),
+    cleared("02:00", "Alarm 3", "<3 OK>"),
+    raised("03:00", "Alarm 4", "<4 HIGH>"),
+    kept_text("04:00", `PAPER 7\n`),
+    kept_text("05:00", `PAPER 7\n`),
+    unclear_message("06:00", ["F 1 raised", "F 17 raised"], "!17"),
     taken("08:00", "Level", :missing(:ambiguous)),
     taken("08:00", "Tower", :value("12")),
-    entry("09:00", :not_listening(Outage { reason: "the collector was stopped" })),
+    down("09:00", "the collector was stopped"),
   ]
   expect sheet_of(entries.map(each => Line.entry(each))) == """
-    Test plant
+    Plant
     Daily sheet for 2027-01-07 (UTC)
 
     READINGS
@@ -70,11 +66,11 @@ test "a whole sheet" {
 test "a damaged line is shown only if it may be from this day" {
   lines: List<Line> = [
     :damaged(1),
-    :entry(paper("2027-01-06 23:00")),
+    :entry(kept_text("2027-01-06 23:00", `PAPER 7\n`)),
     :damaged(3),
-    :entry(paper("01:00")),
+    :entry(kept_text("01:00", `PAPER 7\n`)),
     :damaged(5),
-    :entry(paper("2027-01-08 01:00")),
+    :entry(kept_text("2027-01-08 01:00", `PAPER 7\n`)),
     :damaged(7),
   ]
   expect sheet_of(lines).ends_with("DAMAGED LINES IN THE JOURNAL\n3, 5\n")
@@ -87,30 +83,21 @@ test "a day before the collector first ran doesn't pass for a quiet one" {
 }
 
 test "a day on which the collector died doesn't pass for a quiet one" {
-  entries = [started("09:00", 60, ["A"]), entry("09:00", :listening)]
+  entries = [started("09:00", 60, ["A"]), listening("09:00")]
   expect sheet_of(entries.map(each => Line.entry(each)))
     .contains("09:00:00 onward  the collector ended without warning")
 }
 
-fn unclear_fault(when: Str, text: Str, verb: Str) -> Entry {
-  could_be = ["2", "23", "232"].map(id => "Fault {id} {verb}")
-  entry(when, :unclear_alarm(UnclearAlarm { could_be, text }))
-}
-
 test "an unclear alarm that nothing has cleared is still listed the next morning" {
-  expect sheet_of([:entry(unclear_fault("2027-01-06 23:50", "!F232", "raised"))])
+  expect sheet_of([:entry(unclear_232("2027-01-06 23:50"))])
     .contains("2027-01-06 23:50:00  Fault 2 raised, or Fault 23 raised, or Fault 232 raised:")
-}
-
-fn fault_cleared(when: Str, id: Str) -> Entry {
-  entry(when, :cleared(AlarmMessage { alarm: "Fault {id}", text: "!R{id}" }))
 }
 
 // The collector starts on 4 May 2026, and reads the tank at each midnight.
 fn sheet_in_may(alarms: [Entry], date: Str) -> Text {
   var entries: List<Entry> = [
     started("2026-05-04 00:00", 1440, ["Tank"]),
-    entry("2026-05-04 00:00", :listening),
+    listening("2026-05-04 00:00"),
   ]
   for day in 4..=8 {
     entries.push(taken("2026-05-0{day} 00:00", "Tank", :value("72.4")))
@@ -124,17 +111,14 @@ fn sheet_in_may(alarms: [Entry], date: Str) -> Text {
 }
 
 fn quiet_sheet_with(date: Str, alarms: Str, unclear: Str) -> Text {
-  "Test plant\nDaily sheet for {date} (UTC)\n\nREADINGS\nTime   Tank\n          %\n00:00  72.4\n\n"
+  "Plant\nDaily sheet for {date} (UTC)\n\nREADINGS\nTime   Tank\n          %\n00:00  72.4\n\n"
     + "GAPS\nnone\n\nALARMS\n{alarms}\n\n"
     + "UNCLEAR ALARM MESSAGES (check these at the console)\n{unclear}\n\n"
     + "NOT LISTENING (alarms may have been missed)\nnone\n\nTEXT KEPT FOR THE OPERATOR\nnone\n"
 }
 
 test "an unclear alarm's last day is that of the clearing" {
-  alarms = [
-    unclear_fault("2026-05-04 23:50", "!F232", "raised"),
-    fault_cleared("2026-05-06 09:00", "23"),
-  ]
+  alarms = [unclear_232("2026-05-04 23:50"), cleared("2026-05-06 09:00", "Fault 23", "!R23")]
   carried = """
     2026-05-04 23:50:00  Fault 2 raised, or Fault 23 raised, or Fault 232 raised:
                          !F232
@@ -150,17 +134,14 @@ test "an unclear alarm's last day is that of the clearing" {
 
 test "an unclear alarm's times and count cover just the messages that are listed that day" {
   alarms = [
-    unclear_fault("2026-05-04 08:00", "!F232", "raised"),
-    fault_cleared("2026-05-04 09:00", "23"),
-    unclear_fault("2026-05-04 12:00", "!F232", "raised"),
-    unclear_fault("2026-05-05 08:00", "!R232", "cleared"),
-    fault_cleared("2026-05-05 09:00", "3"),
-    entry("2026-05-05 10:00", :unclear_alarm(UnclearAlarm {
-      could_be: ["Fault 8 raised", "the start of a longer message"],
-      text: "!F8",
-    })),
-    unclear_fault("2026-05-06 07:00", "!F232", "raised"),
-    unclear_fault("2026-05-07 07:00", "!F232", "raised"),
+    unclear_232("2026-05-04 08:00"),
+    cleared("2026-05-04 09:00", "Fault 23"),
+    unclear_232("2026-05-04 12:00"),
+    unclear_232("2026-05-05 08:00", is_clearing: true),
+    cleared("2026-05-05 09:00", "Fault 3"),
+    unclear_message("2026-05-05 10:00", ["Fault 8 raised", "the start of a longer message"], "!F8"),
+    unclear_232("2026-05-06 07:00"),
+    unclear_232("2026-05-07 07:00"),
   ]
   listed = """
     2026-05-04 12:00:00  Fault 2 raised, or Fault 23 raised, or Fault 232 raised (2 times, the last at 07:00:00):
@@ -171,44 +152,39 @@ test "an unclear alarm's times and count cover just the messages that are listed
   expect sheet_in_may(alarms, "2026-05-06") == quiet_sheet_with("2026-05-06", "none", listed)
 }
 
-fn fault_closed(when: Str, id: Str) -> Entry {
-  entry(when, logged(1, :closing(Closing { alarm: "Fault {id}", why: "off" })))
-}
-
 fn lists_unclear_alarm(entries: [Entry]) -> Bool {
   sheet_of(entries.map(each => Line.entry(each))).contains("!F232")
 }
 
 test "closings end only the unclear messages that were recorded before them" {
-  heard = [unclear_fault("2027-01-05 08:00", "!F232", "raised")]
-  closings = ["2", "23", "232"].map(id => fault_closed("2027-01-06 08:00", id))
+  heard = [unclear_232("2027-01-05 08:00")]
+  closings = ["2", "23", "232"].map(id => closed("2027-01-06 08:00", "Fault {id}"))
   expect not lists_unclear_alarm(heard + closings)
   expect lists_unclear_alarm(heard + closings[..1] + heard + closings[1..])
 }
 
 test "a closing that's written after a heard clearing can still end an unclear message first" {
   entries = [
-    unclear_fault("2027-01-05 08:00", "!F232", "raised"),
-    fault_closed("2027-01-05 09:00", "2"),
-    fault_closed("2027-01-05 09:00", "232"),
-    entry("2027-01-05 10:00", :raised(AlarmMessage { alarm: "Fault 23", text: "!F23" })),
-    fault_cleared("09:00", "2"),
+    unclear_232("2027-01-05 08:00"),
+    closed("2027-01-05 09:00", "Fault 2"),
+    closed("2027-01-05 09:00", "Fault 232"),
+    raised("2027-01-05 10:00", "Fault 23", "!F23"),
+    cleared("09:00", "Fault 2"),
   ]
   expect lists_unclear_alarm(entries)
-  expect not lists_unclear_alarm(entries + [fault_closed("2027-01-06 08:00", "23")])
+  expect not lists_unclear_alarm(entries + [closed("2027-01-06 08:00", "Fault 23")])
 }
 
 test "a message that was closed while the clock was ahead is listed only if it was open that day" {
-  heard = [unclear_fault("2031-01-01 08:00", "!F232", "raised")]
-  closings = ["2", "23", "232"].map(id => fault_closed("2031-01-01 09:00", id))
+  heard = [unclear_232("2031-01-01 08:00")]
+  closings = ["2", "23", "232"].map(id => closed("2031-01-01 09:00", "Fault {id}"))
   reading = [taken("01:00", "Level", :value("1"))]
   expect lists_unclear_alarm(heard[..] + reading + closings)
   expect not lists_unclear_alarm(heard + closings + reading)
 }
 
 fn both_faults(when: Str) -> Entry {
-  could_be: List<Text> = ["Fault 17 raised", "Fault 23 raised"]
-  entry(when, :unclear_alarm(UnclearAlarm { could_be, text: "!F1!F237", may_be_several: true }))
+  unclear_message(when, ["Fault 17 raised", "Fault 23 raised"], "!F1!F237", may_be_several: true)
 }
 
 // The entries are in the order that they were written.
@@ -223,17 +199,15 @@ fn days_in_may_with_both(entries: [Entry]) -> List<Int> {
   days
 }
 
-fn fault_ended(when: Str, id: Str) -> Entry {
-  each(fault_cleared(when, id), fault_closed(when, id))
-}
+fn ended(when: Str, alarm: Str) -> Entry { each(cleared(when, alarm), closed(when, alarm)) }
 
 test "what may be two alarms lasts to the latest of their first clearings or closings" {
   entries = [
-    fault_ended("2026-05-04 08:00", "23"),
+    ended("2026-05-04 08:00", "Fault 23"),
     both_faults("2026-05-05 08:00"),
-    fault_ended("2026-05-05 09:00", "17"),
-    fault_ended("2026-05-07 09:00", "23"),
-    fault_ended("2026-05-08 09:00", "17"),
+    ended("2026-05-05 09:00", "Fault 17"),
+    ended("2026-05-07 09:00", "Fault 23"),
+    ended("2026-05-08 09:00", "Fault 17"),
   ]
   expect days_in_may_with_both(entries[..3]) == [5, 6, 7, 8, 9]
   expect days_in_may_with_both(entries) == [5, 6, 7]
@@ -242,9 +216,9 @@ test "what may be two alarms lasts to the latest of their first clearings or clo
 test "a closing that's written last needn't be the latest" {
   expect days_in_may_with_both([
     both_faults("2026-05-05 08:00"),
-    fault_ended("2026-05-07 09:00", "17"),
+    ended("2026-05-07 09:00", "Fault 17"),
     taken("2026-05-08 00:00", "Tank", :value("1")),
-    fault_closed("2026-05-06 09:00", "23"),
+    closed("2026-05-06 09:00", "Fault 23"),
   ]) == [5, 6, 7]
 }
 
@@ -252,8 +226,8 @@ test "what may be two alarms isn't listed after they end, though the clock was a
   expect days_in_may_with_both([
     both_faults("2031-01-01 08:00"),
     taken("2026-05-06 00:00", "Tank", :value("1")),
-    fault_cleared("2026-05-06 09:00", "17"),
-    fault_cleared("2026-05-07 09:00", "23"),
+    cleared("2026-05-06 09:00", "Fault 17"),
+    cleared("2026-05-07 09:00", "Fault 23"),
   ]) == [6, 7]
 }
 
@@ -436,24 +410,20 @@ test "however many texts a day has, they're all printed" {
   expect printed.lines().chunks(2).map(pair => copy pair[1].trim()) == texts
 }
 
-fn ph_by_hand(when: Str) -> Entry {
-  entry(when, logged(1, :reading(HandReading {
-    column: Column { name: "pH", unit: "" },
-    value: "7",
-  })))
-}
-
 test "a round that began within the second ties with a reading by hand, and a later one doesn't" {
   (lateness, first_row) = each((3ms, "08:00  "), (1s, "08:00 by hand"))
   round = at("08:00") + lateness
-  result = events.Result { round, column: Column { name: "A", unit: "%" }, outcome: :value("1") }
-  text = sheet_of([:entry(ph_by_hand("08:00")), :entry(entry("08:01", :reading(result)))])
+  result = events.Result { round, column: column_of("A"), outcome: :value("1") }
+  text = sheet_of([
+    :entry(entered("08:00", "pH ()", "7")),
+    :entry(Entry { at: at("08:01"), event: :reading(result) }),
+  ])
   expect text.lines().first_where(line => line.starts_with("08:00")) is some(row)
     and row.starts_with(first_row)
 }
 
 test "a reading by hand is shown on a day with no round, and may have no unit" {
-  text = sheet_of([:entry(ph_by_hand("08:00"))])
+  text = sheet_of([:entry(entered("08:00", "pH ()", "7"))])
   expect text.contains("READINGS\nTime           pH\n\n08:00 by hand   7\n\nGAPS\nnone\n")
   expect text.contains("Op  pH 7\n")
 }

@@ -1,8 +1,8 @@
 // Generated journals, whose summaries are compared with a plain model. Like the operator, the model
 // has only the printed sheet, and runs a finger down its columns.
 import ./drawn_journal { Journal, Landmark, dates, table_of, under, whole_sheet }
-import ./events { Column, Entry, Event, HandReading, Plan, Result, Strike }
-import ./history { logged }
+import ./events { Event, Result, Strike }
+import ./history { column_of, entered, round, started }
 import ./journal { Line }
 
 // There are few enough ways to write a value that many of them tie.
@@ -28,26 +28,24 @@ fn Value.written(self) -> Text {
   "{@sign.text}{@whole.text}{@fraction.map(digits => ".{digits.text}") else ""}"
 }
 
-table Gauge | title: Str | unit: Str {
-  level     | "Level"    | "%"
-  meters    | "Tower"    | "m"
-  feet      | "Tower"    | "ft"
+table Gauge | title: Str {
+  level     | "Level"
+  meters    | "Tower (m)"
+  feet      | "Tower (ft)"
 }
-
-fn Gauge.column(self) -> Column { Column { name: @title, unit: @unit } }
 
 type Step = start(Gauge) | round(Gauge, Value?) | enter(Gauge, Value) | struck(Gauge, Value)
 
 fn Step.event(self, now: Moment) -> Event {
   match self {
-    :start(gauge) => :started(Plan { plant: "P", every_minutes: 720, columns: [gauge.column()] })
+    :start(gauge) => started("00:00", 720, [gauge.title]).event
     :round(gauge, value) => :reading(Result {
       round: now,
-      column: gauge.column(),
+      column: column_of(gauge.title),
       outcome: if value is some(given) { :value(given.written()) } else { :missing(:no_reply) },
     })
     :enter(gauge, value) | :struck(gauge, value) =>
-      logged(1, :reading(HandReading { column: gauge.column(), value: value.written() }))
+      entered("00:00", gauge.title, value.written()).event
   }
 }
 
