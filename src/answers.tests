@@ -1,9 +1,5 @@
-import ./profile { Profile }
-import ./samples { sample, sample_json, sample_with }
-
-fn verdict_on(text: Str, plant: Profile = sample()) -> Verdict {
-  judge(text, plant.readings[0].question, plant.interruptions).verdict
-}
+import ./profile
+import ./samples { sample, sample_json, sample_with, verdict_on }
 
 fn answered(value: Str) -> Verdict { :answered(value.bytes) }
 
@@ -226,7 +222,7 @@ test "whatever bytes the shapes name, and wherever the alarm lands, a value is t
   alarm = if is_leading { concat([[edge], "18"]) } else { concat(["18", [edge]]) }
   for at in 0..=answer.size {
     text = concat([answer[..at], alarm, answer[at..]])
-    verdict = judge(text, plant.readings[0].question, plant.interruptions).verdict
+    verdict = verdict_on(text, plant)
 
     // If a point is the alarm's only fixed text, the reading's own ".5" or "42." may be that alarm.
     may_be_unclear = at > "level".size or edge == '.'

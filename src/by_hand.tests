@@ -6,8 +6,9 @@ import tasks
 import ./drawn_journal { Journal, Landmark, central, date_of, dates, moment, section_of }
 import ./events { AlarmMessage, Entry, Event, Outage, Result, Strike, UnclearAlarm }
 import ./history { column_of, started }
-import ./journal { Line }
+import ./journal
 import ./operator { Refusal, Request }
+import ./read_back { lines_in }
 import ./watch { Watch }
 
 with Fs, Disk, FileInfo, FileControl = FakeDisk.new()
@@ -138,11 +139,7 @@ fn Plant.may_close(self, alarm: Alarm, at: Moment) -> Bool {
   is_open
 }
 
-fn printed(date: Str, title: Str) -> Text {
-  var lines = List<Line>()
-  journal.each_line("d", line => lines.push(line))
-  section_of(lines, date, title)
-}
+fn printed(date: Str, title: Str) -> Text { section_of(lines_in("d"), date, title) }
 
 // The same journal, if the console had cleared each alarm at the time of its closing.
 fn Plant.as_if_heard(self) -> Journal {

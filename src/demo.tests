@@ -1,14 +1,10 @@
 // Every user starts from the demo's profile, so it has to be a safe one to copy.
 import json { Json }
-import ./answers { Verdict }
 import ./profile { Profile }
+import ./samples { verdict_on }
 import ./sorting
 
 const demo_json: [u8] = embed "../demo/plant.json"
-
-fn verdict_on(text: Str, plant: Profile) -> Verdict {
-  answers.judge(text, plant.readings[0].question, plant.interruptions).verdict
-}
 
 // What's raised or cleared if the console prints this, and is then quiet for the whole timeout.
 fn alarms_in(text: Str, plant: Profile) -> List<Text> {

@@ -6,7 +6,7 @@ import zone { Zone }
 import ./day { Day }
 import ./events { Entry, Event }
 import ./journal { Line }
-import ./sheet { Sheet }
+import ./read_back { as_lines, print_sheet, under }
 
 pub const dates: [Str] = ["2027-11-06", "2027-11-07", "2027-11-08"]
 
@@ -41,25 +41,17 @@ pub fn Journal.write(edit self, take event: Event) {
 }
 
 pub fn Journal.printed(self, date: Str, title: Str) -> Text {
-  section_of(@entries.map(entry => Line.entry(entry)), date, title)
+  section_of(as_lines(@entries), date, title)
 }
 
 // The real sheet, when it's printed after all three days.
 pub fn whole_sheet(lines: [Line], date: Str, has_summary: Bool = false) -> Text {
   day = Day.of(time.Date.read(date) else panic("that's a date"), central())
-  var daily = Sheet.new(day else panic("that's a day"))
-  for line in lines { daily.add(line) }
-  daily.text(moment("2027-11-10T00:00:00Z"), has_summary)
+  print_sheet(lines, day else panic("that's a day"), moment("2027-11-10T00:00:00Z"), has_summary)
 }
 
 pub fn section_of(lines: [Line], date: Str, title: Str) -> Text {
   under(title, whole_sheet(lines, date))
-}
-
-pub fn under(title: Str, text: Str) -> Text {
-  (_, some(from_title)) = text.cut_text("\n\n{title}") else panic("the sheet has that section")
-  (_, some(body)) = from_title.cut_text("\n\n").0.cut('\n') else panic("a section has a body")
-  body.trim_suffix("\n")
 }
 
 // The models use the rest, in place of the program's own Day.

@@ -1,13 +1,8 @@
 import system { FakeDisk }
 import ./events { Column, Result }
+import ./read_back { lines_in }
 
 with Fs, Disk, FileInfo, FileControl = FakeDisk.new()
-
-fn lines() -> List<Line> {
-  var all = List<Line>()
-  each_line("data", line => all.push(line))
-  all
-}
 
 fn level(value: Str) -> Entry {
   (at, column) = (Moment.epoch(), Column { name: "Level", unit: "%" })
@@ -22,7 +17,7 @@ test "every kind of entry reads back, even after a power cut" (
   io.make_folders("data")
   add("data", entries)
   Disk.restart(Int(lost))
-  expect lines() == entries.map(entry => {
+  expect lines_in("data") == entries.map(entry => {
     :logged(logged) = entry.event else return Line.entry(entry)
     last = recorded.last_where(event => event is :struck(strike) and strike.number == logged.number)
     if last is some(:struck(strike)) { Line.struck(entry, strike) } else { Line.entry(entry) }
@@ -34,5 +29,5 @@ test "a line that was cut short is never read as a shorter number, and spoils no
   whole = json.encode(level("42.5"))
   Fs.files["data/journal.jsonl"] = copy whole.bytes[..each(1..whole.size)]
   add("data", [level("43.0")])
-  expect lines() == [Line.damaged(1), Line.entry(level("43.0"))]
+  expect lines_in("data") == [Line.damaged(1), Line.entry(level("43.0"))]
 }

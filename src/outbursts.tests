@@ -8,16 +8,15 @@ import time
 import zone { Zone }
 import ./collector
 import ./day { Day }
-import ./drawn_journal { under }
 import ./events { Strike }
 import ./fake_console { recorded }
 import ./history { started }
 import ./journal
 import ./operator { Refusal }
 import ./profile { Profile }
+import ./read_back { lines_in, print_sheet, under }
 import ./scripted_console { Code, Id, Make, Message, Outburst, ScriptedConsole, Step, Wording }
 import ./session { Session }
-import ./sheet { Sheet }
 import ./watch { Watch }
 import ./wire { Wire }
 
@@ -404,9 +403,7 @@ fn next_day() { _ = tasks.sleep(24h) }
 
 fn todays(title: Str) -> Text {
   today = Day.of(time.date(Clock.now()), Zone.new_utc()) else panic("that's a day")
-  var daily = Sheet.new(today)
-  journal.each_line("data", line => daily.add(line))
-  under(title, daily.text(Clock.now()))
+  under(title, print_sheet(lines_in("data"), today, Clock.now()))
 }
 
 // Returns the entry's number, or none if the alarm isn't open.

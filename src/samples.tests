@@ -1,4 +1,5 @@
 // A small profile that the tests share.
+import ./answers { Verdict }
 import ./profile { Profile }
 
 // It has an alarm with clear edges, <17 LOW>, and one that ends in digits, !17.
@@ -29,4 +30,9 @@ pub fn sample() -> Profile { profile.parse(sample_json) }
 pub fn sample_with(before: Str, after: Str) -> Profile {
   expect sample_json.contains(before)
   profile.parse(sample_json.replace(before, after))
+}
+
+// How the text is judged as an answer about the profile's first reading.
+pub fn verdict_on(text: [u8], plant: Profile = sample()) -> Verdict {
+  answers.judge(text, plant.readings[0].question, plant.interruptions).verdict
 }

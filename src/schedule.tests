@@ -1,6 +1,4 @@
-fn central() -> Zone {
-  zone.parse_posix("CST6CDT,M3.2.0,M11.1.0") else panic("that's a zone")
-}
+import ./drawn_journal { central }
 
 fn times_on(date: Str, every_minutes: Minutes) -> List<Text> {
   day = time.Date.read(date) else panic("that's a date")

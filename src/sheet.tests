@@ -4,12 +4,9 @@ import ./history {
   at, cleared, closed, column_of, down, entered, kept_text, listening, raised, started, taken,
   the_day, unclear_232, unclear_message,
 }
+import ./read_back { as_lines, print_sheet }
 
-fn sheet_of(lines: [Line]) -> Text {
-  var sheet = Sheet.new(the_day())
-  for line in lines { sheet.add(line) }
-  sheet.text(at("2027-01-08 00:00"))
-}
+fn sheet_of(lines: [Line]) -> Text { print_sheet(lines, the_day(), at("2027-01-08 00:00")) }
 
 test "a whole sheet" {
   entries = [
@@ -29,7 +26,7 @@ test "a whole sheet" {
     taken("08:00", "Tower", :value("12")),
     down("09:00", "the collector was stopped"),
   ]
-  expect sheet_of(entries.map(each => Line.entry(each))) == """
+  expect sheet_of(as_lines(entries)) == """
     Plant
     Daily sheet for 2027-01-07 (UTC)
 
@@ -84,7 +81,7 @@ test "a day before the collector first ran doesn't pass for a quiet one" {
 
 test "a day on which the collector died doesn't pass for a quiet one" {
   entries = [started("09:00", 60, ["A"]), listening("09:00")]
-  expect sheet_of(entries.map(each => Line.entry(each)))
+  expect sheet_of(as_lines(entries))
     .contains("09:00:00 onward  the collector ended without warning")
 }
 
@@ -105,9 +102,7 @@ fn sheet_in_may(alarms: [Entry], date: Str) -> Text {
 
   entries.extend(alarms)
 
-  var sheet = Sheet.new(the_day("{date} 00:00"))
-  for each in entries.sorted_by(other => other.at) { sheet.add(:entry(each)) }
-  sheet.text(at("00:00"))
+  print_sheet(as_lines(entries.sorted_by(each => each.at)), the_day("{date} 00:00"), at("00:00"))
 }
 
 fn quiet_sheet_with(date: Str, alarms: Str, unclear: Str) -> Text {
@@ -152,9 +147,7 @@ test "an unclear alarm's times and count cover just the messages that are listed
   expect sheet_in_may(alarms, "2026-05-06") == quiet_sheet_with("2026-05-06", "none", listed)
 }
 
-fn lists_unclear_alarm(entries: [Entry]) -> Bool {
-  sheet_of(entries.map(each => Line.entry(each))).contains("!F232")
-}
+fn lists_unclear_alarm(entries: [Entry]) -> Bool { sheet_of(as_lines(entries)).contains("!F232") }
 
 test "closings end only the unclear messages that were recorded before them" {
   heard = [unclear_232("2027-01-05 08:00")]
@@ -191,9 +184,8 @@ fn both_faults(when: Str) -> Entry {
 fn days_in_may_with_both(entries: [Entry]) -> List<Int> {
   var days = List<Int>()
   for day in 4..=9 {
-    var sheet = Sheet.new(the_day("2026-05-0{day} 00:00"))
-    for each in entries { sheet.add(:entry(each)) }
-    if sheet.text(at("00:00")).contains("Fault 17 raised, or Fault 23 raised") { days.push(day) }
+    text = print_sheet(as_lines(entries), the_day("2026-05-0{day} 00:00"), at("00:00"))
+    if text.contains("Fault 17 raised, or Fault 23 raised") { days.push(day) }
   }
 
   days

@@ -1,9 +1,10 @@
 // Generated journals, whose summaries are compared with a plain model. Like the operator, the model
 // has only the printed sheet, and runs a finger down its columns.
-import ./drawn_journal { Journal, Landmark, dates, table_of, under, whole_sheet }
+import ./drawn_journal { Journal, Landmark, dates, table_of, whole_sheet }
 import ./events { Event, Result, Strike }
 import ./history { column_of, entered, round, started }
 import ./journal { Line }
+import ./read_back { under }
 
 // There are few enough ways to write a value that many of them tie.
 table Sign | text: Str {
