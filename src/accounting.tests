@@ -3,8 +3,8 @@ import clock { FakeRandom }
 import io
 import sim
 import system { FakeDisk, FakeLog }
+import ./consoles { recorded }
 import ./events { Event }
-import ./fake_console { recorded }
 import ./profile { Profile }
 import ./samples { sample, sample_with }
 import ./session { Session }

@@ -2,9 +2,10 @@ import clock { FakeClock }
 import io
 import sim
 import system { FakeDisk, FakeLog }
+import ./consoles { recorded, story }
 import ./day { Day }
 import ./episodes { Episode, Episodes }
-import ./fake_console { FakeConsole, recorded, story }
+import ./fake_console { FakeConsole }
 import ./samples { sample }
 import ./wire { Wire }
 

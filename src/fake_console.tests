@@ -1,8 +1,9 @@
 // A console that fits the sample profile, in simulated time. It answers its nth question for a
 // reading with "n.5", so a test can tell which question a value belongs to.
+//
+// consoles.tests says which console suits which test.
 import sim
-import ./events { Entry }
-import ./journal
+import ./consoles { Output }
 import ./wire { Wire }
 
 // How it treats one question for a reading.
@@ -30,15 +31,12 @@ pub shared type FakeConsole {
   pub opens: Int = 0,
   pub typed: List<Text> = [],
   pub questions: Size = 0,
-  // What it has yet to print, and when. As on a serial line, that outlasts the connection.
-  pub output: List<(Moment, Text)> = [],
+  // As on a serial line, what it has yet to print outlasts the connection.
+  pub output: Output = Output {},
   pub busy_until: Moment = Moment.epoch(),
 }
 
-pub fn FakeConsole.print_at(edit self, at: Moment, text: Str) {
-  @output.push((at, copy text))
-  @output.sort_by(((time, _)) => time)
-}
+pub fn FakeConsole.print_at(edit self, at: Moment, text: Str) { @output.add(at, text) }
 
 pub FakeConsole is Wire {
   fn open(edit self) -> Wire.open {
@@ -96,41 +94,12 @@ pub FakeConsole is Wire {
 
   fn receive(edit self, wait: Duration) -> Wire.receive {
     if sim.should_fail("the line drops while it's being read") { @is_open = false }
-    if @output.first() is some((at, _)) and at <= Clock.now() + wait {
-      Sim.delay(max((at - Clock.now()).ms(), 0))
-      return :ok(:bytes(@output.remove(0).1.into_bytes()))
-    }
-
-    if not @is_open { return :ok(:closed) }
-    Sim.delay(wait.ms())
-    :ok(:bytes([]))
+    if not @is_open and not @output.is_due_within(wait) { return :ok(:closed) }
+    :ok(:bytes(@output.receive(wait)))
   }
 
   fn close(edit self) -> Wire.close {
     @is_open = false
     :ok("exit code 1")
   }
-}
-
-pub fn recorded() -> List<Entry> {
-  var entries = List<Entry>()
-  journal.each_line("data", line => if line is :entry(entry) { entries.push(entry) })
-  entries
-}
-
-// The journal in brief, with a few words for each entry.
-pub fn story() -> Text {
-  recorded()
-    .map(entry => match entry.event {
-      :started(_) => "started"
-      :listening => "listening"
-      :not_listening(outage) => "not listening: {outage.reason}"
-      :reading(taken) => "{taken.column.name} {taken.outcome}"
-      :raised(message) => "+{message.alarm}"
-      :cleared(message) => "-{message.alarm}"
-      :unclear_alarm(unclear) => "unclear {unclear.text}"
-      :kept(kept) => "{kept.why.name} {kept.text}"
-      :logged(_) | :struck(_) => panic("only the operator writes that")
-    })
-    .join(" | ")
 }

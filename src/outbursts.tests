@@ -7,9 +7,9 @@ import tasks
 import time
 import zone { Zone }
 import ./collector
+import ./consoles { recorded }
 import ./day { Day }
 import ./events { Strike }
-import ./fake_console { recorded }
 import ./history { started }
 import ./journal
 import ./operator { Refusal }

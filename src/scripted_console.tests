@@ -1,7 +1,9 @@
 // Consoles of several makes, in simulated time, each with the profile that describes it. One
 // answers every question truly and in order, and prints a test's own text where the test says.
+//
+// consoles.tests says which console suits which test.
 import json
-import sim
+import ./consoles { Output }
 import ./profile { Profile }
 import ./wire { Wire }
 
@@ -99,8 +101,7 @@ pub shared type ScriptedConsole {
   pub values: Map<Text, Text> =
     Map.of_pairs([("TANK", "72.4"), ("TOWER", "12.85"), ("CL2", "0.62")]),
   pub answers: Size = 0,
-  // What it has yet to print, and when.
-  pub output: List<(Moment, Text)> = [],
+  pub output: Output = Output {},
   pub busy_until: Moment = Moment.epoch(),
 }
 
@@ -109,7 +110,7 @@ pub fn ScriptedConsole.perform(edit self, steps: [Step]) {
   @busy_until = max(@busy_until, Clock.now())
   for step in steps {
     match step {
-      :print(text) => if not text.is_empty() { @output.push((@busy_until, text)) }
+      :print(text) => if not text.is_empty() { @output.add(@busy_until, text) }
       :pause(time) => @busy_until += time
     }
   }
@@ -139,15 +140,7 @@ pub ScriptedConsole is Wire {
     :sent
   }
 
-  fn receive(edit self, wait: Duration) -> Wire.receive {
-    if @output.first() is some((at, _)) and at <= Clock.now() + wait {
-      Sim.delay(max((at - Clock.now()).ms(), 0))
-      return :ok(:bytes(@output.remove(0).1.into_bytes()))
-    }
-
-    Sim.delay(wait.ms())
-    :ok(:bytes([]))
-  }
+  fn receive(edit self, wait: Duration) -> Wire.receive { :ok(:bytes(@output.receive(wait))) }
 
   fn close(edit self) -> Wire.close { :ok("exit code 1") }
 }

@@ -1,6 +1,7 @@
 import io
 import system { FakeDisk, FakeLog }
-import ./fake_console { FakeConsole, Mood, recorded, story }
+import ./consoles { recorded, story }
+import ./fake_console { FakeConsole, Mood }
 import ./samples { sample, sample_json, sample_with }
 
 with Wire = FakeConsole {}, Fs, Disk, FileInfo, FileControl = FakeDisk.new(), Log = FakeLog.new()

@@ -1,5 +1,7 @@
 // A console that fits the sample profile, and that may misbehave before any byte. It prints a byte
 // each millisecond and lists them all, so an entry's time says at which byte its text began.
+//
+// consoles.tests says which console suits which test.
 import sim
 import ./wire { Wire }
 
