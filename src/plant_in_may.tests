@@ -1,9 +1,10 @@
 // A plant for the tests of the operator's commands, which run the real main on a simulated machine.
 // Its journal is of 4 to 6 May 2026, in UTC.
 import json
-import server/scenarios { CommandResult, read_file, run_command }
+import server/scenarios { CommandResult, read_file, run_command, write_file }
 import ./events { Entry }
 import ./history { listening, raised, round, started, unclear_232, unclear_message }
+import ./simulated_machine { with_tool }
 
 pub const journal_file = "d/journal.jsonl"
 
@@ -46,3 +47,20 @@ pub fn expect_refusal(command: Str, reason: Str) {
     == CommandResult { exit_code: 2, stderr: "readings: {reason}\n" }
   expect read_file(journal_file) == before
 }
+
+pub fn in_may(scene: fn()) {
+  with_tool(() => {
+    write_file(journal_file, may_journal())
+    scene()
+  })
+}
+
+pub fn close_fault(id: Int, when: Str) -> Text {
+  "close --by Op1 --text off --alarm 'Fault {id}' --at 2026-05-{when}"
+}
+
+pub fn expect_strike(number: Int, why: Str) {
+  expect run_command("strike --data d --by Op2 --entry {number} --text '{why}'") == CommandResult {}
+}
+
+pub fn write_journal(parts: [List<Entry>]) { write_file(journal_file, lines_of(parts.join([]))) }
