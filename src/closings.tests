@@ -1,5 +1,4 @@
 // The close command: when it's refused, and what it ends.
-import tasks
 import server/scenarios { write_file }
 import ./history { listening, raised, round, started }
 import ./plant_in_may {

@@ -1,5 +1,4 @@
 // The collect command: how it starts and stops, and that what it recorded survives.
-import tasks
 import server/scenarios {
   CommandResult, power_loss, read_file, read_file_bytes, run_command, start_command, wait,
 }

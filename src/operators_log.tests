@@ -1,5 +1,4 @@
 // The enter, note and strike commands, and the entries' numbers.
-import tasks
 import server/scenarios { CommandResult, read_file, run_command, write_file }
 import ./history { logged, raised, round, started }
 import ./plant_in_may {

@@ -1,5 +1,4 @@
 // The sheet command: which day it prints.
-import tasks
 import server/scenarios { CommandResult, run_command }
 import ./simulated_machine { collect, deaf_console, todays_sheet, with_tool }
 

@@ -1,6 +1,5 @@
 // Runs the real main on a simulated machine. test/console.py runs it on a real terminal.
 import exec { Script }
-import tasks
 import server/scenarios { run_command }
 import ./main
 import ./samples { sample_json }

@@ -1,5 +1,4 @@
 // Worked examples of `sheet --summary`. summary.tests compares generated ones with a plain model.
-import tasks
 import server/scenarios { CommandResult, run_command, write_file }
 import ./history { down, listening, round, started }
 import ./plant_in_may {
