@@ -1,6 +1,7 @@
 // Reads a journal back for every test, as its lines or as a day's sheet.
 import ./day { Day }
 import ./events { Entry }
+import ./history { at, the_day }
 import ./journal { Line }
 import ./sheet { Sheet }
 
@@ -17,6 +18,9 @@ pub fn print_sheet(lines: [Line], day: Day, now: Moment, has_summary: Bool = fal
   for line in lines { daily.add(line) }
   daily.text(now, has_summary)
 }
+
+// The sheet for history's own day, printed when that's over.
+pub fn sheet_of(lines: [Line]) -> Text { print_sheet(lines, the_day(), at("2027-01-08 00:00")) }
 
 // The body of the sheet's section whose title begins so.
 pub fn under(title: Str, text: Str) -> Text {
