@@ -1,6 +1,6 @@
 // The close command: when it's refused, and what it ends.
 import server/scenarios { write_file }
-import ./history { listening, raised, round, started }
+import ./history { cleared, listening, raised, round, started, taken, unclear_message }
 import ./plant_in_may {
   close_fault, expect_entry, expect_refusal, expect_strike, in_may, journal_file, lines_of,
   may_journal, sheet_on, tank_and_chlorine, write_journal,
@@ -106,5 +106,94 @@ test "a struck closing leaves only its line in the log, and the alarm can be clo
     expect sheet_on("2026-05-05") == fifth.replace("TEXT KEPT", "{log}\n\nTEXT KEPT")
     expect sheet_on("2026-05-06") == sixth
     expect_entry(2, "{close_23} --at 2026-05-05T08:00")
+  })
+}
+
+test "what may be two alarms outlasts an older journal's message, until the second is closed"
+    with scenarios {
+  with_tool(() => {
+    entries = [
+      started("2026-05-05 00:00", 1440, ["Tank"]),
+      listening("2026-05-05 00:00"),
+      taken("2026-05-05 00:00", "Tank", :value("72.4")),
+      unclear_message(
+        "2026-05-05 08:00",
+        ["Alarm 17 raised", "Fault 23 raised"],
+        "*** AL!F23ARM 17 FREE CL2 LOW ***",
+        may_be_several: true,
+      ),
+      unclear_message(
+        "2026-05-05 08:30",
+        ["Alarm 17 raised", "Alarm 18 raised"],
+        "[ALARM 17 CL2 LOW] [ALARM 18 TANK LOW]",
+      ),
+      cleared("2026-05-05 09:00", "Alarm 17"),
+      taken("2026-05-06 00:00", "Tank", :value("71.0")),
+      taken("2026-05-07 00:00", "Tank", :value("70.2")),
+      taken("2026-05-08 00:00", "Tank", :value("69.8")),
+      taken("2026-05-09 00:00", "Tank", :value("69.1")),
+    ]
+    write_file(journal_file, lines_of(entries).replace(`,"may_be_several":false`, ""))
+    expect_entry(
+      1,
+      "close --by Op1 --alarm 'Fault 23' --at 2026-05-07T09:00 --text 'off at the console'",
+    )
+    expect sheet_on("2026-05-07") == """
+      Plant
+      Daily sheet for 2026-05-07 (UTC)
+
+      READINGS
+      Time   Tank
+                %
+      00:00  70.2
+
+      GAPS
+      none
+
+      ALARMS
+      Alarm     First seen  Cleared        Message
+      Fault 23  not heard   09:00 by hand
+
+      UNCLEAR ALARM MESSAGES (check these at the console)
+      2026-05-05 08:00:00  Alarm 17 raised, or Fault 23 raised:
+                           *** AL!F23ARM 17 FREE CL2 LOW ***
+
+      NOT LISTENING (alarms may have been missed)
+      none
+
+      OPERATOR'S LOG
+      No.  Time   By   Entry
+      1    09:00  Op1  closed Fault 23: off at the console
+
+      TEXT KEPT FOR THE OPERATOR
+      none
+
+      """
+
+    expect sheet_on("2026-05-08") == """
+      Plant
+      Daily sheet for 2026-05-08 (UTC)
+
+      READINGS
+      Time   Tank
+                %
+      00:00  69.8
+
+      GAPS
+      none
+
+      ALARMS
+      none
+
+      UNCLEAR ALARM MESSAGES (check these at the console)
+      none
+
+      NOT LISTENING (alarms may have been missed)
+      none
+
+      TEXT KEPT FOR THE OPERATOR
+      none
+
+      """
   })
 }

@@ -102,6 +102,15 @@ test "a reading by hand needs a decimal number" with scenarios {
   })
 }
 
+test "a reading by hand may have 256 bytes, as the console's may, and no more" with scenarios {
+  in_may(() => {
+    enter = "enter --by Op1 --reading Tank --value"
+    expect_refusal("{enter} {"1".repeat(257)}", "--value {"1".repeat(257)} isn't a decimal number")
+    expect_refusal("strike --by Op2 --entry 1 --text 'wrong sample'", "there's no entry 1")
+    expect_entry(1, "{enter} {"1".repeat(256)}")
+  })
+}
+
 test "a reading by hand has to be in the profile that was in use at its time" with scenarios {
   in_may(() => {
     write_file(journal_file, may_journal() + lines_of([started("2026-05-06 13:00", 1440, ["pH"])]))

@@ -4,14 +4,16 @@ import system { FakeDisk, FakeLog }
 import tasks
 import time
 import zone { Zone }
+import ./collector
 import ./day { Day }
 import ./events { Strike }
 import ./history { started }
 import ./journal
 import ./operator { Refusal }
-import ./outbursts { Alarm, Landing, Place, hear, listen_to, meanings, raisings }
+import ./outbursts { Alarm, Landing, Place, hear, install, listen_to, meanings, raisings }
+import ./profile { Profile }
 import ./read_back { lines_in, print_sheet, under }
-import ./scripted_console { Make, ScriptedConsole, Wording }
+import ./scripted_console { Make, Outburst, ScriptedConsole, Wording }
 import ./watch { Watch }
 import ./wire { Wire }
 
@@ -90,6 +92,20 @@ test "one alarm's clearing leaves the other on the sheet, until that's closed" {
 
   next_day()
   expect todays("UNCLEAR") == "none"
+}
+
+test "a fault that spoils the only try leaves a gap, and can be closed" {
+  start_at_noon()
+  make = Make { wording: :brackets }
+  plant = install(make, Outburst {
+    answer: 1,
+    bytes_left: "2.4\r\nWTP> ".size,
+    steps: [:print("[ALARM 17 CL2 LOW] !F[ALARM 18 TANK LOW]23")],
+  })
+
+  expect not collector.collect_once(Profile { ..plant, tries: 1 }, "data")
+  expect todays("GAPS") == "12:00  Tank  the reply could be read in more than one way"
+  expect close("Fault 23") == 1
 }
 
 test "a single message with several meanings ends when any of them clears" {
