@@ -3,7 +3,7 @@
 import unicode
 import ./day { Day }
 import ./episodes { Episode, Episodes }
-import ./events { Act, Column, Entry, HandReading }
+import ./events { Act, Entry, HandReading }
 import ./extremes { Extremes, is_high, is_low }
 import ./journal { Line }
 import ./logbook { Logbook, Written }
@@ -11,18 +11,12 @@ import ./number { is_number }
 import ./outages { Outages, Period }
 import ./printable { printable }
 import ./rounds { Rounds, Table }
+import ./tally { Tally, count_in, times_counted }
 import ./unclear { Message, UnclearMessages }
+import ./values { ValueRow, Values }
 
 const minutes = "%H:%M"
 const seconds = "%H:%M:%S"
-
-// The times when the very same text came.
-data Repeats { first: Moment, last: Moment, count: Int = 0 }
-
-// Each key is a description and the console's text.
-type Texts = Map<(Text, Text), Repeats>
-
-spec fn times_noted(texts: Texts, key: (Text, Text)) -> Int { texts.get(key)?.count else 0 }
 
 pub type Sheet {
   day: Day,
@@ -31,7 +25,7 @@ pub type Sheet {
   outages: Outages = Outages.new(),
   unclear: UnclearMessages = UnclearMessages.new(),
   logbook: Logbook = Logbook.new(),
-  kept: Texts = Map(),
+  kept: Tally = Map(),
   // A damaged line has no time, so it's shown on every day between its neighbors.
   damaged: List<Int> = [],
   damaged_since_last_entry: List<Int> = [],
@@ -68,7 +62,7 @@ fn Sheet.add_entry(edit self, entry: Entry) {
   // Each of the day's texts is counted once under its whole self, and no other count changes.
   claim every key: (Text, Text) {
     is_its_entry = entry.event is :kept(kept) and key.0 == kept.why.label and key.1 == kept.text
-    times_noted(@kept, key) - times_noted(old @kept, key)
+    times_counted(@kept, key) - times_counted(old @kept, key)
       == if is_its_entry and @day.start <= entry.at < @day.end { 1 } else { 0 }
   }
 
@@ -84,14 +78,8 @@ fn Sheet.add_entry(edit self, entry: Entry) {
   @outages.add(entry, @day)
   @unclear.add(entry, @day)
   if entry.event is :kept(kept) and @day.has(entry.at) {
-    note(edit @kept, kept.why.label, kept.text, entry.at)
+    count_in(edit @kept, kept.why.label, kept.text, entry.at)
   }
-}
-
-fn note(edit texts: Texts, description: Str, text: Str, at: Moment) {
-  edit repeats = texts.get_or_insert((copy description, copy text), Repeats { first: at, last: at })
-  repeats.last = at
-  repeats.count += 1
 }
 
 pub fn Sheet.text(self, now: Moment, has_summary: Bool = false) -> Text {
@@ -106,12 +94,12 @@ pub fn Sheet.text(self, now: Moment, has_summary: Bool = false) -> Text {
   }
 
   table = @rounds.table(@day, now)
-  readings = Readings.of(table, @logbook.readings(), @day)
+  values = Values.of(table, @logbook.readings())
   log = @logbook.in_order()
   outages = @outages.on(@day, now, plan?.every_minutes else 1440)
   damaged = @damaged + @damaged_since_last_entry
-  sections.push(readings_section(readings))
-  if has_summary { sections.push(summary_section(readings)) }
+  sections.push(readings_section(values, @day))
+  if has_summary { sections.push(summary_section(values, @day)) }
   sections.append([
     section("GAPS", gap_rows(table, @day)),
     section("ALARMS", alarm_rows(@episodes.on(@day), @day)),
@@ -141,80 +129,60 @@ fn section(title: Str, rows: [List<Text>], alignments: [unicode.Align] = []) -> 
   "{title}\n{unicode.format_table(rows, alignments)}"
 }
 
-// What READINGS shows. Each row has its time, and then a cell for each column.
-data Readings { columns: List<Column>, rows: List<List<Text>> }
-
-// Readings by hand join the rounds only here, so they can't fill a round or make a gap.
-fn Readings.of(table: Table, by_hand: [(Moment, HandReading)], day: Day) -> Readings {
-  var columns = copy table.columns, lines = List<(Moment, List<Text>)>()
-  for (_, reading) in by_hand { columns.push_unique(reading.column) }
-
-  for row in table.rows {
-    var values = row.cells.map(cell => if cell is :value(value) { copy value } else { "" })
-    values.grow_to(columns.size, "")
-    lines.push((row.at, [day.format(minutes, row.at)] + values))
-  }
-
-  for (at, reading) in by_hand { lines.push((at, hand_row(at, reading, columns, day))) }
-
-  // A round begins a moment after it's due, and should still tie with an entry for that time.
-  lines.sort_by(line => line.0.seconds())
-  Readings { columns, rows: lines.map(line => copy line.1) }
-}
-
-fn readings_section(readings: Readings) -> Text {
-  if readings.rows.is_empty() { return section("READINGS", []) }
+fn readings_section(values: Values, day: Day) -> Text {
+  if values.rows.is_empty() { return section("READINGS", []) }
 
   var headings: List<List<Text>> = [["Time"], [""]], alignments: List<unicode.Align> = [:left]
-  for column in readings.columns {
+  for column in values.columns {
     headings[0].push(column.name)
     headings[1].push(column.unit)
     alignments.push(:right)
   }
 
-  section("READINGS", headings + readings.rows, alignments)
+  section("READINGS", headings + values.rows.map(row => readings_row(row, day)), alignments)
 }
 
-fn hand_row(at: Moment, reading: HandReading, columns: [Column], day: Day) -> List<Text> {
-  // It's marked, and has its value in its own column alone.
-  claim result.size == columns.size + 1 and result[0].ends_with(" by hand")
-  claim every index, column in columns {
-    result.get(index + 1) == if column == reading.column { reading.value } else { "" }
-  }
+fn readings_row(row: ValueRow, day: Day) -> List<Text> {
+  // A row by hand says so, and each cell stays in its column.
+  claim result.size == row.cells.size + 1 and result[1..] == row.cells
+  claim if row.is_by_hand { result[0].ends_with(" by hand") }
 
-  values = columns.map(column => if column == reading.column { copy reading.value } else { "" })
-  [time_by_hand(at, day)] + values
+  [time_of(row, day)] + row.cells
+}
+
+fn time_of(row: ValueRow, day: Day) -> Text {
+  if row.is_by_hand { time_by_hand(row.at, day) } else { day.format(minutes, row.at) }
 }
 
 fn time_by_hand(at: Moment, day: Day) -> Text { "{day.format(minutes, at)} by hand" }
 
-fn summary_section(readings: Readings) -> Text {
-  if readings.rows.is_empty() { return section("LOWS AND HIGHS", []) }
+fn summary_section(values: Values, day: Day) -> Text {
+  if values.rows.is_empty() { return section("LOWS AND HIGHS", []) }
 
   var rows: List<List<Text>> = [["Reading", "Unit", "Low", "At", "High", "At"]]
-  for index in 0..readings.columns.size { rows.push(summary_row(readings, index)) }
+  for index in 0..values.columns.size { rows.push(summary_row(values, index, day)) }
   section("LOWS AND HIGHS", rows, [:left, :left, :right, :left, :right, :left])
 }
 
 // Each time is just as its row has it, so a value by hand doesn't pass for the console's.
-fn summary_row(readings: Readings, index: Size) -> List<Text> {
-  spec shown = readings.rows.map(row => row.get(index + 1) else "")
-  claim result.get(0) == readings.columns[index].name
-    and result.get(1) == readings.columns[index].unit
+fn summary_row(values: Values, index: Size, day: Day) -> List<Text> {
+  spec shown = values.rows.map(row => row.cells.get(index) else "")
+  claim result.get(0) == values.columns[index].name and result.get(1) == values.columns[index].unit
   claim result.size == if (any cell in shown { is_number(cell) }) { 6 } else { 2 }
   claim if result is [_, _, low, low_time, high, high_time] {
-    (any at, row in readings.rows {
-      is_low(shown, at) and low == shown[at] and low_time == row.get(0)
+    (any at, row in values.rows {
+      is_low(shown, at) and low == shown[at] and low_time == time_of(row, day)
     })
-      and any at, row in readings.rows {
-        is_high(shown, at) and high == shown[at] and high_time == row.get(0)
+      and any at, row in values.rows {
+        is_high(shown, at) and high == shown[at] and high_time == time_of(row, day)
       }
   }
 
-  column = readings.columns[index]
-  cells = readings.rows.map(row => copy row[index + 1])
+  column = values.columns[index]
+  cells = values.rows.map(row => copy row.cells[index])
   Extremes { low, high } = Extremes.of(cells) else return [column.name, column.unit]
-  [column.name, column.unit, cells[low], readings.rows[low][0], cells[high], readings.rows[high][0]]
+  (low_at, high_at) = (time_of(values.rows[low], day), time_of(values.rows[high], day))
+  [column.name, column.unit, cells[low], low_at, cells[high], high_at]
 }
 
 // A line for each reason in each round, with the readings that it left blank.
@@ -262,9 +230,9 @@ fn alarm_rows(episodes: [Episode], day: Day) -> List<List<Text>> {
 
 fn unclear_rows(take messages: List<Message>, day: Day) -> List<List<Text>> {
   messages.sort_by(message => message.number)
-  var texts = Texts()
+  var texts = Tally()
   for message in messages {
-    note(edit texts, message.heard.could_be.join(", or "), message.heard.text, message.at)
+    count_in(edit texts, message.heard.could_be.join(", or "), message.heard.text, message.at)
   }
 
   text_rows(texts, day)
@@ -302,7 +270,7 @@ fn describe(act: Act) -> Text {
 }
 
 // The console's text has a line to itself, since it may be long.
-fn text_rows(texts: Texts, day: Day) -> List<List<Text>> {
+fn text_rows(texts: Tally, day: Day) -> List<List<Text>> {
   var rows = List<List<Text>>()
   for (description, text), repeats in texts {
     again = if repeats.count == 1 {
