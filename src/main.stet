@@ -15,6 +15,7 @@ import ./collector
 import ./day { Day }
 import ./events { Strike }
 import ./journal
+import ./layout
 import ./operator { Refusal, Request }
 import ./profile
 import ./sheet { Sheet }
@@ -161,7 +162,7 @@ fn run_sheet(options: SheetOptions, here: Zone) -> u8 {
 
   var daily = Sheet.new(Day.of(date, here) else panic("the clock is before the year 10000"))
   journal.each_line(options.data.path(), line => daily.add(line))
-  io.write_stdout(daily.text(now, has_summary: options.summary))
+  io.write_stdout(layout.text_of(daily.contents(now), has_summary: options.summary))
   0
 }
 

@@ -3,6 +3,7 @@ import ./day { Day }
 import ./events { Entry }
 import ./history { at, the_day }
 import ./journal { Line }
+import ./layout
 import ./sheet { Sheet }
 
 pub fn lines_in(folder: Path) -> List<Line> {
@@ -16,7 +17,7 @@ pub fn as_lines(entries: [Entry]) -> List<Line> { entries.map(entry => Line.entr
 pub fn print_sheet(lines: [Line], day: Day, now: Moment, has_summary: Bool = false) -> Text {
   var daily = Sheet.new(day)
   for line in lines { daily.add(line) }
-  daily.text(now, has_summary)
+  layout.text_of(daily.contents(now), has_summary)
 }
 
 // The sheet for history's own day, printed when that's over.
