@@ -35,7 +35,7 @@ test "the last of twenty thousand digits counts" {
   expect lower.is_below(higher) and not higher.is_below(lower)
 }
 
-test "a short text is a number exactly when the console or the operator could give it as a value" {
+test "a short text is a number exactly when the console could give it as a value" {
   text = List.filled_by(each(0..=4), _ => each("0", "7", ".", "-", "+", " ", "e")).join("")
-  expect (Number.parse(text) is not none) == shapes.is_value(text)
+  expect (Number.parse(text) is not none) == shapes.parse(`{value}`).fits(text)
 }

@@ -5,6 +5,7 @@ import zone { LocalTime, Zone }
 import ./day { Day }
 import ./events { Act, Closing, Entry, HandReading, Logged, Strike }
 import ./journal
+import ./number { Number }
 import ./printable { printable }
 import ./rounds { Rounds }
 import ./shapes
@@ -38,6 +39,11 @@ pub fn time_of(typed: Str?, here: Zone, now: Moment) -> Moment {
 fn local_time(text: Str) -> LocalTime? {
   wall = try LocalTime.read(text)
   if text.size == 16 and "{wall}".starts_with(text) { wall } else { none }
+}
+
+// A value by hand may be as long as one of the console's.
+fn is_value(typed: Str) -> Bool {
+  typed.size <= shapes.max_blank_bytes and Number.parse(typed) is not none
 }
 
 type Numbers { logged: Set<Int> = Set(), struck: Set<Int> = Set() }
@@ -89,7 +95,7 @@ fn Draft.act(self) -> Act {
     :reading(name, value) => {
       column = plan.columns.first_where(each => each.name == name)
         else refuse("{name} isn't in the profile that was in use at {time}")
-      if not shapes.is_value(value) { refuse("--value {value} isn't a decimal number") }
+      if not is_value(value) { refuse("--value {value} isn't a decimal number") }
       :reading(HandReading { column, value })
     }
     :note(text) => :note(text)

@@ -254,9 +254,6 @@ pub fn Shape.only_text(self) -> List<u8>? {
 
 pub fn Shape.fits(self, text: [u8]) -> Bool { not @fields_in(text).is_empty() }
 
-// Whether {value} fits the whole text.
-pub fn is_value(text: [u8]) -> Bool { Shape { parts: [:blank(:number(none))] }.fits(text) }
-
 // What the field holds, in each way that the shape fits the whole text.
 pub fn Shape.fields_in(self, text: [u8]) -> List<List<u8>> {
   @fit(text, 0).matches.filter(way => way.end == text.size).map(way => copy way.field)
