@@ -71,7 +71,7 @@ fn readings_section(values: Values, day: Day) -> Text {
 
 fn readings_row(row: ValueRow, day: Day) -> List<Text> {
   // A row by hand says so, and each cell stays in its column.
-  claim result.size == row.cells.size + 1 and result[1..] == row.cells
+  claim result.get(0) == time_of(row, day) and result[1..] == row.cells
   claim if row.is_by_hand { result[0].ends_with(" by hand") }
 
   [time_of(row, day)] + row.cells
