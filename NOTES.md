@@ -29,7 +29,7 @@ The spec names no console, so a profile describes one. The owner accepts that th
 ## Other rules
 
 ### Asking
-- A question is also asked again after a timeout, a refusal or unknown text, a reply that began before the question, one that's clean only if a broken alarm's start is taken for part of another message, or one with too many alarms in a row to untangle: some hundreds, or about a dozen that end in digits or whose text can run into the next. If the tries run out, the gap gives the last one's reason.
+- A question is also asked again after a timeout, a refusal or unknown text, a reply that began before the question, one that's clean only if a broken alarm's start is taken for part of another message, or one with too many alarms in a row to untangle: some hundreds with clear edges, or about a dozen that end in digits. If the tries run out, the gap gives the last one's reason.
 - A late reply is kept as text, and isn't used even for its own question. A refusal is kept too, even if a later try succeeds, since unknown text may have landed in it.
 - A value is shown just as the console wrote it or the operator typed it. A refusal that spells out all or part of a number, as `= -999.9` does, wins over the reading. One that fits any number, as `= {text}` does, doesn't.
 - A console whose program ends, or that's silent through all the marker's tries, is restarted for the next reading, and between rounds after ten seconds. One that prints but doesn't answer is left connected.
