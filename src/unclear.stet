@@ -222,7 +222,14 @@ fn UnclearMessages.ending(self, entry: Entry) -> Ending {
 fn UnclearMessages.end(edit self, alarm: Str, ending: Ending, day: Day) {
   claim every number, before in old @open {
     if before.waits_for(alarm) and (before.message.heard.may_be_several or not ending.is_by_hand) {
-      every other: Text {
+      is_on_day = before.is_on_day or spans(before.message, ending.at, day)
+      is_kept = if @open.get(number) is some(after) {
+        after.message == before.message and if is_on_day { after.is_on_day }
+      } else {
+        if is_on_day { @ended.has(before.message) }
+      }
+
+      is_kept and every other: Text {
         (@open.get(number) is some(after) and after.waits_for(other))
           == (before.waits_for(other) and not is_ended_by(before.message.heard, other, alarm))
       }
